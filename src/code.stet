@@ -1,0 +1,91 @@
+// The code that the corner patch blinks. A *run* is a stretch of frames for which the patch stays
+// light or stays dark. A trial is these runs, which begin with a light one and then alternate:
+//
+//   lead-in   5 frames, light
+//   20 bits   1 frame for a 0 and 3 for a 1: the trial's number in 12 bits, and then a CRC-8 of it
+//   pause     5 frames, dark. The picture appears with the edge that ends it
+//   picture   1 frame each, for as long as the picture is up. If it's up for an even number of
+//             frames, the first run has 2, so that the picture goes away with an edge too
+//
+// The lead-in, the bits and the pause are the *marker*. After the picture, the patch rests in the
+// dark. No run is long, so frames can be counted without knowing the refresh rate exactly.
+
+must not panic
+
+const number_bits = 12
+const check_bits = 8
+const word_bits = number_bits + check_bits
+pub const marker_runs = word_bits + 2
+
+// A dropped frame makes a run one frame longer. These lengths are two apart, so that it still reads
+// the same.
+const zero_frames = 1
+const one_frames = 3
+const fence_frames = 5  // The lead-in and the pause.
+
+// A run this long ends a trial. The rest between trials is a little longer, to leave a margin.
+pub const silence_frames = 20
+pub const min_rest_frames = 24
+
+pub type TrialNumber = Int where 0 <= it < 1 << number_bits
+pub type PictureFrames = Int where it >= 1
+
+// The length in frames of each run of a marker.
+pub type Marker = [u8; marker_runs]
+
+// Returns the CRC-8 of a number, with the polynomial 0x2f. It starts from all ones, so that a patch
+// that merely alternates doesn't spell trial 0.
+fn check_of(number: u32) -> u32 {
+  var crc: u32 = 0xff
+  for bit in reverse 0..number_bits {
+    carry = ((crc >> 7) ^ (number >> bit)) & 1
+    crc = ((crc <<% 1) & 0xff) ^ if carry == 1 { 0x2f } else { 0 }
+  }
+
+  crc
+}
+
+fn word_of(number: u32) -> u32 { (number <<% check_bits) | check_of(number) }
+
+fn passes_check(word: u32) -> Bool { word == word_of(word >> check_bits) }
+
+pub fn marker_of(number: TrialNumber) -> Marker {
+  word = word_of(u32(number))
+  var runs = [u8(fence_frames); marker_runs]
+  for bit in 0..word_bits {
+    runs[word_bits - bit] = if (word >> bit) & 1 == 1 { one_frames } else { zero_frames }
+  }
+
+  runs
+}
+
+// Returns the number that these runs spell, or none if they aren't a marker that passes its check.
+pub fn read_marker(runs: Marker) -> TrialNumber? {
+  if runs[0] < fence_frames or runs[marker_runs - 1] < fence_frames { return none }
+
+  var word: u32 = 0
+  for at in 1..=word_bits {
+    if runs[at] < zero_frames or runs[at] >= fence_frames { return none }
+    word = (word <<% 1) | if runs[at] >= one_frames { 1 } else { 0 }
+  }
+
+  if passes_check(word) { TrialNumber.of(Int(word >> check_bits)) } else { none }
+}
+
+pub fn first_picture_run(frames: PictureFrames) -> Int {
+  if frames % 2 == 0 { 2 } else { 1 }
+}
+
+// Whether the patch is light in this frame of a picture, counting from 0.
+pub fn is_light_in_picture(frame: Int, frames: PictureFrames) -> Bool {
+  require 0 <= frame < frames
+
+  frame == 0 or (frames - frame) % 2 == 1
+}
+
+// Whether the patch is light, for each frame of a trial's marker.
+pub fn marker_frames(number: TrialNumber) -> List<Bool> {
+  var lights = List<Bool>()
+  for at, frames in marker_of(number) { lights.grow_by(frames, at % 2 == 0) }
+  lights
+}
