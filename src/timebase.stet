@@ -1,0 +1,35 @@
+// Converts between the sensor's samples, the display's frames and seconds.
+
+pub type SampleRate = Int where 1 <= it <= 10_000_000
+pub type Hertz = Decimal(3)
+pub type RefreshRate = Hertz where 1 <= it <= 1000
+
+// With fewer, there's no room in a frame for the filter.
+pub const min_samples_per_frame = 8
+
+pub data Timebase { rate: SampleRate, refresh: RefreshRate } where is_fine_enough(rate, refresh)
+
+fn is_fine_enough(rate: SampleRate, refresh: RefreshRate) -> Bool {
+  rate * 1000 >= min_samples_per_frame * refresh.units
+}
+
+// Returns none if a frame would have too few samples.
+pub fn Timebase.checked(rate: SampleRate, refresh: RefreshRate) -> Timebase? {
+  if is_fine_enough(rate, refresh) { Timebase { rate, refresh } } else { none }
+}
+
+// Returns how many samples these frames take, rounded up.
+pub fn Timebase.samples_in(self, frames: Size) -> Int {
+  frames.mul_div(@rate * 1000, @refresh.units, :up) else panic("a recording's length fits an Int")
+}
+
+// Returns the whole number of frames that's nearest to this many samples.
+pub fn Timebase.frames_in(self, samples: u32) -> Size {
+  (Int(samples) * @refresh.units + @rate * 500) / (@rate * 1000)
+}
+
+// Returns the time that these samples take, to the nearest microsecond.
+pub fn Timebase.seconds_text(self, samples: Size) -> Text {
+  micros = (samples % @rate * 1_000_000 + @rate / 2) / @rate
+  "{samples / @rate + micros / 1_000_000}.{(micros % 1_000_000).zero_pad(6)}"
+}
