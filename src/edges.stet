@@ -1,0 +1,90 @@
+// Finds the samples at which the patch changed, in a recording that arrives in pieces.
+//
+// The filtered level says reliably that the patch has changed, but says it late and only to the
+// nearest block. So each change is then located in the raw samples that the filter had just read.
+import ./code
+import ./filter { Filter, sample_at }
+import ./slicer { Slicer }
+import ./timebase { Timebase }
+
+pub type MinStep = Int where 1 <= it <= 65_535
+
+// An edge has the position of the first sample at the new level, counting from 0. Each burst of
+// blinks begins with a rise, alternates, and ends with `silence` once a run has been too long.
+pub type Event = rise(Size) | fall(Size) | silence
+
+pub type EdgeFinder {
+  filter: Filter,
+  min_step: Int,
+  silence_samples: Int,
+  slicer: Slicer,
+  filtered: Size = 0,  // How many samples have been through the filter.
+  last_edge: Size = 0,
+
+  // The samples that an edge may yet be found in, and then the start of a block.
+  kept: List<u8> = [],
+  kept_from: Size = 0,
+}
+
+pub fn EdgeFinder.new(timebase: Timebase, min_step: MinStep) -> EdgeFinder {
+  low_pass = Filter.new(timebase)
+  EdgeFinder {
+    filter: low_pass,
+    min_step: min_step * low_pass.gain(),
+    silence_samples: timebase.samples_in(code.silence_frames),
+    slicer: Slicer.new(min_step * low_pass.gain(), 0),
+  }
+}
+
+// Returns where the samples step across the threshold: the split that puts the most weight on the
+// right side of it. A stray sample or a dip of the backlight is outweighed by its neighbors.
+fn locate_step(window: [u8], threshold: i16, is_rising: Bool) -> Size {
+  require window.size >= 2
+
+  // Everything is doubled, so that the threshold lies between two readings and none ties with it.
+  toward_new = if is_rising { 2 } else { -2 }
+  offset = toward_new * threshold + toward_new / 2
+  var sum = 0, lowest = 0, split: Size = 0
+  for index in 1..window.size / 2 {
+    sum += toward_new * sample_at(window, index - 1) - offset
+    if sum < lowest { (lowest, split) = (sum, index) }
+  }
+
+  split
+}
+
+fn EdgeFinder.locate_edge(edit self, threshold: Int) -> Event {
+  from = max(@filtered - @filter.span(), @last_edge + 1)
+  window = @kept[2 * (from - @kept_from)..2 * (@filtered - @kept_from)]
+  reading = i16(threshold.floor_div(@filter.gain()))
+  @last_edge = from + locate_step(window, reading, @slicer.is_light)
+  if @slicer.is_light { :rise(@last_edge) } else { :fall(@last_edge) }
+}
+
+// Takes the next bytes of the recording, which may end anywhere, and appends what they show.
+pub simd fn EdgeFinder.feed(edit self, bytes: [u8], edit events: List<Event>) {
+  @kept.extend(bytes)
+  block_bytes = 2 * @filter.block_samples
+  span = @filter.span()
+  var at = 2 * (@filtered - @kept_from)
+  while at + block_bytes <= @kept.size {
+    level = @filter.push(@kept[at..at + block_bytes])
+    at += block_bytes
+    @filtered += @filter.block_samples
+    if @filtered <= span {
+      @slicer = Slicer.new(@min_step, level)  // The filter is still filling.
+    } else if @slicer.push(level) is some(threshold) {
+      events.push(@locate_edge(threshold))
+    } else if not @slicer.is_resting and @filtered - @last_edge >= @silence_samples {
+      @slicer.rest()
+      events.push(:silence)
+    }
+  }
+
+  keep_from = max(@filtered - span, 0)
+  @kept.remove_range(0, 2 * (keep_from - @kept_from))
+  @kept_from = keep_from
+}
+
+// Whether the bytes so far stop in the middle of a sample.
+pub fn EdgeFinder.has_half_sample(self) -> Bool { @kept.size % 2 == 1 }

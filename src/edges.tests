@@ -1,0 +1,61 @@
+import random
+
+const lab = Timebase { rate: 6000, refresh: 60 }
+
+fn bytes_of(samples: [Int]) -> List<u8> {
+  var bytes = List<u8>()
+  for sample in samples { bytes.put_le16(u16.wrap(sample)) }
+  bytes
+}
+
+fn events_of(timebase: Timebase, bytes: [u8]) -> List<Event> {
+  var finder = EdgeFinder.new(timebase, 200), events = List<Event>()
+  finder.feed(bytes, edit events)
+  events
+}
+
+test "a stray sample doesn't move a step" {
+  expect locate_step(bytes_of([0, 90, 0, 0, 100, 100, 10, 100]), 50, true) == 4
+  expect locate_step(bytes_of([100, 10, 100, 100, 0, 0, 90, 0]), 50, false) == 4
+}
+
+test "clean edges are found at their exact samples, at any rate and levels" (seed: u32) {
+  timebase = Timebase { rate: each(480, 1000, 1380, 2048, 10_000), refresh: 60 }
+  var rng = random.new(seed)
+  dark = rng.between(-32_768, 32_000)
+  light = rng.between(dark + 400, 32_767)
+  frame = timebase.samples_in(1)
+  var samples = List.filled(2 * frame + rng.below(frame), dark), expected = List<Event>()
+  for run in 0..12 {
+    expected.push(if run % 2 == 0 { :rise(samples.size) } else { :fall(samples.size) })
+    samples.grow_by(frame + rng.below(4 * frame), if run % 2 == 0 { light } else { dark })
+  }
+
+  samples.grow_by(21 * frame, dark)
+  expect events_of(timebase, bytes_of(samples)) == expected + [:silence]
+}
+
+test "the widest swing doesn't overflow" {
+  samples = [-32_768, 32_767, -32_768, 32_767].flat_map(sample => List.filled(300, sample))
+  expect events_of(lab, bytes_of(samples)) == [:rise(300), :fall(600), :rise(900)]
+}
+
+test "a recording that starts in the light has no edge there" {
+  samples = [9000, 0, 9000].flat_map(sample => List.filled(300, sample))
+  expect events_of(lab, bytes_of(samples)) == [:rise(600)]
+}
+
+test "any bytes give the same events however they arrive, and few of them are kept" (seed: u32) {
+  var rng = random.new(seed)
+  bytes = rng.bytes(6000)
+  var finder = EdgeFinder.new(lab, 200), events = List<Event>(), at = 0
+  while at < bytes.size {
+    end = min(at + rng.below(100), bytes.size)
+    finder.feed(bytes[at..end], edit events)
+    expect finder.kept.size < 2 * lab.samples_in(1)
+    expect finder.has_half_sample() == (end % 2 == 1)
+    at = end
+  }
+
+  expect events.size > 0 and events == events_of(lab, bytes)
+}
