@@ -1,0 +1,82 @@
+import ./code { TrialNumber }
+
+// A hundred samples to a frame.
+const lab = Timebase { rate: 6000, refresh: 60 }
+
+// Returns the edges of these runs, of which the first is light.
+fn edges_of(from: Size, runs: [u8]) -> List<Event> {
+  var events: List<Event> = [:rise(from)], at = from
+  for index, frames in runs {
+    at += 100 * Int(frames)
+    events.push(if index % 2 == 0 { :fall(at) } else { :rise(at) })
+  }
+
+  events
+}
+
+fn trial_runs(number: TrialNumber, picture: [u8]) -> List<u8> {
+  var runs = copy code.marker_of(number)[..]
+  runs.extend(picture)
+  runs
+}
+
+fn describe(sighting: Sighting) -> Text {
+  match sighting {
+    :picture(seen) => "trial {seen.number} from {seen.onset}, {seen.frames} frames, {seen.ending}"
+    :unreadable(from, to) => "unreadable from {from} to {to}"
+  }
+}
+
+fn read_all(events: [Event]) -> List<Text> {
+  var reader = BurstReader.new(lab), found = List<Text>()
+  for event in events {
+    if reader.push(event) is some(sighting) { found.push(describe(sighting)) }
+  }
+
+  if reader.finish() is some(sighting) { found.push(describe(sighting)) }
+  found
+}
+
+// Trial 2's marker has 38 frames.
+test "a picture begins where its marker ends, and ends at its last edge" {
+  expect read_all(edges_of(1000, trial_runs(2, [2, 1, 1])) + [:silence])
+    == ["trial 2 from 4800, 4 frames, at(5200)"]
+}
+
+test "a picture has no end if the patch stays light, or the recording stops" {
+  expect read_all(edges_of(0, trial_runs(2, [1, 1])) + [:silence])
+    == ["trial 2 from 3800, 2 frames, stuck"]
+  expect read_all(edges_of(0, trial_runs(2, [1, 1, 1]))) == ["trial 2 from 3800, 3 frames, unseen"]
+}
+
+test "a marker is found after stray blinks, which are reported" {
+  expect read_all(edges_of(0, [1, 7] + trial_runs(2, [1])) + [:silence])
+    == ["unreadable from 0 to 800", "trial 2 from 4600, 1 frames, at(4700)"]
+}
+
+test "a marker with its light and dark swapped isn't read" {
+  expect read_all(edges_of(0, [1] + trial_runs(2, [])) + [:silence])
+    == ["unreadable from 0 to 3900"]
+}
+
+test "no one wrong frame in a marker gives another number" (number: TrialNumber) {
+  lights = code.marker_frames(number) + [true, false, true, false, true]
+  for wrong in 1..lights.size - 5 {
+    var damaged = copy lights
+    damaged[wrong] = not damaged[wrong]
+    runs = damaged.chunks_by(is_light => is_light).map(run => u8(run.size))
+    found = read_all(edges_of(0, runs) + [:silence])
+    expect found.all(text => text.starts_with("unreadable") or text.starts_with("trial {number} "))
+  }
+}
+
+type RunFrames = u8 where it < 20
+
+test "whatever came before a silence, the next trial reads the same" (
+  junk: List<RunFrames>,
+  number: TrialNumber,
+) {
+  trial = edges_of(10_000_000, trial_runs(number, [1, 1, 1])) + [:silence]
+  expect read_all(edges_of(0, junk.map(frames => u8(frames))) + [:silence] + trial).last()
+    == read_all(trial).first()
+}
