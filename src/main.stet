@@ -3,15 +3,25 @@ import cli
 import io
 import system
 import ./code { TrialNumber }
+import ./decoder { Decoder }
 import ./display { Mishaps, RestFrames }
+import ./edges { MinStep }
 import ./plan { Plan }
+import ./report { Report }
 import ./sensor { Conditions, Percent, Sensor }
 import ./timebase { RefreshRate, SampleRate, Timebase }
 
 // Finds when each picture reached the screen, from a light sensor taped over a blinking patch.
 type Command =
-  | pattern(plan: cli.File)             // print what the patch should blink for each trial
+  | decode(plan: cli.File, recording: cli.FileOrDash, Decode)  // list onsets, durations and faults
+  | pattern(plan: cli.File)  // print what the patch should blink for each trial
   | simulate(plan: cli.File, Simulate)  // write a simulated recording to standard output
+
+data Decode {
+  rate: SampleRate,           // the sensor's samples per second
+  refresh: RefreshRate = 60,  // the display's frames per second
+  min_step: MinStep = 200,    // a change in the reading has to be larger than this to be a blink
+}
 
 data Simulate {
   rate: SampleRate,                 // the sensor's samples per second
@@ -29,6 +39,7 @@ data Simulate {
 }
 
 Command is cli.Cli
+Decode is cli.Cli
 
 Simulate is cli.Cli {
   drop as "--drop TRIAL=FRAME", skip as "--skip TRIAL=FRAME", smudge as "--smudge TRIAL"
@@ -46,6 +57,52 @@ fn choose_timebase(rate: SampleRate, refresh: RefreshRate) -> Timebase {
   Timebase.checked(rate, refresh) else fail Failure.bad_input(
     "--rate has to be at least {timebase.min_samples_per_frame} times --refresh"
   )
+}
+
+// Returns how many bytes are buffered, which is fewer than were asked for only at the end.
+fn fill(edit recording: io.Reader, at_least: Int) -> Int {
+  recording.fill(at_least) catch e { fail Failure.bad_input("{e.unquoted()}") }
+}
+
+fn open_recording(file: cli.FileOrDash) -> io.Reader {
+  var recording = io.reader_or_stdin(file.path()) catch e {
+    fail Failure.bad_input("{e.unquoted()}")
+  }
+
+  // A header would be read as samples, and would silently move every onset.
+  if fill(edit recording, 12) >= 12 and recording.buffered()[8..12] == "WAVE".bytes {
+    fail Failure.bad_input("{file.text()}: this is a WAV file, and not raw samples")
+  }
+
+  recording
+}
+
+fn print_rows(edit rows: Report) {
+  text = rows.take_text()
+  if text.is_empty() { return }
+  io.write_stdout(text) catch e { fail Failure.lost_output("{e.unquoted()}") }
+}
+
+// Returns whether every trial was good. Each row is printed as soon as its trial is over.
+fn decode_recording(take plan: Plan, file: cli.FileOrDash, options: Decode) -> Bool {
+  timing = choose_timebase(options.rate, options.refresh)
+  var recording = open_recording(file)
+  var stream = Decoder.new(timing, options.min_step), rows = Report.new(plan, timing)
+  while fill(edit recording, 1) > 0 {
+    stream.feed(recording.buffered(), sighting => rows.add(sighting))
+    recording.skip(recording.buffered().size)
+    print_rows(edit rows)
+  }
+
+  if stream.finish() is some(sighting) { rows.add(sighting) }
+  rows.add_missing()
+  print_rows(edit rows)
+  io.print_error(rows.summary())
+  if stream.has_half_sample() {
+    fail Failure.bad_input("{file.text()}: the recording ends in the middle of a sample")
+  }
+
+  rows.is_all_good()
 }
 
 fn patch_text(is_light: Bool) -> Str {
@@ -93,6 +150,9 @@ fn simulate_session(plan: Plan, options: Simulate) {
 
 fn run(command: Command) -> u8 {
   match command {
+    :decode(file, recording, options) => {
+      if not decode_recording(read_plan(file), recording, options) { return 1 }
+    }
     :pattern(file) => print_pattern(read_plan(file))
     :simulate(file, options) => simulate_session(read_plan(file), options)
   }

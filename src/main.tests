@@ -1,5 +1,5 @@
 // These tests run the real main on a simulated machine.
-import server/scenarios { CommandResult, run_command, start_command, write_file }
+import server/scenarios { CommandResult, becomes_true, run_command, start_command, write_file }
 
 const plan_text = "trial,frames,picture\n1,6,face\n2,5,\"toy, red\"\n3,12,house\n"
 
@@ -60,5 +60,102 @@ test "simulate refuses what it couldn't show" with scenarios {
       == refusal("--rate has to be at least 8 times --refresh")
     expect run_command("simulate plan.csv --rate 1200 --rest 23").exit_code == 2
     expect run_command("simulate plan.csv --rate 1200", has_terminal: true).exit_code == 2
+  })
+}
+
+const header = "trial,picture,status,onset_sample,end_sample,onset_s,duration_s,frames,"
+  + "planned_frames,dropped,dropped_before,faults"
+
+// The pictures begin in frames 102, 206 and 317, and a frame has 20 samples.
+const good_face = "1,face,good,2040,2160,1.700000,0.100000,6,6,0,0,"
+const good_toy = `2,"toy, red",good,4120,4220,3.433333,0.083333,5,5,0,0,`
+const good_house = "3,house,good,6340,6580,5.283333,0.200000,12,12,0,0,"
+
+fn decoded(recording: [u8]) -> CommandResult {
+  run_command("decode plan.csv - --rate 1200", input: recording)
+}
+
+test "a faultless session is all good, from a file or a pipe" with scenarios {
+  with_tool(() => {
+    expected = printed(
+      [header, good_face, good_toy, good_house],
+      stderr: "3 good, 0 faulty, 0 unreadable, 0 missing\n",
+    )
+    recording = simulated("")
+    write_file("session.raw", recording)
+    expect run_command("decode plan.csv session.raw --rate 1200") == expected
+    expect decoded(recording) == expected
+  })
+}
+
+test "a dropped frame faults its trial, and makes the later ones a frame late" with scenarios {
+  with_tool(() => {
+    expect decoded(simulated("--drop 2=3")) == printed(
+      [
+        header,
+        good_face,
+        `2,"toy, red",faulty,4120,4240,3.433333,0.100000,6,5,1,0,wrong_frames dropped_frames`,
+        "3,house,good,6360,6600,5.300000,0.200000,12,12,0,0,",
+      ],
+      1,
+      "2 good, 1 faulty, 0 unreadable, 0 missing\n",
+    )
+  })
+}
+
+test "an unreadable marker leaves the later trials as they were" with scenarios {
+  with_tool(() => {
+    expect decoded(simulated("--smudge 2")) == printed(
+      [
+        header,
+        good_face,
+        ",,unreadable,3360,4220,2.800000,,,,,,",
+        good_house,
+        `2,"toy, red",missing,,,,,,5,,,`,
+      ],
+      1,
+      "2 good, 0 faulty, 1 unreadable, 1 missing\n",
+    )
+  })
+}
+
+test "a recording that stops early still gets its report" with scenarios {
+  with_tool(() => {
+    recording = simulated("")
+    expect decoded(recording[..2 * 4200]) == printed(
+      [
+        header,
+        good_face,
+        `2,"toy, red",faulty,4120,,3.433333,,3,5,0,0,wrong_frames cut_off`,
+        "3,house,missing,,,,,,12,,,",
+      ],
+      1,
+      "1 good, 1 faulty, 0 unreadable, 1 missing\n",
+    )
+    expect decoded([]).stderr == "0 good, 0 faulty, 0 unreadable, 3 missing\n"
+
+    torn = decoded(recording[..recording.size - 1])
+    expect torn.exit_code == 2 and torn.stdout == decoded(recording).stdout
+    expect torn.stderr.ends_with("flashmark: -: the recording ends in the middle of a sample\n")
+  })
+}
+
+test "a recording that can't be used is refused" with scenarios {
+  with_tool(() => {
+    expect run_command("decode plan.csv none.raw --rate 1200")
+      == refusal("none.raw: no such file or folder")
+    expect decoded("RIFF....WAVEfmt ") == refusal("-: this is a WAV file, and not raw samples")
+  })
+}
+
+test "rows come while the recording goes on, and losing them exits with 3" with scenarios {
+  with_tool(() => {
+    recording = simulated("")
+    process = start_command("decode plan.csv - --rate 1200")
+    process.type_bytes(recording[..2 * 2600])
+    expect becomes_true(1s, () => process.stdout() == "{header}\n{good_face}\n")
+    process.close_output()
+    process.type_bytes(recording[2 * 2600..])
+    expect process.wait_for_exit(1m) == 3
   })
 }
