@@ -10,6 +10,7 @@ const blocks_per_frame = 12
 const ring_size = 16
 
 type Width = Int where 1 <= it < ring_size
+type BlockSamples = Int where 1 <= it <= 1 << 20
 
 type MovingSum {
   width: Width,
@@ -25,7 +26,7 @@ fn MovingSum.push(edit self, value: Int) -> Int {
   @total
 }
 
-pub type Filter { pub readonly block_samples: Size, half: MovingSum, third: MovingSum }
+pub type Filter { pub readonly block_samples: BlockSamples, half: MovingSum, third: MovingSum }
 
 pub fn Filter.new(timebase: Timebase) -> Filter {
   frame_samples = timebase.samples_in(1)

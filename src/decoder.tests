@@ -1,0 +1,154 @@
+// Whole simulated sessions, compared with what the display really showed.
+import random
+import ./display { Mishaps }
+import ./ledger { Ledger }
+import ./plan { Plan, PlannedTrial }
+import ./sensor { Conditions, Sensor }
+import ./code
+
+const rate = 1000
+const timing = Timebase { rate, refresh: 59.94 }
+const rest = 24
+const usual = Conditions { flicker: 30, flicker_hz: 203, fade: 60, noise: 100 }
+
+fn first_sample(frame: Int) -> Int { (frame * rate * 100).ceil_div(5994) }
+
+fn record(plan: Plan, mishaps: Mishaps, conditions: Conditions) -> List<u8> {
+  var light_sensor = Sensor.new(timing, conditions), recording = List<u8>()
+  display.show_session(plan, mishaps, rest, is_light => {
+    light_sensor.record_frame(is_light, edit recording)
+  })
+
+  recording
+}
+
+data Found { number: Int, onset: Int, frames: Int, is_good: Bool }
+
+// The decoder is told 60 Hz, which is a little off, as it would be in a lab.
+fn pictures_in(recording: [u8], plan: Plan) -> List<Found> {
+  var stream = Decoder.new(Timebase { rate, refresh: 60 }, 200), sightings = List<Sighting>()
+  stream.feed(recording, sighting => sightings.push(sighting))
+  if stream.finish() is some(sighting) { sightings.push(sighting) }
+
+  var judged = Ledger.new(plan), found = List<Found>()
+  for sighting in sightings {
+    :picture(seen) = sighting else continue
+    is_good = judged.judge(seen).is_good()
+    found.push(Found { number: seen.number, onset: seen.onset, frames: seen.frames, is_good })
+  }
+
+  found
+}
+
+// `catch_up` drops a frame and skips the next, so the count of frames still matches.
+type Mishap = nothing | drop | skip | catch_up | smudge
+type Session = List<Mishap> where it.size <= 8
+
+test "the decoder finds what the display showed" (session: Session, seed: u32) {
+  var rng = random.new(seed)
+  numbers = rng.sample(List.filled_by(4096, number => number), session.size)
+  var trials = List<PlannedTrial>(), mishaps = Mishaps {}, expected = List<Found>(), frame = rest
+  for index, mishap in session {
+    number = numbers[index]
+    planned = rng.between(if mishap is :skip | :catch_up { 4 } else { 1 }, 30)
+    trials.push(PlannedTrial { trial: number, frames: planned, picture: "" })
+    var frames = planned
+    match mishap {
+      :nothing => {}
+      :drop => {
+        mishaps.drops.push((number, rng.below(planned)))
+        frames += 1
+      }
+      :skip => {
+        mishaps.skips.push((number, rng.between(1, planned - 2)))
+        frames -= 1
+      }
+      :catch_up => {
+        late = rng.between(1, planned - 3)
+        mishaps.drops.push((number, late))
+        mishaps.skips.push((number, late + 1))
+      }
+      :smudge => mishaps.smudges.push(number)
+    }
+
+    frame += code.marker_frames(number).size
+    if mishap is not :smudge {
+      is_good = mishap is :nothing
+      expected.push(Found { number, onset: first_sample(frame), frames, is_good })
+    }
+
+    frame += frames + rest
+  }
+
+  plan = Plan.new(trials)
+  expect pictures_in(record(plan, mishaps, Conditions { ..usual, seed }), plan) == expected
+}
+
+fn three_trials() -> Plan {
+  Plan.new([1, 2, 3].map(trial => PlannedTrial { trial, frames: 15, picture: "" }))
+}
+
+// Trial 2's marker begins in this frame, and its picture is over 53 frames later.
+const second_trial = 24 + 42 + 15 + 24
+
+type Damage = loose | saturated | static
+
+test "damage to one trial's samples leaves the others as they were" (damage: Damage, seed: u32) {
+  plan = three_trials()
+  var recording = record(plan, Mishaps {}, usual), rng = random.new(seed)
+  clean = pictures_in(recording, plan)
+  from = rng.between(first_sample(second_trial), first_sample(second_trial + 53))
+  for at in from..rng.between(from, first_sample(second_trial + 53)) {
+    recording.store_le16(2 * at, match damage {
+      :loose => 1000
+      :saturated => 32_767
+      :static => u16(rng.below(32_768))
+    })
+  }
+
+  expect clean.size == 3 and clean.all(found => found.is_good)
+  expect pictures_in(recording, plan).filter(found => found.number != 2) == [clean[0], clean[2]]
+}
+
+test "a freeze of any length faults its trial and no other" {
+  plan = three_trials()
+  drops = List.filled(each(2, 18, 19, 20, 100), (code.TrialNumber(2), Size(each(4, 5))))
+  found = pictures_in(record(plan, Mishaps { drops }, usual), plan)
+  expect found.map(seen => (seen.number, seen.is_good)) == [(1, true), (2, false), (3, true)]
+}
+
+test "a lamp that's switched on during a trial spares the next" {
+  plan = three_trials()
+  var recording = record(plan, Mishaps {}, usual)
+  clean = pictures_in(recording, plan)
+  for at in first_sample(second_trial + each(0..53))..recording.size / 2 {
+    recording.store_le16(2 * at, recording.load_le16(2 * at) + 11_000)
+  }
+
+  expect pictures_in(recording, plan).last() == clean[2]
+}
+
+test "with a backlight that goes fully dark, an onset is late by less than one flicker" {
+  plan = three_trials()
+  flicker_hz = u16(each(163, 203, 241))
+  clean = pictures_in(record(plan, Mishaps {}, usual), plan)
+  found = pictures_in(record(plan, Mishaps {}, Conditions { flicker: 100, flicker_hz }), plan)
+  expect found.size == 3
+  for index, seen in found {
+    expect seen.is_good and 0 <= (seen.onset - clean[index].onset) * flicker_hz < rate
+  }
+}
+
+test "with slow pixels, an onset is where they're halfway" {
+  plan = three_trials()
+  clean = pictures_in(record(plan, Mishaps {}, usual), plan)
+
+  // They're halfway after 2.8 ms, which the third sample is the first to show.
+  found = pictures_in(record(plan, Mishaps {}, Conditions { response: 4ms }), plan)
+  expect found == clean.map(seen => Found { ..seen, onset: seen.onset + 2 })
+}
+
+test "random bytes hold no trial" (seed: u32) {
+  var rng = random.new(seed)
+  expect pictures_in(rng.bytes(20_000), three_trials()) == []
+}
