@@ -23,6 +23,19 @@ printf 'trial,frames,picture\n1,30,face\n2,45,toy\n3,30,house\n' > plan.csv
 expect_exit 0 "$PROGRAM" pattern plan.csv
 expect_text out '1,#####.'
 
+"$PROGRAM" simulate plan.csv --rate 6000 > clean.raw
+expect_exit 0 "$PROGRAM" decode plan.csv clean.raw --rate 6000
+expect_text out '1,face,good,10200,13200,1.700000,0.500000,30,30,0,0,'
+
+"$PROGRAM" simulate plan.csv --rate 6000 --smudge 1 --drop 2=10 > faulty.raw
+expect_exit 1 "$PROGRAM" decode plan.csv faulty.raw --rate 6000
+expect_text err '1 good, 1 faulty, 1 unreadable, 1 missing'
+
+# A pipe that splits samples in two gives the same report.
+mv out expected
+dd if=faulty.raw bs=333 2> /dev/null | expect_exit 1 "$PROGRAM" decode plan.csv - --rate 6000
+diff expected out
+
 expect_exit 2 "$PROGRAM" pattern missing
 expect_text err 'no such file or folder'
 
