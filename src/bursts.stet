@@ -37,6 +37,8 @@ pub fn BurstReader.new(timebase: Timebase) -> BurstReader { BurstReader { timeba
 
 // Takes the next event, and returns the sighting that it completes.
 pub fn BurstReader.push(edit self, event: Event) -> Sighting? {
+  claim if event is :silence { self == BurstReader.new(old @timebase) }
+
   match event {
     :rise(at) => @add_edge(at, true)
     :fall(at) => @add_edge(at, false)

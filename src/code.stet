@@ -45,11 +45,40 @@ fn check_of(number: u32) -> u32 {
   crc
 }
 
-fn word_of(number: u32) -> u32 { (number <<% check_bits) | check_of(number) }
+fn word_of(number: u32) -> u32 {
+  claim if number < 1 << number_bits { result < 1 << word_bits and result >> check_bits == number }
+
+  (number <<% check_bits) | check_of(number)
+}
 
 fn passes_check(word: u32) -> Bool { word == word_of(word >> check_bits) }
 
+// Changing one, two or three bits of a word that passes the check never gives another that does.
+pub proof fn check_catches_three_bits(word: u32, wrong: u32) {
+  require word < 1 << word_bits, wrong < 1 << word_bits
+  require passes_check(word), 1 <= wrong.count_ones() <= 3
+
+  claim not passes_check(word ^ wrong) by bits
+}
+
+// The length of the run at this place in a marker, where the highest bit comes first.
+spec fn bit_frames(word: u32, at: Int) -> Int {
+  if 1 <= at <= 20 and (word >> (20 - at)) & 1 == 1 { 3 } else { 1 }
+}
+
+// Whether the runs have this word's bits, with at most one dropped frame in each.
+spec fn has_bits(runs: Marker, word: u32) -> Bool {
+  every at in 1..21 { bit_frames(word, at) <= runs[at] <= bit_frames(word, at) + 1 }
+}
+
+// Whether the runs are a lead-in, this number, its check and a pause.
+pub spec fn spells(runs: Marker, number: TrialNumber) -> Bool {
+  runs[0] >= 5 and has_bits(runs, word_of(u32(number))) and runs[21] >= 5
+}
+
 pub fn marker_of(number: TrialNumber) -> Marker {
+  claim spells(result, number)
+
   word = word_of(u32(number))
   var runs = [u8(fence_frames); marker_runs]
   for bit in 0..word_bits {
@@ -59,14 +88,46 @@ pub fn marker_of(number: TrialNumber) -> Marker {
   runs
 }
 
-// Returns the number that these runs spell, or none if they aren't a marker that passes its check.
-pub fn read_marker(runs: Marker) -> TrialNumber? {
-  if runs[0] < fence_frames or runs[marker_runs - 1] < fence_frames { return none }
+// Returns none if a run is too short or too long for a bit.
+fn read_bits(runs: Marker) -> u32? {
+  claim if result is some(word) { word < 1 << word_bits and has_bits(runs, word) }
+  claim if result is none {
+    every word: u32 { not has_bits(runs, word) }
+  }
 
   var word: u32 = 0
   for at in 1..=word_bits {
     if runs[at] < zero_frames or runs[at] >= fence_frames { return none }
     word = (word <<% 1) | if runs[at] >= one_frames { 1 } else { 0 }
+  }
+
+  word
+}
+
+proof fn bits_are_unambiguous(runs: Marker, word: u32, other: u32) {
+  claim if word < 1 << word_bits
+      and other < 1 << word_bits
+      and has_bits(runs, word)
+      and has_bits(runs, other) {
+    word == other
+  } by bits
+}
+
+// Returns the number that these runs spell, or none if they aren't a marker that passes its check.
+pub fn read_marker(runs: Marker) -> TrialNumber? {
+  claim if result is some(number) { spells(runs, number) }
+  claim every number: TrialNumber {
+    if spells(runs, number) { result == number }
+  }
+
+  if runs[0] < fence_frames or runs[marker_runs - 1] < fence_frames { return none }
+  word = try read_bits(runs)
+  prove every number: TrialNumber {
+    if spells(runs, number) {
+      word == word_of(u32(number)) and word >> check_bits == number
+    }
+  } by {
+    bits_are_unambiguous(runs, word, word_of(u32(number)))
   }
 
   if passes_check(word) { TrialNumber.of(Int(word >> check_bits)) } else { none }

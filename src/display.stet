@@ -32,7 +32,7 @@ fn show_trial<E>(planned: PlannedTrial, mishaps: Mishaps, show: fn(Bool) fails E
   }
 
   for frame in 0..planned.frames {
-    if mishaps.skips.has((planned.trial, frame)) { continue }
+    if mishaps.skips.has((planned.trial, Size(frame))) { continue }
     drops = mishaps.drops.count(drop => drop == (planned.trial, frame))
     for _ in 0..=drops { show(code.is_light_in_picture(frame, planned.frames)) }
   }

@@ -1,5 +1,6 @@
 // Compares what was seen with the plan. A trial is looked up by the number that it blinked, and
 // never by how many came before it.
+import ./code
 import ./plan { Plan, PlannedTrial }
 import ./showing { Showing }
 
@@ -17,11 +18,25 @@ pub data Verdict { planned: PlannedTrial?, faults: List<Fault> }
 
 pub fn Verdict.is_good(self) -> Bool { @faults.is_empty() }
 
+// Whether the marker was that of a planned trial, whose picture then stayed for just its frames,
+// with none dropped, and was seen to end.
+pub spec fn is_as_planned(seen: Showing, plan: Plan) -> Bool {
+  code.spells(seen.marker, seen.number)
+    and seen.ending is :at(_)
+    and not seen.has_glitch
+    and any planned in plan.trials {
+      planned.trial == seen.number
+        and planned.frames == seen.frames
+        and seen.dropped(planned.frames) == 0
+    }
+}
+
 pub type Ledger {
   pub readonly plan: Plan,
   is_seen: List<Bool>,  // By position in the plan.
   previous: Size = 0,   // The position of the latest trial that wasn't a repeat.
 }
+  claim @is_seen.size == @plan.trials.size
 
 pub fn Ledger.new(take plan: Plan) -> Ledger {
   is_seen = List.filled(plan.trials.size, false)
@@ -29,6 +44,26 @@ pub fn Ledger.new(take plan: Plan) -> Ledger {
 }
 
 pub fn Ledger.judge(edit self, seen: Showing) -> Verdict {
+  claim if result.is_good() { is_as_planned(seen, @plan) }
+
+  // A trial is compared with the plan's row for its own number, whatever was seen before it.
+  claim every planned in @plan.trials {
+    (result.planned == planned) == (planned.trial == seen.number)
+  }
+
+  // A faultless trial is good, if it's in order and not a repeat.
+  claim every at, planned in @plan.trials {
+    if planned.trial == seen.number and at >= old @previous and not (old @is_seen)[at] {
+      result.is_good() == is_as_planned(seen, @plan)
+    }
+  }
+
+  // Only this trial is taken off the missing list.
+  claim @plan.trials == old @plan.trials
+  claim every at, planned in @plan.trials {
+    @is_seen[at] == ((old @is_seen)[at] or planned.trial == seen.number)
+  }
+
   var faults = List<Fault>(), planned: PlannedTrial? = none
   if @plan.position_of(seen.number) is some(position) {
     trial = @plan.trials[position]
@@ -58,6 +93,8 @@ pub fn Ledger.judge(edit self, seen: Showing) -> Verdict {
 
 // Returns the planned trials that haven't been seen.
 pub fn Ledger.missing(self) -> List<PlannedTrial> {
+  claim every at, planned in @plan.trials { result.has(planned) == not @is_seen[at] }
+
   var unseen = List<PlannedTrial>()
   for position, planned in @plan.trials {
     if not @is_seen[position] { unseen.push(planned) }

@@ -7,6 +7,8 @@ pub data PlannedTrial { trial: TrialNumber, frames: PictureFrames, picture: Text
 PlannedTrial is csv.Csv
 
 pub type Plan { pub readonly trials: List<PlannedTrial>, positions: Map<TrialNumber, Size> }
+  claim every number, at in @positions { at < @trials.size and @trials[at].trial == number }
+  claim every at, planned in @trials { @positions.get(planned.trial) == at }
 
 pub type DuplicateTrial { number: TrialNumber }
 

@@ -48,6 +48,30 @@ fn picture_row(seen: Showing, verdict: Verdict, timebase: Timebase) -> Row {
   }
 }
 
+fn sighting_row(sighting: Sighting, edit judged: Ledger, timebase: Timebase) -> Row {
+  claim if result.status is :good {
+    sighting is :picture(seen) and ledger.is_as_planned(seen, judged.plan)
+  }
+
+  // A row has the number that was blinked, or none at all.
+  claim match sighting {
+    :picture(seen) => result.trial == seen.number
+      and result.onset_sample == seen.onset
+      and result.frames == seen.frames
+    :unreadable(_, _) => result.trial is none
+  }
+
+  match sighting {
+    :picture(seen) => picture_row(seen, judged.judge(seen), timebase)
+    :unreadable(from, to) => Row {
+      status: :unreadable,
+      onset_sample: from,
+      end_sample: to,
+      onset_s: timebase.seconds_text(from),
+    }
+  }
+}
+
 pub type Report { timebase: Timebase, ledger: Ledger, writer: csv.Writer, counts: [Size; 4] }
 
 pub fn Report.new(take plan: Plan, timebase: Timebase) -> Report {
@@ -62,15 +86,7 @@ fn Report.write(edit self, row: Row) {
 }
 
 pub fn Report.add(edit self, sighting: Sighting) {
-  @write(match sighting {
-    :picture(seen) => picture_row(seen, @ledger.judge(seen), @timebase)
-    :unreadable(from, to) => Row {
-      status: :unreadable,
-      onset_sample: from,
-      end_sample: to,
-      onset_s: @timebase.seconds_text(from),
-    }
-  })
+  @write(sighting_row(sighting, edit @ledger, @timebase))
 }
 
 pub fn Report.add_missing(edit self) {

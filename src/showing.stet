@@ -17,6 +17,7 @@ pub type Showing {
   first_run: u8? = none,
   held_later: Size = 0,  // The frames by which the other runs were too long.
 }
+  claim code.spells(@marker, @number)
 
 pub fn Showing.begin(marker: Marker, onset: Size) -> Showing? {
   Showing { marker, number: try code.read_marker(marker), onset }
