@@ -18,3 +18,23 @@ SPEC.md is a short brief, so these were decided here. The owner may want them ot
 4. If a frame of a picture was dropped, I'm told.
 5. No planned trial vanishes from the report. It's listed as seen or as missing.
 6. A longer recording takes no more memory, and the way that it arrives doesn't change the report.
+
+## Other rules that a user would notice
+- An onset is the first sample past halfway from dark to light. With slow pixels, that's after they
+  begin to change, and flicker then moves it by some of their rise time.
+- If the backlight dims by more than about half as it flickers, a picture that appears in a dip can
+  be timed from the next pulse, so up to one flicker late.
+- A frame needs at least 8 samples. Deep flicker has to be well over twice the refresh rate, and well
+  under the sample rate, or markers become unreadable.
+- A trial ends when the patch hasn't changed for 20 frames. So a freeze that long on a dark frame
+  reads as a picture that ended early (`wrong_frames`), and the rest of it as `unreadable`.
+- Two dropped frames in one bit of a marker, or a skipped one, can make it unreadable. Its trial is
+  then `missing`, since a number is never guessed from the plan.
+- A frame that's dropped and then made up for by a skip adds 2 to `dropped`, and a skip alone can add
+  1. If a picture's first or last frame is skipped, its onset or end can be a frame off, and the trial
+  is faulted.
+- The exception to rule 4: a picture with an even count begins with two light frames, so showing one
+  of those twice in place of the other can't be seen. Its onset and duration are still right.
+- Seconds come from sample positions and `--rate`, and never from `--refresh`.
+- A WAV file is refused, as its header would move every onset. A recording that ends with half a
+  sample gets its full report, and then exits with 2.
