@@ -10,6 +10,9 @@ SPEC.md is a short brief, so these were decided here. The owner may want them ot
 - **A matching frame count isn't enough to be good.** A display that drops a frame and skips another
   to catch up keeps the count, and is still a fault. So is a trial that's repeated or out of order.
 - **A recording is raw 16-bit samples of one channel.** SPEC.md names no format.
+- **Between trials, only `--min-step` tells noise from a blink.** The thresholds start again after
+  each trial, so that a glint can't hide the dim trials that follow it. So noise above `--min-step`
+  can make any rest `unreadable`, add to `dropped_before` or cost a marker, until that's raised.
 
 ## Rules that must always hold
 1. A trial is marked good only if its number passes the check and its frame count matches the plan.

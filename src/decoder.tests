@@ -6,14 +6,19 @@ import ./plan { Plan, PlannedTrial }
 import ./sensor { Conditions, Sensor }
 import ./code
 
-const rate = 1000
-const timing = Timebase { rate, refresh: 59.94 }
+const usual_rate = 1000
 const rest = 24
 const usual = Conditions { flicker: 30, flicker_hz: 203, fade: 60, noise: 100 }
 
-fn first_sample(frame: Int) -> Int { (frame * rate * 100).ceil_div(5994) }
+fn first_sample(frame: Int, rate: Int = usual_rate) -> Int { (frame * rate * 100).ceil_div(5994) }
 
-fn record(plan: Plan, mishaps: Mishaps, conditions: Conditions) -> List<u8> {
+fn record(
+  plan: Plan,
+  mishaps: Mishaps,
+  conditions: Conditions,
+  rate: Int = usual_rate,
+) -> List<u8> {
+  timing = Timebase { rate, refresh: 59.94 }
   var light_sensor = Sensor.new(timing, conditions), recording = List<u8>()
   display.show_session(plan, mishaps, rest, is_light => {
     light_sensor.record_frame(is_light, edit recording)
@@ -25,7 +30,7 @@ fn record(plan: Plan, mishaps: Mishaps, conditions: Conditions) -> List<u8> {
 data Found { number: Int, onset: Int, frames: Int, is_good: Bool }
 
 // The decoder is told 60 Hz, which is a little off, as it would be in a lab.
-fn pictures_in(recording: [u8], plan: Plan) -> List<Found> {
+fn pictures_in(recording: [u8], plan: Plan, rate: Int = usual_rate) -> List<Found> {
   var stream = Decoder.new(Timebase { rate, refresh: 60 }, 200), sightings = List<Sighting>()
   stream.feed(recording, sighting => sightings.push(sighting))
   if stream.finish() is some(sighting) { sightings.push(sighting) }
@@ -91,14 +96,22 @@ fn three_trials() -> Plan {
 // Trial 2's marker begins in this frame, and its picture is over 53 frames later.
 const second_trial = 24 + 42 + 15 + 24
 
+// Blocks of one sample, the widest filter, and blocks of several samples.
+const rates = [480, 1000, 1380, 3000]
+
+// The dimmest fades to about twice the smallest step.
+const swings: [u16; 3] = [19_200, 3000, 700]
+
 type Damage = loose | saturated | static
 
 test "damage to one trial's samples leaves the others as they were" (damage: Damage, seed: u32) {
-  plan = three_trials()
-  var recording = record(plan, Mishaps {}, usual), rng = random.new(seed)
-  clean = pictures_in(recording, plan)
-  from = rng.between(first_sample(second_trial), first_sample(second_trial + 53))
-  for at in from..rng.between(from, first_sample(second_trial + 53)) {
+  var rng = random.new(seed)
+  (plan, rate, swing) = (three_trials(), rates[rng.below(rates.size)], each(swings))
+  var recording = record(plan, Mishaps {}, Conditions { ..usual, swing }, rate)
+  clean = pictures_in(recording, plan, rate)
+  end = first_sample(second_trial + 53, rate)
+  from = rng.between(first_sample(second_trial, rate), end)
+  for at in from..rng.between(from, end) {
     recording.store_le16(2 * at, match damage {
       :loose => 1000
       :saturated => 32_767
@@ -107,7 +120,19 @@ test "damage to one trial's samples leaves the others as they were" (damage: Dam
   }
 
   expect clean.size == 3 and clean.all(found => found.is_good)
-  expect pictures_in(recording, plan).filter(found => found.number != 2) == [clean[0], clean[2]]
+  expect pictures_in(recording, plan, rate).filter(found => found.number != 2)
+    == [clean[0], clean[2]]
+}
+
+test "a glint in a dim marker costs only that trial" {
+  (plan, rate) = (three_trials(), each(rates))
+  var recording = record(plan, Mishaps {}, Conditions { swing: 300 }, rate)
+  for at in first_sample(second_trial + 28, rate)..first_sample(second_trial + 30, rate) {
+    recording.store_le16(2 * at, 32_767)
+  }
+
+  found = pictures_in(recording, plan, rate)
+  expect found.map(seen => (seen.number, seen.is_good)) == [(1, true), (3, true)]
 }
 
 test "a freeze of any length faults its trial and no other" {
@@ -117,15 +142,21 @@ test "a freeze of any length faults its trial and no other" {
   expect found.map(seen => (seen.number, seen.is_good)) == [(1, true), (2, false), (3, true)]
 }
 
-test "a lamp that's switched on during a trial spares the next" {
-  plan = three_trials()
-  var recording = record(plan, Mishaps {}, usual)
-  clean = pictures_in(recording, plan)
-  for at in first_sample(second_trial + each(0..53))..recording.size / 2 {
-    recording.store_le16(2 * at, recording.load_le16(2 * at) + 11_000)
-  }
+test "a lamp that's switched on or off during a trial spares the next" {
+  set_time_limit(120s)
+  (plan, rate, lamp) = (three_trials(), each(rates), each(11_000, -11_000))
+  steady = record(plan, Mishaps {}, Conditions { ..usual, swing: each(swings) }, rate)
+  clean = pictures_in(steady, plan, rate)
 
-  expect pictures_in(recording, plan).last() == clean[2]
+  // A lamp that goes off makes no blink, so that may happen in the rest too.
+  for frame in 0..if lamp > 0 { 53 } else { 53 + rest } {
+    var recording = copy steady
+    for at in first_sample(second_trial + frame, rate)..recording.size / 2 {
+      recording.store_le16(2 * at, u16.wrap(Int(recording.load_le16(2 * at)) + lamp))
+    }
+
+    expect pictures_in(recording, plan, rate).last() == clean[2]
+  }
 }
 
 test "with a backlight that goes fully dark, an onset is late by less than one flicker" {
@@ -135,7 +166,7 @@ test "with a backlight that goes fully dark, an onset is late by less than one f
   found = pictures_in(record(plan, Mishaps {}, Conditions { flicker: 100, flicker_hz }), plan)
   expect found.size == 3
   for index, seen in found {
-    expect seen.is_good and 0 <= (seen.onset - clean[index].onset) * flicker_hz < rate
+    expect seen.is_good and 0 <= (seen.onset - clean[index].onset) * flicker_hz < usual_rate
   }
 }
 

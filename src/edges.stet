@@ -94,7 +94,8 @@ pub simd fn EdgeFinder.feed(edit self, bytes: [u8], edit events: List<Event>) {
     } else if @slicer.push(level) is some(threshold) {
       events.push(@locate_edge(threshold))
     } else if not @slicer.is_resting and @filtered - @last_edge >= @silence_samples {
-      @slicer.rest()
+      // Light that stays on is the room's and not the patch's, so it becomes the new dark.
+      @slicer = Slicer.new(@min_step, level)
       events.push(:silence)
     }
   }

@@ -45,6 +45,21 @@ test "a recording that starts in the light has no edge there" {
   expect events_of(lab, bytes_of(samples)) == [:rise(600)]
 }
 
+// Each run is a reading and the number of samples that have it.
+fn events_of_runs(runs: [(Int, Int)]) -> List<Event> {
+  events_of(lab, bytes_of(runs.flat_map(((reading, samples)) => List.filled(samples, reading))))
+}
+
+test "after a silence, a dim blink is seen however bright the last one was" {
+  expect events_of_runs([(0, 300), (32_767, 300), (0, 2100), (300, 300), (0, 300)])
+    == [:rise(300), :fall(600), :silence, :rise(2700), :fall(3000)]
+}
+
+test "light that stays on becomes the new dark" {
+  expect events_of_runs([(0, 300), (5000, 2100), (9000, 300), (5000, 300)])
+    == [:rise(300), :silence, :rise(2400), :fall(2700)]
+}
+
 test "any bytes give the same events however they arrive, and few of them are kept" (seed: u32) {
   var rng = random.new(seed)
   bytes = rng.bytes(6000)

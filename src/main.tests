@@ -119,6 +119,15 @@ test "an unreadable marker leaves the later trials as they were" with scenarios 
   })
 }
 
+test "noise between trials is reported, until --min-step is above it" with scenarios {
+  with_tool(() => {
+    recording = simulated("--noise 1000")
+    expect decoded(recording).exit_code == 1 and decoded(recording).stdout.contains("unreadable")
+    expect run_command("decode plan.csv - --rate 1200 --min-step 2000", input: recording)
+      == decoded(simulated(""))
+  })
+}
+
 test "a recording that stops early still gets its report" with scenarios {
   with_tool(() => {
     recording = simulated("")

@@ -6,6 +6,7 @@ pub type Percent = Int where 0 <= it <= 100
 
 // What stands between the patch and a clean recording. The defaults leave it clean.
 pub data Conditions {
+  swing: u16 = 19_200,   // How much more the light patch reads than the dark one.
   flicker: Percent = 0,  // How far the backlight dims, for half of each of its cycles.
   flicker_hz: u16 = 240,
   fade: Percent = 0,        // How far the screen dims at the bottom of a slow fade.
@@ -16,8 +17,11 @@ pub data Conditions {
 
 // Readings, in the sensor's counts.
 const room_light = 1000.0
-const dark_patch = 800.0
-const light_patch = 20_000.0
+
+// The screen's contrast is 25 to 1.
+fn Conditions.patch_reading(self, is_light: Bool) -> F64 {
+  F64(@swing) / 24.0 + if is_light { F64(@swing) } else { 0.0 }
+}
 
 const fade_seconds = 20
 
@@ -27,12 +31,13 @@ pub type Sensor {
   rng: random.Rng,
   frames: Size = 0,
   pub readonly samples: Size = 0,
-  pixels: F64 = dark_patch,
+  pixels: F64,
   flicker_phase: Int = 0,  // A whole cycle is the sample rate.
 }
 
 pub fn Sensor.new(timebase: Timebase, conditions: Conditions) -> Sensor {
-  Sensor { timebase, conditions, rng: random.new(conditions.seed) }
+  pixels = conditions.patch_reading(false)
+  Sensor { timebase, conditions, rng: random.new(conditions.seed), pixels }
 }
 
 // Returns the share of the light that's left by the fade, which goes down and up again.
@@ -51,7 +56,7 @@ fn Sensor.pixel_lag(self) -> F64 {
 
 // Appends the samples of the next frame, as signed 16-bit little-endian numbers.
 pub fn Sensor.record_frame(edit self, is_light: Bool, edit recording: List<u8>) {
-  target = if is_light { light_patch } else { dark_patch }
+  target = @conditions.patch_reading(is_light)
   (gain, lag, rate) = (@fade_gain(), @pixel_lag(), @timebase.rate)
   dimmed = 1.0 - F64(@conditions.flicker) / 100.0
   flicker_step = Int(@conditions.flicker_hz) % rate

@@ -11,6 +11,10 @@ test "a clean sensor steps at the frame's first sample" {
   expect readings(Conditions {}, [false, true]) == List.filled(10, 1800) + List.filled(10, 21_000)
 }
 
+test "a dim screen is dimmer in the dark too" {
+  expect readings(Conditions { swing: 480 }, [false, true])[9..11] == [1020, 1500]
+}
+
 test "flicker dims the screen for half of each cycle, and not the room" {
   expect readings(Conditions { flicker: 50, flicker_hz: 150 }, [true])[..5]
     == [21_000, 21_000, 11_000, 11_000, 21_000]

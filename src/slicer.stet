@@ -3,10 +3,12 @@
 // It lies halfway between the brightest level of the latest light run and the darkest of the latest
 // dark one, so it follows a fade from blink to blink. Just after a crossing, the new run's extreme
 // is still near the old threshold, so the level has to go well back to cross again.
+//
+// A slicer serves for one burst of blinks. If it were kept for the next, a glint would leave its
+// threshold above a dim patch, and hide the trials that follow.
 
-// Each is the log of a time constant in blocks. They come to about 5 frames and 85 frames.
+// The log of a time constant in blocks, which comes to about 5 frames.
 const follow_shift = 6
-const forget_shift = 10
 
 pub type Slicer {
   min_step: Int,
@@ -23,9 +25,16 @@ pub fn Slicer.new(min_step: Int, level: Int) -> Slicer {
 
 // Takes the next level. If the patch has changed, returns the threshold that was crossed.
 pub inline fn Slicer.push(edit self, level: Int) -> Int? {
+  // No earlier light, however bright, can hide the first blink of a burst.
+  claim if old @is_resting and not old @is_light {
+    (result is not none) == (level > old @extreme + @min_step)
+      and (result is not none or @extreme <= level)
+  }
+
   toward_other = if @is_light { -1 } else { 1 }
   moved = (level - @extreme) * toward_other
-  step = max(@min_step, ((@previous_extreme - @extreme) * toward_other) >> 1)
+  swing = if @is_resting { 0 } else { (@previous_extreme - @extreme) * toward_other }
+  step = max(@min_step, swing >> 1)
   if moved > step {
     threshold = @extreme + step * toward_other
     (@previous_extreme, @extreme) = (@extreme, level)
@@ -34,18 +43,5 @@ pub inline fn Slicer.push(edit self, level: Int) -> Int? {
   }
 
   @extreme += if moved < 0 { level - @extreme } else { (level - @extreme) >> follow_shift }
-
-  // The screen may fade a long way between trials, so the last blink's height is slowly forgotten.
-  if @is_resting {
-    @previous_extreme += (@extreme - @previous_extreme) >> forget_shift
-  }
-
   none
-}
-
-// Call this when the blinking has stopped. Light that stays on is the room's and not the patch's,
-// so it becomes the new dark.
-pub fn Slicer.rest(edit self) {
-  @previous_extreme = if @is_light { @extreme } else { (@extreme + @previous_extreme) / 2 }
-  (@is_light, @is_resting) = (false, true)
 }

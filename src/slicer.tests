@@ -29,17 +29,7 @@ test "a slow change of the room's light isn't a blink" {
   expect slicer.crossings(List.filled_by(10_000, at => 10 * min(at, 10_000 - at))) == []
 }
 
-test "after a bright trial, a dim blink is ignored at first and seen after a long rest" {
-  var slicer = Slicer.new(1000, 0)
-  expect slicer.crossings([1_000_000, 0]).size == 2
-  slicer.rest()
-  expect slicer.crossings([20_000, 0]) == []
-  expect slicer.crossings(List.filled(4000, 0) + [20_000, 0]).size == 2
-}
-
-test "light that stays on becomes the new dark" {
-  var slicer = Slicer.new(100, 0)
-  expect slicer.crossings([5000]) == [100]
-  slicer.rest()
-  expect slicer.crossings([5000, 9000, 5000]) == [5100, 7000]
+test "a dim blink is seen just after a lamp has gone off" {
+  var slicer = Slicer.new(1000, 1_000_000)
+  expect slicer.crossings([0, 20_000, 0]) == [1000, 10_000]
 }
