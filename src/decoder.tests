@@ -179,6 +179,22 @@ test "with slow pixels, an onset is where they're halfway" {
   expect found == clean.map(seen => Found { ..seen, onset: seen.onset + 2 })
 }
 
+// A marker's last blink is short for an even check, and slow pixels don't quite finish it. That
+// lowers the halfway point, by less than a tenth of their time constant.
+test "with slow pixels, an onset is halfway at any rate and brightness" {
+  (plan, rate, response) = (three_trials(), each(480, 1380, 3000, 12_000), each(1ms, 2ms, 4ms))
+  clean = pictures_in(record(plan, Mishaps {}, Conditions {}, rate), plan, rate)
+  conditions = Conditions { response, swing: u16(each(19_200, 700, 300)) }
+  found = pictures_in(record(plan, Mishaps {}, conditions, rate), plan, rate)
+  time_constant = response.float_seconds() * F64(rate)
+  expect found.size == 3
+  for index, seen in found {
+    delay = F64(seen.onset - clean[index].onset)
+    expect seen.is_good
+    expect (0.59 * time_constant).floor() <= delay <= (0.72 * time_constant).floor()
+  }
+}
+
 test "random bytes hold no trial" (seed: u32) {
   var rng = random.new(seed)
   expect pictures_in(rng.bytes(20_000), three_trials()) == []

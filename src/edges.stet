@@ -15,7 +15,7 @@ pub type Event = rise(Size) | fall(Size) | silence
 
 pub type EdgeFinder {
   filter: Filter,
-  min_step: Int,
+  min_step: Size,
   silence_samples: Int,
   slicer: Slicer,
   filtered: Size = 0,  // How many samples have been through the filter.

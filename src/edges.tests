@@ -23,7 +23,7 @@ test "clean edges are found at their exact samples, at any rate and levels" (see
   timebase = Timebase { rate: each(480, 1000, 1380, 2048, 10_000), refresh: 60 }
   var rng = random.new(seed)
   dark = rng.between(-32_768, 32_000)
-  light = rng.between(dark + 400, 32_767)
+  light = rng.between(dark + 250, each(dark + 400, 32_767))
   frame = timebase.samples_in(1)
   var samples = List.filled(2 * frame + rng.below(frame), dark), expected = List<Event>()
   for run in 0..12 {

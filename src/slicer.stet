@@ -11,7 +11,7 @@
 const follow_shift = 6
 
 pub type Slicer {
-  min_step: Int,
+  min_step: Size,
   pub readonly is_light: Bool = false,
   pub readonly is_resting: Bool = true,
   extreme: Int,           // The darkest level of this run if it's dark, or else the brightest.
@@ -19,7 +19,7 @@ pub type Slicer {
 }
 
 // Starts at rest in the dark. A change of `min_step` or less is never taken for a blink.
-pub fn Slicer.new(min_step: Int, level: Int) -> Slicer {
+pub fn Slicer.new(min_step: Size, level: Int) -> Slicer {
   Slicer { min_step, extreme: level, previous_extreme: level }
 }
 
@@ -34,8 +34,9 @@ pub inline fn Slicer.push(edit self, level: Int) -> Int? {
   toward_other = if @is_light { -1 } else { 1 }
   moved = (level - @extreme) * toward_other
   swing = if @is_resting { 0 } else { (@previous_extreme - @extreme) * toward_other }
-  step = max(@min_step, swing >> 1)
-  if moved > step {
+  if moved > max(@min_step, swing >> 1) {
+    // A dim patch has to go past halfway to count as a blink, but it's still timed from there.
+    step = if swing > @min_step { swing >> 1 } else { @min_step }
     threshold = @extreme + step * toward_other
     (@previous_extreme, @extreme) = (@extreme, level)
     (@is_light, @is_resting) = (not @is_light, false)

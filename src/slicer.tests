@@ -13,6 +13,11 @@ test "the first threshold is the smallest step, and later ones are halfway" {
   expect slicer.crossings([0, 8000, 0, 6000, 2000, 6000]) == [100, 4000, 4000, 3000, 4000]
 }
 
+test "a dim blink has to pass the smallest step, and its threshold is still halfway" {
+  var slicer = Slicer.new(100, 0)
+  expect slicer.crossings([150, 0, 90, 0, 150]) == [100, 75, 75]
+}
+
 test "a level that wavers at the threshold crosses it once" {
   var slicer = Slicer.new(100, 0)
   expect slicer.crossings([8000, 0, 4100, 3900, 4100, 3900, 8000]).size == 3
