@@ -26,6 +26,8 @@ SPEC.md is a short brief, so these were decided here. The owner may want them ot
 - An onset is the first sample past halfway from dark to light. With slow pixels, that's after they
   begin to change, and flicker then moves it by some of their rise time. Light is as bright as the
   marker's last blink got, so pixels that need more than a frame are timed a little early.
+- A flash of other light that's large enough to be a blink, and is within half a frame of a picture's
+  onset, can be taken for that onset.
 - The patch should blink by at least 1.5 times `--min-step`, or markers can become unreadable.
 - If the backlight dims by more than about half as it flickers, a picture that appears in a dip can
   be timed from the next pulse, so up to one flicker late.

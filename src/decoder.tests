@@ -135,6 +135,34 @@ test "a glint in a dim marker costs only that trial" {
   expect found.map(seen => (seen.number, seen.is_good)) == [(1, true), (3, true)]
 }
 
+// At this rate, one sample is too little to pass for a blink by itself.
+test "a stray sample near an onset doesn't move it, however dim the patch" {
+  (plan, rate) = (Plan.new(three_trials().trials[..1]), 12_000)
+  steady = record(plan, Mishaps {}, Conditions { swing: u16(each(19_200, 3000, 1200)) }, rate)
+  clean = pictures_in(steady, plan, rate)
+  expect clean.size == 1 and clean[0].is_good
+  for distance in [-60, -20, -3, 3, 20, 60] {
+    var recording = copy steady
+    recording.store_le16(
+      2 * (clean[0].onset + distance),
+      if distance < 0 { 0x7fff } else { 0x8000 },
+    )
+    expect pictures_in(recording, plan, rate) == clean
+  }
+}
+
+test "a flash that's taken for a good picture's onset is within half a frame of it" {
+  (plan, rate) = (Plan.new(three_trials().trials[..1]), 1200)
+  steady = record(plan, Mishaps {}, Conditions { swing: each(swings) }, rate)
+  (onset, width) = (pictures_in(steady, plan, rate)[0].onset, each(1, 4, 12, 30))
+  for from in onset - 40..onset + 20 {
+    var recording = copy steady
+    for at in from..from + width { recording.store_le16(2 * at, 32_767) }
+    found = pictures_in(recording, plan, rate)
+    expect found.all(seen => not seen.is_good or (seen.onset - onset).abs() <= 10)
+  }
+}
+
 test "a freeze of any length faults its trial and no other" {
   plan = three_trials()
   drops = List.filled(each(2, 18, 19, 20, 100), (code.TrialNumber(2), Size(each(4, 5))))

@@ -13,6 +13,8 @@ pub type MinStep = Int where 1 <= it <= 65_535
 // blinks begins with a rise, alternates, and ends with `silence` once a run has been too long.
 pub type Event = rise(Size) | fall(Size) | silence
 
+const any_reach: u16 = 65_535
+
 pub type EdgeFinder {
   filter: Filter,
   min_step: Size,
@@ -20,6 +22,7 @@ pub type EdgeFinder {
   slicer: Slicer,
   filtered: Size = 0,  // How many samples have been through the filter.
   last_edge: Size = 0,
+  reach: u16 = any_reach,  // How far the samples around that edge were from its threshold.
 
   // The samples that an edge may yet be found in, and then the start of a block.
   kept: List<u8> = [],
@@ -44,8 +47,9 @@ spec fn is_clean_step(window: [u8], threshold: i16, is_rising: Bool, step: Int) 
 }
 
 // Returns where the samples step across the threshold: the split that puts the most weight on the
-// right side of it. A stray sample or a dip of the backlight is outweighed by its neighbors.
-fn locate_step(window: [u8], threshold: i16, is_rising: Bool) -> Size {
+// right side of it. A stray sample or a dip of the backlight is outweighed by its neighbors, since
+// none counts as further from the threshold than `reach`.
+inline fn locate_step(window: [u8], threshold: i16, is_rising: Bool, reach: u16?) -> Size {
   require window.size >= 2
   claim result < window.size / 2
   claim every step in 0..window.size / 2 {
@@ -64,18 +68,43 @@ fn locate_step(window: [u8], threshold: i16, is_rising: Bool) -> Size {
       }
     }
 
-    sum += toward_new * sample_at(window, index - 1) - offset
+    weight = toward_new * sample_at(window, index - 1) - offset
+    sum += if reach is some(most) {
+      weight.clamp(-2 * Int(most) - 1, 2 * Int(most) + 1)
+    } else {
+      weight
+    }
+
     if sum < lowest { (lowest, split) = (sum, index) }
   }
 
   split
 }
 
+// Returns how far the furthest sample is from the threshold.
+fn reach_of(window: [u8], threshold: i16) -> u16 {
+  var low = threshold, high = threshold
+  for index in 0..window.size / 2 {
+    (low, high) = (min(low, sample_at(window, index)), max(high, sample_at(window, index)))
+  }
+
+  u16(max(Int(high) - threshold, Int(threshold) - low))
+}
+
 fn EdgeFinder.locate_edge(edit self, threshold: Int) -> Event {
   from = max(@filtered - @filter.span(), @last_edge + 1)
   window = @kept[2 * (from - @kept_from)..2 * (@filtered - @kept_from)]
   reading = i16(threshold.floor_div(@filter.gain()))
-  @last_edge = from + locate_step(window, reading, @slicer.is_light)
+  limit = replace(edit @reach, reach_of(window, reading))
+
+  // Strays are rare, and the search is faster when it has no limit to apply.
+  @last_edge = from
+    + if @reach <= Int(limit) * 3 / 2 {
+      locate_step(window, reading, @slicer.is_light, none)
+    } else {
+      locate_step(window, reading, @slicer.is_light, limit)
+    }
+
   if @slicer.is_light { :rise(@last_edge) } else { :fall(@last_edge) }
 }
 
@@ -96,6 +125,7 @@ pub simd fn EdgeFinder.feed(edit self, bytes: [u8], edit events: List<Event>) {
     } else if not @slicer.is_resting and @filtered - @last_edge >= @silence_samples {
       // Light that stays on is the room's and not the patch's, so it becomes the new dark.
       @slicer = Slicer.new(@min_step, level)
+      @reach = any_reach
       events.push(:silence)
     }
   }
