@@ -23,11 +23,11 @@ pub fn Verdict.is_good(self) -> Bool { @faults.is_empty() }
 pub spec fn is_as_planned(seen: Showing, plan: Plan) -> Bool {
   code.spells(seen.marker, seen.number)
     and seen.ending is :at(_)
-    and not seen.has_glitch
+    and not seen.runs.has(0)
     and any planned in plan.trials {
       planned.trial == seen.number
-        and planned.frames == seen.frames
-        and seen.dropped(planned.frames) == 0
+        and planned.frames == seen.runs.sum()
+        and not seen.has_long_run(planned.frames)
     }
 }
 
@@ -49,6 +49,12 @@ pub fn Ledger.judge(edit self, seen: Showing) -> Verdict {
   // A trial is compared with the plan's row for its own number, whatever was seen before it.
   claim every planned in @plan.trials {
     (result.planned == planned) == (planned.trial == seen.number)
+  }
+
+  // A dropped frame or a wrong count is named, whatever else is wrong, and never without cause.
+  claim if result.planned is some(planned) {
+    result.faults.has(:dropped_frames) == seen.has_long_run(planned.frames)
+      and result.faults.has(:wrong_frames) == (seen.runs.sum() != planned.frames)
   }
 
   // A faultless trial is good, if it's in order and not a repeat.

@@ -53,6 +53,15 @@ fn sighting_row(sighting: Sighting, edit judged: Ledger, timebase: Timebase) -> 
     sighting is :picture(seen) and ledger.is_as_planned(seen, judged.plan)
   }
 
+  // A dropped frame makes its trial faulty, even if a skipped one makes up for it.
+  claim every planned in judged.plan.trials {
+    if sighting is :picture(seen)
+        and seen.number == planned.trial
+        and seen.has_long_run(planned.frames) {
+      result.status is :faulty and result.dropped is some(dropped) and dropped > 0
+    }
+  }
+
   // A row has the number that was blinked, or none at all.
   claim match sighting {
     :picture(seen) => result.trial == seen.number

@@ -16,14 +16,34 @@ pub type Showing {
   pub readonly has_glitch: Bool = false,  // A run was shorter than half a frame.
   first_run: u8? = none,
   held_later: Size = 0,  // The frames by which the other runs were too long.
+
+  // The frames in each of the picture's runs, which the counts above sum up.
+  pub readonly runs: ProofOnly<List<u8>> = proof_only([]),
 }
   claim code.spells(@marker, @number)
+  claim @frames == @runs.sum() and @has_glitch == @runs.has(0) and @first_run == @runs.first()
+  claim @held_later == held_after_first(@runs)
+
+spec fn held_after_first(runs: [u8]) -> Int {
+  if runs.is_empty() { 0 } else { runs[1..].sum(frames => max(frames - 1, 0)) }
+}
+
+// How many frames this run of a picture should have.
+pub spec fn due_frames(run: Int, planned: Int) -> Int {
+  if run == 0 and planned % 2 == 0 { 2 } else { 1 }
+}
+
+// Whether the patch ever stayed as it was when it should have changed.
+pub spec fn Showing.has_long_run(self, planned: Int) -> Bool {
+  any run, frames in @runs { frames > due_frames(run, planned) }
+}
 
 pub fn Showing.begin(marker: Marker, onset: Size) -> Showing? {
   Showing { marker, number: try code.read_marker(marker), onset }
 }
 
 pub fn Showing.add_run(edit self, frames: u8) {
+  @runs = proof_only(@runs + [frames])
   @frames += frames
   if frames == 0 { @has_glitch = true }
   if @first_run is none { @first_run = frames } else if frames > 1 { @held_later += frames - 1 }
@@ -31,6 +51,10 @@ pub fn Showing.add_run(edit self, frames: u8) {
 
 // Returns how often the patch should have changed and didn't, if this many frames were planned.
 pub fn Showing.dropped(self, planned: PictureFrames) -> Size {
+  claim result
+    == range_list(0, @runs.size).sum(run => max(@runs[run] - due_frames(run, planned), 0))
+  claim (result > 0) == @has_long_run(planned)
+
   first_run = @first_run else return 0
   @held_later + max(Int(first_run) - code.first_picture_run(planned), 0)
 }

@@ -23,8 +23,20 @@ pub fn Timebase.samples_in(self, frames: Size) -> Int {
   frames.mul_div(@rate * 1000, @refresh.units, :up) else panic("a recording's length fits an Int")
 }
 
+// Whether these samples take at least this many half frames.
+pub spec fn Timebase.lasts_half_frames(self, samples: Int, halves: Int) -> Bool {
+  2 * samples * @refresh.units >= halves * @rate * 1000
+}
+
+// Whether these samples take this many frames, give or take half of one.
+pub spec fn Timebase.rounds_to(self, samples: Int, frames: Int) -> Bool {
+  @lasts_half_frames(samples, 2 * frames - 1) and not @lasts_half_frames(samples, 2 * frames + 1)
+}
+
 // Returns the whole number of frames that's nearest to this many samples.
 pub fn Timebase.frames_in(self, samples: u32) -> Size {
+  claim @rounds_to(samples, result)
+
   (Int(samples) * @refresh.units + @rate * 500) / (@rate * 1000)
 }
 
