@@ -4,7 +4,7 @@
 // a damaged burst can't affect a later one.
 import ./code { Marker, marker_runs }
 import ./edges { Event }
-import ./showing { Showing }
+import ./showing { Ending, Showing }
 import ./timebase { Timebase }
 
 pub type Sighting =
@@ -27,10 +27,55 @@ fn Search.add_run(edit self, start: Size, frames: u8) {
 type Phase = resting | searching(Search) | counting(Showing)
 
 pub type BurstReader {
-  timebase: Timebase,
+  pub readonly timebase: Timebase,
   phase: Phase = :resting,
   last_edge: Size = 0,
   is_light: Bool = false,
+
+  // Every edge since the last silence.
+  pub readonly burst: ProofOnly<List<Edge>> = proof_only([]),
+}
+  claim if @burst.last() is some(edge) { edge.at == @last_edge and edge.is_light == @is_light }
+  claim (@phase is :resting) == @burst.is_empty()
+  claim if @phase is :searching(search) { are_latest_runs(search.runs, @burst, @timebase) }
+  claim if @phase is :counting(seen) {
+    is_read_from(seen, @burst, @timebase) and seen.ending is :unseen
+  }
+
+  // The search never goes past a marker.
+  claim if @phase is :searching(search) and @is_light {
+    every number: code.TrialNumber { not code.spells(search.runs, number) }
+  }
+
+pub data Edge { at: Size, is_light: Bool }
+
+// Whether there are this many frames from one edge of a burst to the next.
+pub spec fn has_run(burst: [Edge], from: Int, frames: Int, timebase: Timebase) -> Bool {
+  0 <= from < burst.size - 1 and timebase.rounds_to(burst[from + 1].at - burst[from].at, frames)
+}
+
+// Those that would be from before the burst began are 0, which no marker has.
+spec fn are_latest_runs(runs: Marker, burst: [Edge], timebase: Timebase) -> Bool {
+  first = burst.size - 1 - marker_runs
+  every at in 0..marker_runs {
+    if first + at < 0 { runs[at] == 0 } else { has_run(burst, first + at, runs[at], timebase) }
+  }
+}
+
+// Which edge of the burst began the picture.
+pub spec fn onset_edge(seen: Showing, burst: [Edge]) -> Int { burst.size - 1 - seen.runs.size }
+
+// Whether the onset is a rising edge of the burst, the marker is the runs just before that edge,
+// and the picture is all the runs after it.
+pub spec fn is_read_from(seen: Showing, burst: [Edge], timebase: Timebase) -> Bool {
+  onset = onset_edge(seen, burst)
+  onset >= marker_runs
+    and burst[onset].at == seen.onset
+    and burst[onset].is_light
+    and (every at in 0..marker_runs {
+      has_run(burst, onset - marker_runs + at, seen.marker[at], timebase)
+    })
+    and (every run, frames in seen.runs { has_run(burst, onset + run, frames, timebase) })
 }
 
 pub fn BurstReader.new(timebase: Timebase) -> BurstReader { BurstReader { timebase } }
@@ -38,22 +83,42 @@ pub fn BurstReader.new(timebase: Timebase) -> BurstReader { BurstReader { timeba
 // Takes the next event, and returns the sighting that it completes.
 pub fn BurstReader.push(edit self, event: Event) -> Sighting? {
   claim if event is :silence { self == BurstReader.new(old @timebase) }
+  claim @timebase == old @timebase
+  claim match event {
+    :rise(at) => @burst == old @burst + [Edge { at, is_light: true }]
+    :fall(at) => @burst == old @burst + [Edge { at, is_light: false }]
+    :silence => @burst.is_empty()
+  }
+
+  // A picture is given out at the silence after it. Its end is its last edge, if that was a fall.
+  claim (result is some(:picture(_))) == (event is :silence and old @phase is :counting(_))
+  claim if result is some(:picture(seen)) {
+    is_read_from(seen, old @burst, @timebase)
+      and (old @burst).last() is some(last)
+      and seen.ending == if last.is_light { :stuck } else { :at(last.at) }
+  }
 
   match event {
     :rise(at) => @add_edge(at, true)
     :fall(at) => @add_edge(at, false)
     :silence => {
-      if edit @phase is :counting(seen) {
-        seen.ending = if @is_light { :stuck } else { :at(@last_edge) }
-      }
-
-      @finish()
+      ending: Ending = if @is_light { :stuck } else { :at(@last_edge) }
+      var sighting = @finish()
+      if edit sighting is some(:picture(seen)) { seen.ending = ending }
+      sighting
     }
   }
 }
 
 // Returns what there is of the current burst, and forgets it.
 pub fn BurstReader.finish(edit self) -> Sighting? {
+  claim self == BurstReader.new(old @timebase)
+  claim (result is none) == (old @burst).is_empty()
+  claim (result is some(:picture(_))) == (old @phase is :counting(_))
+  claim if result is some(:picture(seen)) {
+    is_read_from(seen, old @burst, @timebase) and seen.ending is :unseen
+  }
+
   sighting: Sighting? = match @phase {
     :resting => none
     :searching(search) => :unreadable(search.began, @last_edge)
@@ -67,6 +132,7 @@ pub fn BurstReader.finish(edit self) -> Sighting? {
 fn BurstReader.add_edge(edit self, at: Size, is_light: Bool) -> Sighting? {
   start = replace(edit @last_edge, at)
   @is_light = is_light
+  @burst = proof_only(@burst + [Edge { at, is_light }])
   if @phase is :resting {
     @phase = :searching(Search { began: at })
     return none

@@ -144,6 +144,15 @@ pub fn is_light_in_picture(frame: Int, frames: PictureFrames) -> Bool {
   frame == 0 or (frames - frame) % 2 == 1
 }
 
+// A picture begins and ends light, and changes with every frame but the second of an even count.
+pub proof fn picture_ticks(frames: PictureFrames) {
+  claim is_light_in_picture(0, frames) and is_light_in_picture(frames - 1, frames)
+  claim every frame in 1..frames {
+    (is_light_in_picture(frame, frames) == is_light_in_picture(frame - 1, frames))
+      == (frame == 1 and frames % 2 == 0)
+  }
+}
+
 // Whether the patch is light, for each frame of a trial's marker.
 pub fn marker_frames(number: TrialNumber) -> List<Bool> {
   var lights = List<Bool>()

@@ -1,8 +1,10 @@
 // Compares what was seen with the plan. A trial is looked up by the number that it blinked, and
 // never by how many came before it.
+import ./bursts { Edge }
 import ./code
 import ./plan { Plan, PlannedTrial }
 import ./showing { Showing }
+import ./timebase { Timebase }
 
 pub type Fault =
   | unplanned
@@ -29,6 +31,24 @@ pub spec fn is_as_planned(seen: Showing, plan: Plan) -> Bool {
         and planned.frames == seen.runs.sum()
         and not seen.has_long_run(planned.frames)
     }
+}
+
+// In samples, and with no counts: no frame of a good picture stayed up half a frame too long.
+pub proof fn good_picture_never_froze(
+  seen: Showing,
+  plan: Plan,
+  burst: [Edge],
+  timebase: Timebase,
+) {
+  require is_as_planned(seen, plan), bursts.is_read_from(seen, burst, timebase)
+
+  claim every edge in bursts.onset_edge(seen, burst)..burst.size - 1 {
+    is_double = burst[edge].at == seen.onset and seen.frames % 2 == 0
+    not timebase.lasts_half_frames(
+      burst[edge + 1].at - burst[edge].at,
+      if is_double { 5 } else { 3 },
+    )
+  }
 }
 
 pub type Ledger {

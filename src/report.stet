@@ -62,11 +62,17 @@ fn sighting_row(sighting: Sighting, edit judged: Ledger, timebase: Timebase) -> 
     }
   }
 
-  // A row has the number that was blinked, or none at all.
+  // A row has the number that was blinked, or none at all, and the samples and frames that were
+  // seen.
   claim match sighting {
     :picture(seen) => result.trial == seen.number
       and result.onset_sample == seen.onset
-      and result.frames == seen.frames
+      and result.frames == seen.runs.sum()
+      and (if seen.ending is :at(end) {
+        result.end_sample == end
+      } else {
+        result.end_sample is none
+      })
     :unreadable(_, _) => result.trial is none
   }
 
