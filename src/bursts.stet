@@ -49,6 +49,14 @@ pub type BurstReader {
 
 pub data Edge { at: Size, is_light: Bool }
 
+pub spec fn with_event(burst: [Edge], event: Event) -> [Edge] {
+  match event {
+    :rise(at) => burst + [Edge { at, is_light: true }]
+    :fall(at) => burst + [Edge { at, is_light: false }]
+    :silence => []
+  }
+}
+
 // Whether there are this many frames from one edge of a burst to the next.
 pub spec fn has_run(burst: [Edge], from: Int, frames: Int, timebase: Timebase) -> Bool {
   0 <= from < burst.size - 1 and timebase.rounds_to(burst[from + 1].at - burst[from].at, frames)
@@ -84,11 +92,7 @@ pub fn BurstReader.new(timebase: Timebase) -> BurstReader { BurstReader { timeba
 pub fn BurstReader.push(edit self, event: Event) -> Sighting? {
   claim if event is :silence { self == BurstReader.new(old @timebase) }
   claim @timebase == old @timebase
-  claim match event {
-    :rise(at) => @burst == old @burst + [Edge { at, is_light: true }]
-    :fall(at) => @burst == old @burst + [Edge { at, is_light: false }]
-    :silence => @burst.is_empty()
-  }
+  claim @burst == with_event(old @burst, event)
 
   // A picture is given out at the silence after it. Its end is its last edge, if that was a fall.
   claim (result is some(:picture(_))) == (event is :silence and old @phase is :counting(_))

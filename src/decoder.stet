@@ -1,5 +1,5 @@
 // The whole way from a recording's bytes to what was seen in it.
-import ./bursts { BurstReader, Sighting }
+import ./bursts { BurstReader, Edge, Sighting }
 import ./edges { EdgeFinder, Event, MinStep }
 import ./timebase { Timebase }
 
@@ -9,8 +9,20 @@ pub fn Decoder.new(timebase: Timebase, min_step: MinStep) -> Decoder {
   Decoder { finder: EdgeFinder.new(timebase, min_step), reader: BurstReader.new(timebase) }
 }
 
+spec fn burst_after(burst: [Edge], events: [Event]) -> [Edge] {
+  event = events.last() else return burst
+  bursts.with_event(burst_after(burst, events[..events.size - 1]), event)
+}
+
 // Takes the next bytes of the recording, and passes on each sighting that they complete.
 pub fn Decoder.feed(edit self, bytes: [u8], handle: fn(Sighting)) {
+  claim @finder.recording == old @finder.recording + bytes
+
+  // The reader gets the events of these bytes, each once and in order.
+  claim before EdgeFinder.feed(_, _, events) { events.is_empty() }
+  claim BurstReader.push.calls.size == @events.size
+  claim @reader.burst == burst_after(old @reader.burst, @events)
+
   @events.clear()
   @finder.feed(bytes, edit @events)
   for event in @events {

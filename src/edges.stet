@@ -27,7 +27,13 @@ pub type EdgeFinder {
   // The samples that an edge may yet be found in, and then the start of a block.
   kept: List<u8> = [],
   kept_from: Size = 0,
+
+  pub readonly recording: ProofOnly<List<u8>> = proof_only([]),  // Every byte so far.
 }
+  claim 2 * @kept_from <= 2 * @filtered <= @recording.size and @kept == @recording[2 * @kept_from..]
+
+  // Between bursts, nothing is left of how bright the last one was.
+  claim @slicer.min_step == @min_step and if @slicer.is_resting { @reach == any_reach }
 
 pub fn EdgeFinder.new(timebase: Timebase, min_step: MinStep) -> EdgeFinder {
   low_pass = Filter.new(timebase)
@@ -92,6 +98,30 @@ fn reach_of(window: [u8], threshold: i16) -> u16 {
 }
 
 fn EdgeFinder.locate_edge(edit self, threshold: Int) -> Event {
+  proved require not @slicer.is_resting
+
+  // If the samples behind the filter's latest level step cleanly, the edge is that step's position
+  // in the whole recording.
+  claim {
+    first = max(@filtered - @filter.span(), old @last_edge + 1)
+    behind = @recording[2 * first..2 * @filtered]
+    every at in first..@filtered {
+      if is_clean_step(
+        behind,
+        i16(threshold.floor_div(@filter.gain())),
+        @slicer.is_light,
+        at - first,
+      ) {
+        result == if @slicer.is_light { :rise(at) } else { :fall(at) }
+      }
+    }
+  }
+
+  // However noisy they are, it's in the recording and after the edge before.
+  claim result is :rise(at) | :fall(at)
+    and at == @last_edge
+    and old @last_edge < at < @recording.size / 2
+
   from = max(@filtered - @filter.span(), @last_edge + 1)
   window = @kept[2 * (from - @kept_from)..2 * (@filtered - @kept_from)]
   reading = i16(threshold.floor_div(@filter.gain()))
@@ -108,24 +138,49 @@ fn EdgeFinder.locate_edge(edit self, threshold: Int) -> Event {
   if @slicer.is_light { :rise(@last_edge) } else { :fall(@last_edge) }
 }
 
+// Waits for a new burst. Light that stays on is the room's and not the patch's, so this level
+// becomes the new dark.
+fn EdgeFinder.rest(edit self, level: Int) {
+  @slicer = Slicer.new(@min_step, level)
+  @reach = any_reach
+}
+
+spec fn EdgeFinder.kept_limit(self) -> Int { 2 * (@filter.span() + @filter.block_samples) }
+
 // Takes the next bytes of the recording, which may end anywhere, and appends what they show.
 pub simd fn EdgeFinder.feed(edit self, bytes: [u8], edit events: List<Event>) {
+  claim @recording == old @recording + bytes
+
+  // Every edge that's located is passed on as it is, and no other.
+  claim events.filter(event => event is not :silence)
+    == (old events).filter(event => event is not :silence)
+      + EdgeFinder.locate_edge.calls.filter_map(call => call.result)
+
+  // The thresholds start again at a silence.
+  claim if events.size > (old events).size and events.last() is some(:silence) {
+    @slicer.is_resting
+  }
+
+  // What's kept has a limit, which doesn't grow with the recording.
+  claim @kept.size < @kept_limit() and @kept_limit() == (old self).kept_limit()
+
+  @recording = proof_only(@recording + bytes)
   @kept.extend(bytes)
   block_bytes = 2 * @filter.block_samples
   span = @filter.span()
   var at = 2 * (@filtered - @kept_from)
   while at + block_bytes <= @kept.size {
+    invariant at == 2 * (@filtered - @kept_from)
+
     level = @filter.push(@kept[at..at + block_bytes])
     at += block_bytes
     @filtered += @filter.block_samples
     if @filtered <= span {
-      @slicer = Slicer.new(@min_step, level)  // The filter is still filling.
+      @rest(level)  // The filter is still filling.
     } else if @slicer.push(level) is some(threshold) {
       events.push(@locate_edge(threshold))
     } else if not @slicer.is_resting and @filtered - @last_edge >= @silence_samples {
-      // Light that stays on is the room's and not the patch's, so it becomes the new dark.
-      @slicer = Slicer.new(@min_step, level)
-      @reach = any_reach
+      @rest(level)
       events.push(:silence)
     }
   }
@@ -136,4 +191,8 @@ pub simd fn EdgeFinder.feed(edit self, bytes: [u8], edit events: List<Event>) {
 }
 
 // Whether the bytes so far stop in the middle of a sample.
-pub fn EdgeFinder.has_half_sample(self) -> Bool { @kept.size % 2 == 1 }
+pub fn EdgeFinder.has_half_sample(self) -> Bool {
+  claim result == (@recording.size % 2 == 1)
+
+  @kept.size % 2 == 1
+}

@@ -11,12 +11,13 @@
 const follow_shift = 6
 
 pub type Slicer {
-  min_step: Size,
+  pub readonly min_step: Size,
   pub readonly is_light: Bool = false,
   pub readonly is_resting: Bool = true,
   extreme: Int,           // The darkest level of this run if it's dark, or else the brightest.
   previous_extreme: Int,  // The same for the run before.
 }
+  claim not (@is_resting and @is_light)
 
 // Starts at rest in the dark. A change of `min_step` or less is never taken for a blink.
 pub fn Slicer.new(min_step: Size, level: Int) -> Slicer {
@@ -26,7 +27,7 @@ pub fn Slicer.new(min_step: Size, level: Int) -> Slicer {
 // Takes the next level. If the patch has changed, returns the threshold that was crossed.
 pub inline fn Slicer.push(edit self, level: Int) -> Int? {
   // No earlier light, however bright, can hide the first blink of a burst.
-  claim if old @is_resting and not old @is_light {
+  claim if old @is_resting {
     (result is not none) == (level > old @extreme + @min_step)
       and (result is not none or @extreme <= level)
   }
