@@ -53,8 +53,8 @@ pub proof fn good_picture_never_froze(
 
 pub type Ledger {
   pub readonly plan: Plan,
-  is_seen: List<Bool>,  // By position in the plan.
-  previous: Size = 0,   // The position of the latest trial that wasn't a repeat.
+  pub readonly is_seen: List<Bool>,  // By position in the plan.
+  previous: Size = 0,                // The position of the latest trial that wasn't a repeat.
 }
   claim @is_seen.size == @plan.trials.size
 
@@ -120,6 +120,7 @@ pub fn Ledger.judge(edit self, seen: Showing) -> Verdict {
 // Returns the planned trials that haven't been seen.
 pub fn Ledger.missing(self) -> List<PlannedTrial> {
   claim every at, planned in @plan.trials { result.has(planned) == not @is_seen[at] }
+  claim every planned in result { @plan.trials.has(planned) }
 
   var unseen = List<PlannedTrial>()
   for position, planned in @plan.trials {

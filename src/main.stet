@@ -85,6 +85,13 @@ fn print_rows(edit rows: Report) {
 
 // Returns whether every trial was good. Each row is printed as soon as its trial is over.
 fn decode_recording(take plan: Plan, file: cli.FileOrDash, options: Decode) -> Bool {
+  // The answer is about a report that lists every planned trial, and has been printed to its end.
+  claim if succeeds { last Report.is_all_good returned answer and result == answer }
+  claim before Report.is_all_good(rows) { rows.lists_all(plan) and not rows.sheet.has_text }
+  claim if succeeds {
+    io.printed() == Report.take_text.calls.flat_map(call => (call.result else "").bytes)
+  }
+
   timing = choose_timebase(options.rate, options.refresh)
   var recording = open_recording(file)
   var stream = Decoder.new(timing, options.min_step), rows = Report.new(plan, timing)
@@ -165,6 +172,14 @@ fn report_error(exit_code: u8, message: Str) -> u8 {
 }
 
 fn main() -> u8 {
+  // `decode` exits with 0 or 1 only after a whole report, and with 0 only if all of it was good.
+  claim every cli.read<Command> returned command {
+    if command is :decode(_, _, _) {
+      (result == 0) == (decode_recording returned true)
+        and (result == 1) == (decode_recording returned false)
+    }
+  }
+
   command = cli.read<Command>("flashmark") catch e { return cli.report(e) }
   run(command) catch failure {
     match failure {

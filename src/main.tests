@@ -119,6 +119,28 @@ test "an unreadable marker leaves the later trials as they were" with scenarios 
   })
 }
 
+test "each kind of bad row is enough by itself to exit with 1" with scenarios {
+  with_tool(() => {
+    recording = simulated("")
+    good = [header, good_face, good_toy, good_house]
+    var flashed = copy recording
+    for at in 200..300 { flashed.store_le16(2 * at, 20_000) }
+    expect decoded(flashed).exit_code == 1
+    expect decoded(flashed).stderr == "3 good, 0 faulty, 1 unreadable, 0 missing\n"
+
+    write_file("plan.csv", "{plan_text}4,9,ball\n")
+    expect decoded(recording) == printed(
+      good + ["4,ball,missing,,,,,,9,,,"],
+      1,
+      "3 good, 0 faulty, 0 unreadable, 1 missing\n",
+    )
+
+    write_file("plan.csv", "trial,frames,picture\n")
+    expect decoded(recording).exit_code == 1
+    expect decoded(recording).stderr == "0 good, 3 faulty, 0 unreadable, 0 missing\n"
+  })
+}
+
 test "noise between trials is reported, until --min-step is above it" with scenarios {
   with_tool(() => {
     recording = simulated("--noise 1000")

@@ -1,30 +1,10 @@
 // The report: a CSV row for each sighting as it comes, and then one for each missing trial.
-import csv
 import ./bursts { Sighting }
 import ./ledger { Ledger, Verdict }
 import ./plan { Plan, PlannedTrial }
+import ./sheet { Row, Sheet, Status }
 import ./showing { Showing }
 import ./timebase { Timebase }
-
-type Status = good | faulty | unreadable | missing
-
-// What isn't known is left blank.
-data Row {
-  trial: Int? = none,
-  picture: Text? = none,
-  status: Status,
-  onset_sample: Int? = none,
-  end_sample: Int? = none,
-  onset_s: Text? = none,
-  duration_s: Text? = none,
-  frames: Int? = none,
-  planned_frames: Int? = none,
-  dropped: Int? = none,
-  dropped_before: Int? = none,
-  faults: Text = "",
-}
-
-Row is csv.Csv
 
 fn planned_row(status: Status, planned: PlannedTrial) -> Row {
   Row { status, trial: planned.trial, picture: planned.picture, planned_frames: planned.frames }
@@ -87,34 +67,60 @@ fn sighting_row(sighting: Sighting, edit judged: Ledger, timebase: Timebase) -> 
   }
 }
 
-pub type Report { timebase: Timebase, ledger: Ledger, writer: csv.Writer, counts: [Size; 4] }
-
-pub fn Report.new(take plan: Plan, timebase: Timebase) -> Report {
-  var writer = csv.Writer.for_programs(',', line_ending: :lf)
-  writer.write_header<Row>()
-  Report { timebase, ledger: Ledger.new(plan), writer, counts: [0; 4] }
+spec fn lists_as(rows: [Row], planned: PlannedTrial, status: Status) -> Bool {
+  any row in rows { row.trial == planned.trial and row.status == status }
 }
 
-fn Report.write(edit self, row: Row) {
-  @counts[Int(row.status)] += 1
-  @writer.write_record(row) catch _ { panic("a Row fits its own header") }
+spec fn lists_as_seen(rows: [Row], planned: PlannedTrial) -> Bool {
+  lists_as(rows, planned, :good) or lists_as(rows, planned, :faulty)
+}
+
+pub type Report { timebase: Timebase, pub readonly ledger: Ledger, pub readonly sheet: Sheet }
+  claim every at, planned in @ledger.plan.trials {
+    @ledger.is_seen[at] == lists_as_seen(@sheet.rows, planned)
+  }
+
+// Whether each of the plan's trials has a row.
+pub spec fn Report.lists_all(self, plan: Plan) -> Bool {
+  every planned in plan.trials {
+    lists_as_seen(@sheet.rows, planned) or lists_as(@sheet.rows, planned, :missing)
+  }
+}
+
+pub fn Report.new(take plan: Plan, timebase: Timebase) -> Report {
+  Report { timebase, ledger: Ledger.new(plan), sheet: Sheet.new() }
 }
 
 pub fn Report.add(edit self, sighting: Sighting) {
-  @write(sighting_row(sighting, edit @ledger, @timebase))
+  claim last sighting_row returned row and @sheet.rows == old @sheet.rows + [row]
+  claim @ledger.plan.trials == old @ledger.plan.trials
+
+  @sheet.write(sighting_row(sighting, edit @ledger, @timebase))
 }
 
 pub fn Report.add_missing(edit self) {
-  for planned in @ledger.missing() { @write(planned_row(:missing, planned)) }
+  claim @lists_all(@ledger.plan)
+
+  // A trial that was seen is never called missing too.
+  claim every planned in @ledger.plan.trials {
+    if lists_as_seen(old @sheet.rows, planned) {
+      lists_as(@sheet.rows, planned, :missing) == lists_as(old @sheet.rows, planned, :missing)
+    }
+  }
+
+  for planned in @ledger.missing() { @sheet.write(planned_row(:missing, planned)) }
 }
 
 // Returns the lines that were added since the last call.
-pub fn Report.take_text(edit self) -> Text { @writer.take_text() }
+pub fn Report.take_text(edit self) -> Text { @sheet.take_text() }
 
 pub fn Report.is_all_good(self) -> Bool {
-  Status.all.all(status => status is :good or @counts[Int(status)] == 0)
+  claim result == every row in @sheet.rows { row.status is :good }
+  claim if result and @lists_all(@ledger.plan) {
+    every planned in @ledger.plan.trials { lists_as(@sheet.rows, planned, :good) }
+  }
+
+  @sheet.is_all_good()
 }
 
-pub fn Report.summary(self) -> Text {
-  Status.all.map(status => "{@counts[Int(status)]} {status.name}").join(", ")
-}
+pub fn Report.summary(self) -> Text { @sheet.summary() }
