@@ -2,6 +2,7 @@
 import cli
 import io
 import system
+import ./bursts
 import ./code { TrialNumber }
 import ./decoder { Decoder }
 import ./display { Mishaps, RestFrames }
@@ -90,6 +91,14 @@ fn decode_recording(take plan: Plan, file: cli.FileOrDash, options: Decode) -> B
   claim before Report.is_all_good(rows) { rows.lists_all(plan) and not rows.sheet.has_text }
   claim if succeeds {
     io.printed() == Report.take_text.calls.flat_map(call => (call.result else "").bytes)
+  }
+
+  // Every sighting gets a row, even one that the end of the recording cut off.
+  claim if succeeds {
+    Decoder.finish.calls.size == 1
+      and Report.add.calls.size
+        == bursts.BurstReader.push.calls.count(call => call.result is some(some(_)))
+          + Decoder.finish.calls.count(call => call.result is some(some(_)))
   }
 
   timing = choose_timebase(options.rate, options.refresh)
