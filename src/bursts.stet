@@ -90,6 +90,7 @@ pub fn BurstReader.new(timebase: Timebase) -> BurstReader { BurstReader { timeba
 
 // Takes the next event, and returns the sighting that it completes.
 pub fn BurstReader.push(edit self, event: Event) -> Sighting? {
+  claim never allocates
   claim if event is :silence { self == BurstReader.new(old @timebase) }
   claim @timebase == old @timebase
   claim @burst == with_event(old @burst, event)

@@ -1,4 +1,6 @@
 // These tests run the real main on a simulated machine.
+import system { Stdin, Stdout }
+import tasks
 import server/scenarios { CommandResult, becomes_true, run_command, start_command, write_file }
 
 const plan_text = "trial,frames,picture\n1,6,face\n2,5,\"toy, red\"\n3,12,house\n"
@@ -189,4 +191,59 @@ test "rows come while the recording goes on, and losing them exits with 3" with 
     process.type_bytes(recording[2 * 2600..])
     expect process.wait_for_exit(1m) == 3
   })
+}
+
+// A pipe that plays one recording again and again, and another that only counts lines.
+shared type Pipes { recording: List<u8>, repeats: Int, played: Int = 0, lines: Int = 0 }
+
+Pipes is Stdin {
+  fn read(edit self, max_bytes: Int) -> Stdin.read {
+    if @played == @repeats * @recording.size { return :closed }
+    piece = copy @recording[@played % @recording.size..].first_items(max_bytes)
+    @played += piece.size
+    :ok(piece)
+  }
+
+  fn read_into(edit self, edit into: [u8]) -> Stdin.read_into {
+    :ok(piece) = @read(into.size) else return :closed
+    for at, byte in piece { into[at] = byte }
+    :ok(piece.size)
+  }
+
+  fn open_file(self) -> Stdin.open_file { :stream }
+  fn stat_file(self) -> Stdin.stat_file { :stream }
+}
+
+Pipes is Stdout {
+  fn write(edit self, data: [u8]) { @lines += data.count(byte => byte == '\n') }
+  fn flush(self) -> Stdout.flush { :done }
+
+  fn write_unbuffered(edit self, data: [u8], _more_ms: Int) -> Stdout.write_unbuffered {
+    @write(data)
+    :done
+  }
+}
+
+fn one_trial() -> List<u8> {
+  var light_sensor = Sensor.new(Timebase { rate: 480, refresh: 60 }, Conditions {})
+  var recording = List<u8>()
+  display.show_session(Plan.parse("trial,frames,picture\n1,6,face\n"), Mishaps {}, 24, is_light => {
+    light_sensor.record_frame(is_light, edit recording)
+  })
+
+  recording
+}
+
+// That's 44 hours in 154 MB, so keeping even one number for each trial would go over the limit.
+test "a long recording is decoded within a fixed limit on memory" {
+  set_time_limit(120s)
+  var disk = system.FakeDisk.new()
+  disk.files["plan.csv"] = copy plan_text.bytes
+  arguments: List<Text> = ["decode", "plan.csv", "-", "--rate", "480"]
+  with Stdin, Stdout = Pipes { recording: one_trial(), repeats: 100_000 },
+      Fs, Disk, FileInfo, FileControl = edit disk,
+      Env = system.FakeEnv { arguments, trusts_arguments: true } {
+    expect tasks.isolated(limits: tasks.Limits { memory: 256 << 10 }, () => main()) == 1
+    expect Stdout.lines == 1 + 100_000 + 2
+  }
 }
