@@ -10,6 +10,12 @@ const usual_rate = 1000
 const rest = 24
 const usual = Conditions { flicker: 30, flicker_hz: 203, fade: 60, noise: 100 }
 
+// Blocks of one sample, the widest filter, and blocks of several samples.
+const rates = [480, 1000, 1380, 3000]
+
+// With the usual flicker, the dimmest fades to about 400 in three trials, and to 238 at the worst.
+const swings: [u16; 3] = [19_200, 3000, 700]
+
 fn first_sample(frame: Int, rate: Int = usual_rate) -> Int { (frame * rate * 100).ceil_div(5994) }
 
 fn record(
@@ -27,11 +33,16 @@ fn record(
   recording
 }
 
-data Found { number: Int, onset: Int, frames: Int, is_good: Bool }
+data Found { number: Int, onset: Int, end: Int?, frames: Int, is_good: Bool }
 
 // The decoder is told 60 Hz, which is a little off, as it would be in a lab.
-fn pictures_in(recording: [u8], plan: Plan, rate: Int = usual_rate) -> List<Found> {
-  var stream = Decoder.new(Timebase { rate, refresh: 60 }, 200), sightings = List<Sighting>()
+fn pictures_in(
+  recording: [u8],
+  plan: Plan,
+  rate: Int = usual_rate,
+  min_step: Int = 200,
+) -> List<Found> {
+  var stream = Decoder.new(Timebase { rate, refresh: 60 }, min_step), sightings = List<Sighting>()
   stream.feed(recording, sighting => sightings.push(sighting))
   if stream.finish() is some(sighting) { sightings.push(sighting) }
 
@@ -39,7 +50,8 @@ fn pictures_in(recording: [u8], plan: Plan, rate: Int = usual_rate) -> List<Foun
   for sighting in sightings {
     :picture(seen) = sighting else continue
     is_good = judged.judge(seen).is_good()
-    found.push(Found { number: seen.number, onset: seen.onset, frames: seen.frames, is_good })
+    end: Int? = if seen.ending is :at(at) { at } else { none }
+    found.push(Found { number: seen.number, onset: seen.onset, end, frames: seen.frames, is_good })
   }
 
   found
@@ -49,8 +61,9 @@ fn pictures_in(recording: [u8], plan: Plan, rate: Int = usual_rate) -> List<Foun
 type Mishap = nothing | drop | skip | catch_up | smudge
 type Session = List<Mishap> where it.size <= 8
 
-test "the decoder finds what the display showed" (session: Session, seed: u32) {
-  var rng = random.new(seed)
+// Returns a random plan, its recording, and the pictures that the display showed.
+fn stage(session: [Mishap], conditions: Conditions, rate: Int) -> (Plan, List<u8>, List<Found>) {
+  var rng = random.new(conditions.seed)
   numbers = rng.sample(List.filled_by(4096, number => number), session.size)
   var trials = List<PlannedTrial>(), mishaps = Mishaps {}, expected = List<Found>(), frame = rest
   for index, mishap in session {
@@ -79,14 +92,44 @@ test "the decoder finds what the display showed" (session: Session, seed: u32) {
     frame += code.marker_frames(number).size
     if mishap is not :smudge {
       is_good = mishap is :nothing
-      expected.push(Found { number, onset: first_sample(frame), frames, is_good })
+      (onset, end) = (first_sample(frame, rate), first_sample(frame + frames, rate))
+      expected.push(Found { number, onset, end, frames, is_good })
     }
 
     frame += frames + rest
   }
 
   plan = Plan.new(trials)
-  expect pictures_in(record(plan, mishaps, Conditions { ..usual, seed }), plan) == expected
+  recording = record(plan, mishaps, conditions, rate)
+  (plan, recording, expected)
+}
+
+test "the decoder finds what the display showed" (session: Session, seed: u32) {
+  set_time_limit(120s)
+  (rate, swing) = (each(rates), each(swings))
+
+  // With more noise than this, a sample can be on the wrong side of halfway, as in the next test.
+  noise = min(usual.noise, swing / 30)
+  (plan, recording, shown) = stage(session, Conditions { ..usual, swing, noise, seed }, rate)
+  expect pictures_in(recording, plan, rate, min(200, Int(swing) / 5)) == shown
+}
+
+test "noise that takes a sample past halfway moves its edge, and nothing else" {
+  conditions = Conditions { ..usual, swing: 700, seed: 0 }
+  (plan, recording, shown) = stage(List.filled(6, Mishap.nothing), conditions, 480)
+  samples = recording.load_le16s(sample => Int(sample))
+
+  // The last picture's last sample is nearer to the frame after it than to its own.
+  halfway = samples[4405..4421].sum() / 16
+  expect shown[5].end == 4413 and samples[4411] > halfway and samples[4412] < halfway
+  expect pictures_in(recording, plan, 480) == shown[..5] + [Found { ..shown[5], end: 4412 }]
+}
+
+test "a patch that fades to near the smallest step is lost, until that's lowered" {
+  conditions = Conditions { ..usual, swing: 700, noise: 23, seed: 0 }
+  (plan, recording, shown) = stage(List.filled(7, Mishap.nothing), conditions, 1380)
+  expect pictures_in(recording, plan, 1380, min_step: 200) == shown[..6]
+  expect pictures_in(recording, plan, 1380, min_step: 238 * 2 / 3) == shown
 }
 
 fn three_trials() -> Plan {
@@ -95,12 +138,6 @@ fn three_trials() -> Plan {
 
 // Trial 2's marker begins in this frame, and its picture is over 53 frames later.
 const second_trial = 24 + 42 + 15 + 24
-
-// Blocks of one sample, the widest filter, and blocks of several samples.
-const rates = [480, 1000, 1380, 3000]
-
-// The dimmest fades to about twice the smallest step.
-const swings: [u16; 3] = [19_200, 3000, 700]
 
 type Damage = loose | saturated | static
 
@@ -204,7 +241,8 @@ test "with slow pixels, an onset is where they're halfway" {
 
   // They're halfway after 2.8 ms, which the third sample is the first to show.
   found = pictures_in(record(plan, Mishaps {}, Conditions { response: 4ms }), plan)
-  expect found == clean.map(seen => Found { ..seen, onset: seen.onset + 2 })
+  expect found
+    == clean.map(seen => Found { ..seen, onset: seen.onset + 2, end: seen.end.map(at => at + 2) })
 }
 
 // A marker's last blink is short for an even check, and slow pixels don't quite finish it. That
@@ -226,4 +264,22 @@ test "with slow pixels, an onset is halfway at any rate and brightness" {
 test "random bytes hold no trial" (seed: u32) {
   var rng = random.new(seed)
   expect pictures_in(rng.bytes(20_000), three_trials()) == []
+}
+
+fn sightings_in_pieces(recording: [u8], piece_bytes: Int) -> List<Text> {
+  var stream = Decoder.new(Timebase { rate: 3000, refresh: 60 }, 200), found = List<Text>()
+  for piece in recording.chunks(piece_bytes) {
+    stream.feed(piece, sighting => found.push(match sighting {
+      :picture(seen) => "{seen.number} {seen.onset} {seen.ending} {seen.frames} {seen.dropped(15)}"
+      :unreadable(from, to) => "unreadable {from} {to}"
+    }))
+  }
+
+  found
+}
+
+test "a session reads the same in pieces of any size" {
+  recording = record(three_trials(), Mishaps { drops: [(1, 4)], smudges: [2] }, usual, 3000)
+  whole = sightings_in_pieces(recording, recording.size)
+  expect whole.size == 3 and sightings_in_pieces(recording, each(1, 2, 7, 8, 333, 4096)) == whole
 }

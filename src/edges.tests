@@ -75,3 +75,29 @@ test "any bytes give the same events however they arrive, and few of them are ke
 
   expect events.size > 0 and events == events_of(lab, bytes)
 }
+
+// Random bytes are never quiet. These runs go from one sample to longer than a silence, at readings
+// that are near each other or far apart.
+test "whatever the light does, edges alternate and no run outlasts a silence" (seed: u32) {
+  timebase = Timebase { rate: each(480, 1380, 3000), refresh: 60 }
+  frame = timebase.samples_in(1)
+  var rng = random.new(seed), samples = List<Int>()
+  for _ in 0..60 {
+    longest = [2, frame, 25 * frame][rng.below(3)]
+    samples.grow_by(rng.between(1, longest), rng.between(-32_768, 32_767) >> rng.below(8))
+  }
+
+  samples.grow_by(43 * frame, 0)
+  var previous = Event.silence
+  for event in events_of(timebase, bytes_of(samples)) {
+    expect match (previous, event) {
+      (:silence, _) => event is :rise(_)
+      (:rise(from), :fall(to)) | (:fall(from), :rise(to)) => 0 < to - from < 21 * frame
+      else => event is :silence
+    }
+
+    previous = event
+  }
+
+  expect previous is :silence
+}

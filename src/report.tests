@@ -12,6 +12,16 @@ fn shown(number: TrialNumber, ending: showing.Ending) -> Sighting {
   :picture(seen)
 }
 
+test "frames that were dropped in the marker have their own column, and are no fault" {
+  var marker = code.marker_of(1), report = new_report()
+  marker[7] += 1
+  var seen = Showing.begin(marker, 600) else panic("that's a marker")
+  for _ in 0..3 { seen.add_run(1) }
+  seen.ending = :at(900)
+  report.add(:picture(seen))
+  expect report.take_text().lines()[1] == `1,"toy, 1",good,600,900,0.100000,0.050000,3,3,0,1,`
+}
+
 test "each kind of row leaves blank what isn't known" {
   var report = new_report()
   expect report.take_text().starts_with("trial,picture,status,onset_sample,")
