@@ -150,6 +150,7 @@ spec fn EdgeFinder.kept_limit(self) -> Int { 2 * (@filter.span() + @filter.block
 // Takes the next bytes of the recording, which may end anywhere, and appends what they show.
 pub simd fn EdgeFinder.feed(edit self, bytes: [u8], edit events: List<Event>) {
   claim @recording == old @recording + bytes
+  claim @kept_from + @kept.size / 2 - @filtered < @filter.block_samples  // No whole block is left.
 
   // Every edge that's located is passed on as it is, and no other.
   claim events.filter(event => event is not :silence)

@@ -56,6 +56,13 @@ test "after a silence, a dim blink is seen however bright the last one was" {
     == [:rise(300), :fall(600), :silence, :rise(2700), :fall(3000)]
 }
 
+test "a run of 19 frames goes on with its burst, and one of 20 ends it" {
+  expect events_of_runs([(0, 300), (9000, 100), (0, 1900), (9000, 100)])
+    == [:rise(300), :fall(400), :rise(2300)]
+  expect events_of_runs([(0, 300), (9000, 100), (0, 2000), (9000, 100)])
+    == [:rise(300), :fall(400), :silence, :rise(2400)]
+}
+
 test "light that stays on becomes the new dark" {
   expect events_of_runs([(0, 300), (5000, 2100), (9000, 300), (5000, 300)])
     == [:rise(300), :silence, :rise(2400), :fall(2700)]

@@ -182,6 +182,7 @@ fn report_error(exit_code: u8, message: Str) -> u8 {
 
 fn main() -> u8 {
   // `decode` exits with 0 or 1 only after a whole report, and with 0 only if all of it was good.
+  claim cli.read called
   claim every cli.read<Command> returned command {
     if command is :decode(_, _, _) {
       (result == 0) == (decode_recording returned true)

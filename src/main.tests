@@ -90,6 +90,15 @@ test "a faultless session is all good, from a file or a pipe" with scenarios {
   })
 }
 
+test "frames are counted by --refresh, and seconds by --rate" with scenarios {
+  with_tool(() => {
+    recording = simulated("--refresh 120 --flicker 0")
+    result = run_command("decode plan.csv - --rate 1200 --refresh 119", input: recording)
+    expect result.exit_code == 0
+    expect result.stdout.lines()[1] == "1,face,good,1020,1080,0.850000,0.050000,6,6,0,0,"
+  })
+}
+
 test "a dropped frame faults its trial, and makes the later ones a frame late" with scenarios {
   with_tool(() => {
     expect decoded(simulated("--drop 2=3")) == printed(
