@@ -54,25 +54,42 @@ marker, which delay the picture but don't fault it.
 
 ## What's proved
 
-- A row is marked good only if its marker spelled a planned number and that number's check, its
-  counted frames are that trial's planned frames, and the picture was seen to end. A trial that meets
-  all that, with no drop or glitch counted, is judged good unless it's a repeat or out of order.
-- A marker reads as a number exactly when it spells that number, even with a dropped frame in each
-  bit. One, two or three wrong bits never pass the check.
-- A row has the number that its own marker spelled, or none, and is compared with the plan's row for
-  that number. The marker reader forgets everything at each silence. So an unreadable marker can't
-  renumber a later trial.
-- A trial leaves the list of missing ones only when its own number is read.
-- Given samples that step cleanly across a threshold, the search for an edge returns exactly the
-  first sample after the step.
+An *edge* is a change of the patch that the decoder found. The proofs go from those edges to the
+report's rows and the exit code. That they're the changes that the screen made is only tested.
+
+- **Good trials.** A row is marked good only if its marker spelled a planned number and that number's
+  check, its frames are that trial's planned frames, and the picture was seen to end. A trial that
+  meets all that, with no drop or glitch, is judged good unless it's a repeat or out of order.
+- **Frames and drops.** A picture's frames are the gaps between its edges, each rounded to whole
+  frames, and added up. In a planned trial, a gap that's half a frame too long or more makes the row
+  faulty, even if the total is right. `dropped_frames` is found then, and only then.
+- **Numbers.** A marker reads as a number exactly when it spells that number, even with a dropped
+  frame in each bit. One, two or three wrong bits never pass the check. A row has the number that its
+  own marker spelled, or none, and is compared with the plan's row for that number.
+- **Later trials.** At each silence the marker reader forgets everything, and the thresholds forget
+  how high the blinks were. So an unreadable marker can't renumber a later trial.
+- **Onsets and ends.** A picture's onset is the rising edge that ended its marker, and its end is its
+  last edge before the silence. It has no end if that edge was a rise, or the recording stopped first.
+  If the samples that the filter has just read step cleanly across the threshold, the edge is the
+  first sample after that step, counted from the start of the recording.
+- **The report.** If `decode` exits with 0 or 1, every planned trial has a row, there's a row for each
+  thing that the marker reader reported, and all the text that the CSV writer gave was printed. The
+  code is then 0 exactly when every row is good.
+- **Memory.** The samples that are kept between reads have a fixed limit, and the marker reader never
+  allocates.
+
+The claims are about calls that return. Outside src/code.stet, some indexes and sums are checked at
+run time, and would stop the program if they failed.
 
 ## What's only tested
 
-All else, and above all the way from samples to counts of frames: the filter, the thresholds, the
-choice of samples to search, and the counting of frames and drops. Simulated sessions are compared
-with what the display showed, to the sample, through flicker, fades, noise and damage. Reading the
-plan, telling which trials are out of order and writing the CSV are only tested too. No real sensor
-has been tried.
-
-The tests check that under a frame of samples is kept between reads. Measured by hand, three hours at
-48 kHz (1.1 GB) decode in about a second, and in the same 2 MB of memory as twenty seconds do.
+- **Finding the edges:** the filter, the levels of the thresholds, when a silence is declared, and
+  edges that aren't clean. Simulated sessions are compared with what the display showed, to the
+  sample, at several rates and with bright and dim patches, through flicker, fades and noise. Other
+  tests add damage, lamps, flashes and slow pixels. No real sensor has been tried.
+- **Reading and writing:** the plan, the options, passing each byte and sighting on unchanged, and the
+  text of a row, with its seconds, its faults' names and `dropped_before`. So is telling which trials
+  are repeated or out of order, and that the size of a recording's pieces changes nothing.
+- **The whole program's memory.** A test runs `decode` on 100,000 trials (154 MB) under a limit of
+  256 KB on its heap. Measured by hand, three hours at 48 kHz (1.1 GB) decode in about a second, and
+  the process takes under 2 MB, as it does for twenty seconds.
