@@ -52,6 +52,7 @@ pub fn Filter.span(self) -> Int { @block_samples * (@half.width + @third.width -
 // Samples are signed 16-bit little-endian numbers.
 pub inline fn sample_at(bytes: [u8], index: Size) -> i16 {
   require 2 * index + 2 <= bytes.size
+  claim Int(result).floor_mod(65_536) == bytes[2 * index] + 256 * bytes[2 * index + 1]
 
   i16.wrap(bytes.load_le16(2 * index))
 }
