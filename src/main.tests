@@ -39,9 +39,9 @@ test "a plan that can't be used is refused, with the reason" with scenarios {
   })
 }
 
-// Returns the recording that `simulate` makes of a plan, at 1,200 samples a second.
-fn simulated(options: Str, plan_file: Str = "plan.csv") -> List<u8> {
-  process = start_command("simulate {plan_file} --rate 1200 {options}")
+// Returns the recording that `simulate` makes of the plan.
+fn simulated(options: Str, rate: Int = 1200) -> List<u8> {
+  process = start_command("simulate plan.csv --rate {rate} {options}")
   expect process.wait_for_exit(1m) == 0
   process.stdout_bytes()
 }
@@ -111,6 +111,17 @@ test "a dropped frame faults its trial, and makes the later ones a frame late" w
       1,
       "2 good, 1 faulty, 0 unreadable, 0 missing\n",
     )
+  })
+}
+
+test "a dropped frame that deep flicker hides from the count still faults its trial"
+    with scenarios {
+  with_tool(() => {
+    write_file("plan.csv", "trial,frames,picture\n5,2,face\n")
+    screen = "--flicker 100 --flicker-hz 157 --response 4ms"
+    recording = simulated("{screen} --drop 5=1", rate: 1000)
+    expect run_command("decode plan.csv - --rate 1000", input: recording).stderr
+      == "0 good, 1 faulty, 0 unreadable, 0 missing\n"
   })
 }
 
