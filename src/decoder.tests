@@ -261,6 +261,29 @@ test "with slow pixels, an onset is halfway at any rate and brightness" {
   }
 }
 
+test "whatever the flicker and the pixels, no picture with a wrong count is good" {
+  set_time_limit(120s)
+  (rate, is_skipped) = (each(1000, 2048), each(false, true))
+  plan = Plan.new(List.filled_by(120, index => PlannedTrial {
+    trial: index * 977 % 4096,
+    frames: 1 + index % 8,
+    picture: "",
+  }))
+
+  var rng = random.new(1)
+  frames = plan.trials.map(planned => (planned.trial, Size(rng.below(planned.frames))))
+  mishaps = if is_skipped { Mishaps { skips: frames } } else { Mishaps { drops: frames } }
+  conditions = Conditions {
+    ..usual,
+    flicker: each(30, 50, 70, 100),
+    flicker_hz: u16(each(157, 180, 223)),
+    response: each(0ms, 4ms, 8ms, 12ms),
+  }
+
+  found = pictures_in(record(plan, mishaps, conditions, rate), plan, rate)
+  expect found.filter(seen => seen.is_good) == []
+}
+
 test "random bytes hold no trial" (seed: u32) {
   var rng = random.new(seed)
   expect pictures_in(rng.bytes(20_000), three_trials()) == []
