@@ -35,6 +35,9 @@ SPEC.md is a short brief, so these were decided here. The owner may want them ot
   be timed from the next pulse, so up to one flicker late.
 - A frame needs at least 8 samples. Deep flicker has to be well over twice the refresh rate, and well
   under the sample rate, or markers become unreadable.
+- Each run of a picture is timed twice, by its edges and by the filter. If the filter's time is 2/5 of
+  a frame or more from the count, the trial has `unclear_frames`, even if nothing was dropped. A run
+  of one frame may be shorter.
 - A trial ends when the patch hasn't changed for 20 frames. So a freeze that long on a dark frame
   reads as a picture that ended early (`wrong_frames`), and the rest of it as `unreadable`.
 - Two dropped frames in one bit of a marker, or a skipped one, can make it unreadable. Its trial is

@@ -45,6 +45,7 @@ marker, which delay the picture but don't fault it.
 |-|-|
 | `wrong_frames` | The count of frames isn't the plan's |
 | `dropped_frames` | The patch missed a change during the picture |
+| `unclear_frames` | A blink was too far from a whole number of frames to trust the count |
 | `glitch` | A blink in the picture was shorter than half a frame |
 | `stuck_light` | The patch stayed light, so the picture's end is unknown |
 | `cut_off` | The recording stopped before 20 quiet frames had followed the picture |
@@ -59,7 +60,8 @@ report's rows and the exit code. That they're the changes that the screen made i
 
 - **Good trials.** A row is marked good only if its marker spelled a planned number and that number's
   check, its frames are that trial's planned frames, and the picture was seen to end. A trial that
-  meets all that, with no drop or glitch, is judged good unless it's a repeat or out of order.
+  meets all that, with no drop, glitch or unclear count, is judged good unless it's a repeat or out of
+  order.
 - **Frames and drops.** A picture's frames are the gaps between its edges, each rounded to whole
   frames, and added up. In a planned trial, a gap that's half a frame too long or more makes the row
   faulty, even if the total is right. `dropped_frames` is found then, and only then.

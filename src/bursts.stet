@@ -53,6 +53,7 @@ pub spec fn with_event(burst: [Edge], event: Event) -> [Edge] {
   match event {
     :rise(at) => burst + [Edge { at, is_light: true }]
     :fall(at) => burst + [Edge { at, is_light: false }]
+    :doubt => burst
     :silence => []
   }
 }
@@ -103,9 +104,19 @@ pub fn BurstReader.push(edit self, event: Event) -> Sighting? {
       and seen.ending == if last.is_light { :stuck } else { :at(last.at) }
   }
 
+  // A doubt about one of a picture's runs stays with it until it's given out.
+  claim if old @phase is :counting(before) and (before.is_unclear or event is :doubt) {
+    (@phase is :counting(seen) and seen.is_unclear)
+      or (result is some(:picture(given)) and given.is_unclear)
+  }
+
   match event {
     :rise(at) => @add_edge(at, true)
     :fall(at) => @add_edge(at, false)
+    :doubt => {
+      if edit @phase is :counting(seen) { seen.is_unclear = true }  // A marker has its own check.
+      none
+    }
     :silence => {
       ending: Ending = if @is_light { :stuck } else { :at(@last_edge) }
       var sighting = @finish()

@@ -11,17 +11,20 @@ pub type MinStep = Int where 1 <= it <= 65_535
 
 // An edge has the position of the first sample at the new level, counting from 0. Each burst of
 // blinks begins with a rise, alternates, and ends with `silence` once a run has been too long.
-pub type Event = rise(Size) | fall(Size) | silence
+// `doubt` comes just before an edge, if the run that it ends may be miscounted.
+pub type Event = rise(Size) | fall(Size) | doubt | silence
 
 const any_reach: u16 = 65_535
 
 pub type EdgeFinder {
+  timebase: Timebase,
   filter: Filter,
   min_step: Size,
   silence_samples: Int,
   slicer: Slicer,
   filtered: Size = 0,  // How many samples have been through the filter.
   last_edge: Size = 0,
+  noticed: Size = 0,       // How many had been when that edge was found.
   reach: u16 = any_reach,  // How far the samples around that edge were from its threshold.
 
   // The samples that an edge may yet be found in, and then the start of a block.
@@ -38,6 +41,7 @@ pub type EdgeFinder {
 pub fn EdgeFinder.new(timebase: Timebase, min_step: MinStep) -> EdgeFinder {
   low_pass = Filter.new(timebase)
   EdgeFinder {
+    timebase,
     filter: low_pass,
     min_step: min_step * low_pass.gain(),
     silence_samples: timebase.samples_in(code.silence_frames),
@@ -138,6 +142,16 @@ fn EdgeFinder.locate_edge(edit self, threshold: Int) -> Event {
   if @slicer.is_light { :rise(@last_edge) } else { :fall(@last_edge) }
 }
 
+// Deep flicker and slow pixels can move a run's edges by enough to hide a dropped or skipped frame.
+// So the filter times the run too, and has to come within 2/5 of a frame of its count. A run of one
+// frame may be shorter, since it couldn't have had fewer.
+fn EdgeFinder.doubts_run(self, start: Size) -> Bool {
+  frames = @timebase.frames_in(u32(@last_edge - start))
+  five_runs = 5 * (@filtered - @noticed)
+  five_runs >= @timebase.samples_in(5 * frames + 2)
+    or (frames > 1 and five_runs <= @timebase.samples_in(5 * frames - 2))
+}
+
 // Waits for a new burst. Light that stays on is the room's and not the patch's, so this level
 // becomes the new dark.
 fn EdgeFinder.rest(edit self, level: Int) {
@@ -153,8 +167,8 @@ pub simd fn EdgeFinder.feed(edit self, bytes: [u8], edit events: List<Event>) {
   claim @kept_from + @kept.size / 2 - @filtered < @filter.block_samples  // No whole block is left.
 
   // Every edge that's located is passed on as it is, and no other.
-  claim events.filter(event => event is not :silence)
-    == (old events).filter(event => event is not :silence)
+  claim events.filter(event => event is :rise(_) | :fall(_))
+    == (old events).filter(event => event is :rise(_) | :fall(_))
       + EdgeFinder.locate_edge.calls.filter_map(call => call.result)
 
   // The thresholds start again at a silence.
@@ -176,10 +190,14 @@ pub simd fn EdgeFinder.feed(edit self, bytes: [u8], edit events: List<Event>) {
     level = @filter.push(@kept[at..at + block_bytes])
     at += block_bytes
     @filtered += @filter.block_samples
+    run_start: Size? = if @slicer.is_resting { none } else { @last_edge }
     if @filtered <= span {
       @rest(level)  // The filter is still filling.
     } else if @slicer.push(level) is some(threshold) {
-      events.push(@locate_edge(threshold))
+      edge = @locate_edge(threshold)
+      if run_start is some(start) and @doubts_run(start) { events.push(:doubt) }
+      events.push(edge)
+      @noticed = @filtered
     } else if not @slicer.is_resting and @filtered - @last_edge >= @silence_samples {
       @rest(level)
       events.push(:silence)

@@ -14,6 +14,11 @@ fn events_of(timebase: Timebase, bytes: [u8]) -> List<Event> {
   events
 }
 
+// A run that isn't a whole number of frames may be doubted, which doesn't move its edges.
+fn edges_and_silences(timebase: Timebase, samples: [Int]) -> List<Event> {
+  events_of(timebase, bytes_of(samples)).filter(event => event is not :doubt)
+}
+
 test "a stray sample doesn't move a step" {
   expect locate_step(bytes_of([0, 90, 0, 0, 100, 100, 10, 100]), 50, true, none) == 4
   expect locate_step(bytes_of([100, 10, 100, 100, 0, 0, 90, 0]), 50, false, none) == 4
@@ -33,7 +38,7 @@ test "clean edges are found at their exact samples, at any rate and levels" (see
   }
 
   samples.grow_by(21 * frame, dark)
-  expect events_of(timebase, bytes_of(samples)) == expected + [:silence]
+  expect edges_and_silences(timebase, samples) == expected + [:silence]
 }
 
 test "the widest swing doesn't overflow" {
@@ -61,6 +66,23 @@ test "a run of 19 frames goes on with its burst, and one of 20 ends it" {
     == [:rise(300), :fall(400), :rise(2300)]
   expect events_of_runs([(0, 300), (9000, 100), (0, 2000), (9000, 100)])
     == [:rise(300), :fall(400), :silence, :rise(2400)]
+}
+
+fn is_doubted(samples: Int) -> Bool {
+  events = events_of_runs([(0, 300), (9000, 500), (0, samples), (9000, 100)])
+  events[events.size - 2] is :doubt
+}
+
+// A frame has 100 samples.
+test is_doubted {
+  70  => false
+  100 => false
+  130 => false
+  149 => true
+  151 => true
+  170 => false
+  230 => false
+  249 => true
 }
 
 test "light that stays on becomes the new dark" {
@@ -96,7 +118,7 @@ test "whatever the light does, edges alternate and no run outlasts a silence" (s
 
   samples.grow_by(43 * frame, 0)
   var previous = Event.silence
-  for event in events_of(timebase, bytes_of(samples)) {
+  for event in edges_and_silences(timebase, samples) {
     expect match (previous, event) {
       (:silence, _) => event is :rise(_)
       (:rise(from), :fall(to)) | (:fall(from), :rise(to)) => 0 < to - from < 21 * frame

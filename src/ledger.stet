@@ -12,6 +12,7 @@ pub type Fault =
   | out_of_order
   | wrong_frames
   | dropped_frames
+  | unclear_frames
   | glitch
   | stuck_light
   | cut_off
@@ -26,6 +27,7 @@ pub spec fn is_as_planned(seen: Showing, plan: Plan) -> Bool {
   code.spells(seen.marker, seen.number)
     and seen.ending is :at(_)
     and not seen.runs.has(0)
+    and not seen.is_unclear
     and any planned in plan.trials {
       planned.trial == seen.number
         and planned.frames == seen.runs.sum()
@@ -107,6 +109,7 @@ pub fn Ledger.judge(edit self, seen: Showing) -> Verdict {
     faults.push(:unplanned)
   }
 
+  if seen.is_unclear { faults.push(:unclear_frames) }
   if seen.has_glitch { faults.push(:glitch) }
   match seen.ending {
     :unseen => faults.push(:cut_off)

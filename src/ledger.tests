@@ -31,6 +31,12 @@ test faults_alone {
   shown(7, ending: :unseen) => [:cut_off]
 }
 
+test "a count that matches the plan isn't enough if it's unclear" {
+  var seen = shown(7)
+  seen.is_unclear = true
+  expect faults_alone(seen) == [:unclear_frames]
+}
+
 test "order goes by the plan, and a repeat doesn't disturb it" {
   var ledger = new_ledger()
   expect ledger.judge(shown(5)).is_good()

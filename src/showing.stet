@@ -14,6 +14,7 @@ pub type Showing {
   pub ending: Ending = :unseen,
   pub readonly frames: Size = 0,
   pub readonly has_glitch: Bool = false,  // A run was shorter than half a frame.
+  pub is_unclear: Bool = false,           // A run may be miscounted.
   first_run: u8? = none,
   held_later: Size = 0,  // The frames by which the other runs were too long.
 
