@@ -172,6 +172,22 @@ test "noise between trials is reported, until --min-step is above it" with scena
   })
 }
 
+// The room gets brighter by a sixtieth of a blink, this many frames before trial 2's marker.
+fn brightened(frames_before: Int) -> List<u8> {
+  var recording = simulated("")
+  for at in 3360 - 20 * frames_before..recording.size / 2 {
+    recording.store_le16(2 * at, recording.load_le16(2 * at) + 320)
+  }
+
+  recording
+}
+
+test "a little more light in the room doesn't cost the next marker" with scenarios {
+  with_tool(() => {
+    expect decoded(brightened(17)).stderr == "3 good, 0 faulty, 0 unreadable, 0 missing\n"
+  })
+}
+
 test "a recording that stops early still gets its report" with scenarios {
   with_tool(() => {
     recording = simulated("")
