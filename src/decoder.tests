@@ -8,6 +8,7 @@ import ./code
 
 const usual_rate = 1000
 const rest = 24
+const long_rest = 60
 const usual = Conditions { flicker: 30, flicker_hz: 203, fade: 60, noise: 100 }
 
 // Blocks of one sample, the widest filter, and blocks of several samples.
@@ -23,10 +24,11 @@ fn record(
   mishaps: Mishaps,
   conditions: Conditions,
   rate: Int = usual_rate,
+  rest_frames: Int = rest,
 ) -> List<u8> {
   timing = Timebase { rate, refresh: 59.94 }
   var light_sensor = Sensor.new(timing, conditions), recording = List<u8>()
-  display.show_session(plan, mishaps, rest, is_light => {
+  display.show_session(plan, mishaps, rest_frames, is_light => {
     light_sensor.record_frame(is_light, edit recording)
   })
 
@@ -222,6 +224,40 @@ test "a lamp that's switched on or off during a trial spares the next" {
 
     expect pictures_in(recording, plan, rate).last() == clean[2]
   }
+}
+
+type Disturbance = lamp | glint | shadow | hum
+
+// Returns three trials, with other light in the rest before the second. It's under half as strong
+// as the patch, and begins after the first trial's silence.
+fn disturbed_rest(disturbance: Disturbance, rate: Int, edit rng: random.Rng) -> List<u8> {
+  var recording = record(three_trials(), Mishaps {}, usual, rate, long_rest)
+  marker = first_sample(second_trial + 2 * (long_rest - rest), rate)
+  from = marker - rng.below(first_sample(30, rate))
+  to = if disturbance is :lamp { recording.size / 2 } else { rng.between(from, marker) }
+  size = rng.between(3000, 6000) >> rng.below(5)
+  for at in from..to {
+    added = match disturbance {
+      :lamp | :glint => size
+      :shadow => -size
+      :hum => size * (at * 100 / rate % 2)
+    }
+
+    recording.store_le16(2 * at, u16.wrap(Int(recording.load_le16(2 * at)) + added))
+  }
+
+  recording
+}
+
+test "weaker light at any time in a rest leaves every trial as it was" (
+  disturbance: Disturbance,
+  seed: u32,
+) {
+  var rng = random.new(seed)
+  (plan, rate) = (three_trials(), each(rates))
+  clean = pictures_in(record(plan, Mishaps {}, usual, rate, long_rest), plan, rate)
+  expect clean.size == 3 and clean.all(found => found.is_good)
+  expect pictures_in(disturbed_rest(disturbance, rate, edit rng), plan, rate) == clean
 }
 
 test "with a backlight that goes fully dark, an onset is late by less than one flicker" {
