@@ -39,7 +39,8 @@ SPEC.md is a short brief, so these were decided here. The owner may want them ot
   a frame or more from the count, the trial has `unclear_frames`, even if nothing was dropped. A run
   of one frame may be shorter.
 - A trial ends when the patch hasn't changed for 20 frames. So a freeze that long on a dark frame
-  reads as a picture that ended early (`wrong_frames`), and the rest of it as `unreadable`.
+  reads as a picture that ended early (`wrong_frames`), and the rest of it as `unreadable`. Light
+  that doubles in the last 10 of those frames gets 10 more, since a marker may have begun.
 - Two dropped frames in one bit of a marker, or a skipped one, can make it unreadable. Its trial is
   then `missing`, since a number is never guessed from the plan.
 - A frame that's dropped and then made up for by a skip adds 2 to `dropped`, and a skip alone can add

@@ -25,6 +25,7 @@ pub type EdgeFinder {
   filtered: Size = 0,  // How many samples have been through the filter.
   last_edge: Size = 0,
   noticed: Size = 0,       // How many had been when that edge was found.
+  early_height: Int = 0,   // How high the current run was, halfway to a silence.
   reach: u16 = any_reach,  // How far the samples around that edge were from its threshold.
 
   // The samples that an edge may yet be found in, and then the start of a block.
@@ -152,6 +153,15 @@ fn EdgeFinder.doubts_run(self, start: Size) -> Bool {
     or (frames > 1 and five_runs <= @timebase.samples_in(5 * frames - 2))
 }
 
+// Stray light can begin a run that a lead-in then joins, with no edge of its own. So a run that
+// doubles its height late gets half as long again, for that lead-in to end.
+inline fn EdgeFinder.has_gone_silent(edit self) -> Bool {
+  age = @filtered - @last_edge
+  if 2 * age < @silence_samples { @early_height = @slicer.height() }
+  if age < @silence_samples { return false }
+  @slicer.height() <= 2 * max(@early_height, @min_step) or 2 * age >= 3 * @silence_samples
+}
+
 // Waits for a new burst. Light that stays on is the room's and not the patch's, so this level
 // becomes the new dark.
 fn EdgeFinder.rest(edit self, level: Int) {
@@ -198,7 +208,7 @@ pub simd fn EdgeFinder.feed(edit self, bytes: [u8], edit events: List<Event>) {
       if run_start is some(start) and @doubts_run(start) { events.push(:doubt) }
       events.push(edge)
       @noticed = @filtered
-    } else if not @slicer.is_resting and @filtered - @last_edge >= @silence_samples {
+    } else if not @slicer.is_resting and @has_gone_silent() {
       @rest(level)
       events.push(:silence)
     }

@@ -68,6 +68,16 @@ test "a run of 19 frames goes on with its burst, and one of 20 ends it" {
     == [:rise(300), :fall(400), :silence, :rise(2400)]
 }
 
+// The light goes from 1000 to this reading after 17 frames, and then off after these many more.
+fn is_waited_for(reading: Int, frames: Int) -> Bool {
+  not events_of_runs([(0, 300), (1000, 1700), (reading, 100 * frames), (0, 100)]).has(:silence)
+}
+
+test "a light run gets 20 frames, or 30 if a lead-in may have joined it" {
+  expect is_waited_for(1900, 2) and not is_waited_for(1900, 3)
+  expect is_waited_for(2100, 12) and not is_waited_for(2100, 13)
+}
+
 fn is_doubted(samples: Int) -> Bool {
   events = events_of_runs([(0, 300), (9000, 500), (0, samples), (9000, 100)])
   events[events.size - 2] is :doubt
@@ -121,7 +131,8 @@ test "whatever the light does, edges alternate and no run outlasts a silence" (s
   for event in edges_and_silences(timebase, samples) {
     expect match (previous, event) {
       (:silence, _) => event is :rise(_)
-      (:rise(from), :fall(to)) | (:fall(from), :rise(to)) => 0 < to - from < 21 * frame
+      (:rise(from), :fall(to)) => 0 < to - from < 31 * frame
+      (:fall(from), :rise(to)) => 0 < to - from < 21 * frame
       else => event is :silence
     }
 

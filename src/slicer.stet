@@ -24,6 +24,9 @@ pub fn Slicer.new(min_step: Size, level: Int) -> Slicer {
   Slicer { min_step, extreme: level, previous_extreme: level }
 }
 
+// How much brighter this run is than the one before.
+pub fn Slicer.height(self) -> Int { @extreme - @previous_extreme }
+
 // Takes the next level. If the patch has changed, returns the threshold that was crossed.
 pub inline fn Slicer.push(edit self, level: Int) -> Int? {
   // No earlier light, however bright, can hide the first blink of a burst.
