@@ -188,6 +188,10 @@ test "a little more light in the room doesn't cost the next marker" with scenari
   })
 }
 
+test "a little more light in the room isn't taken for dropped frames" with scenarios {
+  with_tool(() => { expect decoded(brightened(12)).stdout.lines()[2] == good_toy })
+}
+
 test "a recording that stops early still gets its report" with scenarios {
   with_tool(() => {
     recording = simulated("")
