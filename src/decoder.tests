@@ -35,7 +35,14 @@ fn record(
   recording
 }
 
-data Found { number: Int, onset: Int, end: Int?, frames: Int, is_good: Bool }
+data Found {
+  number: Int,
+  onset: Int,
+  end: Int?,
+  frames: Int,
+  is_good: Bool,
+  dropped_before: Int = 0,
+}
 
 // The decoder is told 60 Hz, which is a little off, as it would be in a lab.
 fn pictures_in(
@@ -53,7 +60,14 @@ fn pictures_in(
     :picture(seen) = sighting else continue
     is_good = judged.judge(seen).is_good()
     end: Int? = if seen.ending is :at(at) { at } else { none }
-    found.push(Found { number: seen.number, onset: seen.onset, end, frames: seen.frames, is_good })
+    found.push(Found {
+      number: seen.number,
+      onset: seen.onset,
+      end,
+      frames: seen.frames,
+      is_good,
+      dropped_before: seen.dropped_before(),
+    })
   }
 
   found
