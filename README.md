@@ -39,7 +39,7 @@ A row is `good`, `faulty`, `unreadable` (blinks with no valid marker) or `missin
 read, and listed last). `onset_sample` is the picture's first sample and `end_sample` the first one
 after it, counting from 0. In an `unreadable` row they only say where the blinks are. `dropped` counts
 the frames at which the patch should have changed and didn't. `dropped_before` counts those in the
-marker, which delay the picture but don't fault it.
+marker after its first blink, which delay the picture but don't fault it.
 
 | Fault | Meaning |
 |-|-|

@@ -60,7 +60,8 @@ pub fn Showing.dropped(self, planned: PictureFrames) -> Size {
   @held_later + max(Int(first_run) - code.first_picture_run(planned), 0)
 }
 
-// Returns how many frames were dropped in the marker, before the picture appeared.
+// Returns how many frames were dropped in the marker, before the picture appeared. The lead-in is
+// left out: it begins before the thresholds know the patch, so any stray light can lengthen it.
 pub fn Showing.dropped_before(self) -> Size {
-  @marker.sum(frames => Int(frames)) - code.marker_of(@number).sum(frames => Int(frames))
+  @marker[1..].sum(frames => Int(frames)) - code.marker_of(@number)[1..].sum(frames => Int(frames))
 }
