@@ -152,6 +152,16 @@ fn three_trials() -> Plan {
   Plan.new([1, 2, 3].map(trial => PlannedTrial { trial, frames: 15, picture: "" }))
 }
 
+test "a patch that's barely above the smallest step has exact onsets" {
+  (plan, rate) = (three_trials(), 6000)
+  bright = Conditions { flicker: 30, flicker_hz: 200 }
+  expect pictures_in(
+    record(plan, Mishaps {}, Conditions { ..bright, swing: 258 }, rate),
+    plan,
+    rate,
+  ) == pictures_in(record(plan, Mishaps {}, bright, rate), plan, rate)
+}
+
 // Trial 2's marker begins in this frame, and its picture is over 53 frames later.
 const second_trial = 24 + 42 + 15 + 24
 
