@@ -162,6 +162,17 @@ test "a patch that's barely above the smallest step has exact onsets" {
   ) == pictures_in(record(plan, Mishaps {}, bright, rate), plan, rate)
 }
 
+test "however dim the patch, a good picture's samples are exact" {
+  set_time_limit(120s)
+  (rate, swing) = (each(1000, 6000), u16(each(200..330)))
+  (flicker, flicker_hz) = each((0, 203), (30, 203), (30, 100))
+  conditions = Conditions { swing, flicker, flicker_hz: u16(flicker_hz), seed: swing }
+  (plan, recording, shown) = stage(List.filled(4, Mishap.nothing), conditions, rate)
+  good = pictures_in(recording, plan, rate).filter(seen => seen.is_good)
+  expect good.filter(seen => not shown.has(seen)) == []
+  expect swing < 300 or good == shown
+}
+
 // Trial 2's marker begins in this frame, and its picture is over 53 frames later.
 const second_trial = 24 + 42 + 15 + 24
 

@@ -35,6 +35,12 @@ pub inline fn Slicer.push(edit self, level: Int) -> Int? {
       and (result is not none or @extreme <= level)
   }
 
+  // Once a burst has begun, no edge is timed from past the middle of the levels that were seen.
+  claim if result is some(crossed) and not old @is_resting {
+    2 * (crossed - old @extreme).abs()
+      <= max((level - old @extreme).abs(), (old @previous_extreme - old @extreme).abs())
+  }
+
   toward_other = if @is_light { -1 } else { 1 }
   moved = (level - @extreme) * toward_other
   swing = if @is_resting { 0 } else { (@previous_extreme - @extreme) * toward_other }
