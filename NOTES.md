@@ -30,7 +30,7 @@ SPEC.md is a short brief, so these were decided here. The owner may want them ot
   onset, can be taken for that onset.
 - Noise that takes a sample beside an edge past halfway moves that edge.
 - The patch should blink by at least 1.5 times `--min-step`, averaged over its flicker and at the
-  bottom of a fade, or markers can become unreadable.
+  bottom of a fade, or markers can become unreadable, and slow pixels are timed less exactly.
 - If the backlight dims by more than about half as it flickers, a picture that appears in a dip can
   be timed from the next pulse, so up to one flicker late.
 - A frame needs at least 8 samples. Deep flicker has to be well over twice the refresh rate, and well

@@ -73,7 +73,8 @@ report's rows and the exit code. That they're the changes that the screen made i
 - **Onsets and ends.** A picture's onset is the rising edge that ended its marker, and its end is its
   last edge before the silence. It has no end if that edge was a rise, or the recording stopped first.
   If the samples that the filter has just read step cleanly across the threshold, the edge is the
-  first sample after that step, counted from the start of the recording.
+  first sample after that step, counted from the start of the recording. After a burst's first edge,
+  that threshold is never past the middle of the levels that are being tracked.
 - **The report.** If `decode` exits with 0 or 1, every planned trial has a row, there's a row for each
   thing that the marker reader reported, and all the text that the CSV writer gave was printed. The
   code is then 0 exactly when every row is good.

@@ -16,6 +16,10 @@ pub type Event = rise(Size) | fall(Size) | doubt | silence
 
 const any_reach: u16 = 65_535
 
+// A dim patch may not pass `min_step` until its edge has left the filter, so that edge is looked
+// for this many of the filter's spans back.
+const dim_spans = 3
+
 pub type EdgeFinder {
   timebase: Timebase,
   filter: Filter,
@@ -102,13 +106,18 @@ fn reach_of(window: [u8], threshold: i16) -> u16 {
   u16(max(Int(high) - threshold, Int(threshold) - low))
 }
 
+// How many of the latest samples an edge is looked for in. More would only let flicker move it.
+fn EdgeFinder.lookback(self) -> Int {
+  @filter.span() * if @slicer.is_dim { dim_spans } else { 1 }
+}
+
 fn EdgeFinder.locate_edge(edit self, threshold: Int) -> Event {
   proved require not @slicer.is_resting
 
   // If the samples behind the filter's latest level step cleanly, the edge is that step's position
   // in the whole recording.
   claim {
-    first = max(@filtered - @filter.span(), old @last_edge + 1)
+    first = max(@filtered - @lookback(), old @last_edge + 1)
     behind = @recording[2 * first..2 * @filtered]
     every at in first..@filtered {
       if is_clean_step(
@@ -127,7 +136,7 @@ fn EdgeFinder.locate_edge(edit self, threshold: Int) -> Event {
     and at == @last_edge
     and old @last_edge < at < @recording.size / 2
 
-  from = max(@filtered - @filter.span(), @last_edge + 1)
+  from = max(@filtered - @lookback(), @last_edge + 1)
   window = @kept[2 * (from - @kept_from)..2 * (@filtered - @kept_from)]
   reading = i16(threshold.floor_div(@filter.gain()))
   limit = replace(edit @reach, reach_of(window, reading))
@@ -169,7 +178,9 @@ fn EdgeFinder.rest(edit self, level: Int) {
   @reach = any_reach
 }
 
-spec fn EdgeFinder.kept_limit(self) -> Int { 2 * (@filter.span() + @filter.block_samples) }
+spec fn EdgeFinder.kept_limit(self) -> Int {
+  2 * (dim_spans * @filter.span() + @filter.block_samples)
+}
 
 // Takes the next bytes of the recording, which may end anywhere, and appends what they show.
 pub simd fn EdgeFinder.feed(edit self, bytes: [u8], edit events: List<Event>) {
@@ -214,7 +225,7 @@ pub simd fn EdgeFinder.feed(edit self, bytes: [u8], edit events: List<Event>) {
     }
   }
 
-  keep_from = max(@filtered - span, 0)
+  keep_from = max(@filtered - dim_spans * span, 0)
   @kept.remove_range(0, 2 * (keep_from - @kept_from))
   @kept_from = keep_from
 }

@@ -14,7 +14,8 @@ pub type Slicer {
   pub readonly min_step: Size,
   pub readonly is_light: Bool = false,
   pub readonly is_resting: Bool = true,
-  extreme: Int,           // The darkest level of this run if it's dark, or else the brightest.
+  pub readonly is_dim: Bool = false,  // The latest change was noticed only past its threshold.
+  extreme: Int,  // The darkest level of this run if it's dark, or else the brightest.
   previous_extreme: Int,  // The same for the run before.
 }
   claim not (@is_resting and @is_light)
@@ -46,7 +47,8 @@ pub inline fn Slicer.push(edit self, level: Int) -> Int? {
   swing = if @is_resting { 0 } else { (@previous_extreme - @extreme) * toward_other }
   if moved > max(@min_step, swing >> 1) {
     // A dim patch has to go past halfway to count as a blink, but it's still timed from there.
-    step = if swing > @min_step { swing >> 1 } else { @min_step }
+    step = if @is_resting { @min_step } else { max(swing, @min_step) >> 1 }
+    @is_dim = step < @min_step
     threshold = @extreme + step * toward_other
     (@previous_extreme, @extreme) = (@extreme, level)
     (@is_light, @is_resting) = (not @is_light, false)
