@@ -221,6 +221,15 @@ test "a recording that can't be used is refused" with scenarios {
   })
 }
 
+test "readings that happen to spell WAVE aren't taken for a header" with scenarios {
+  with_tool(() => {
+    var recording = simulated("")
+    recording.store_le16(8, 16_727)
+    recording.store_le16(10, 17_750)
+    expect decoded(recording) == decoded(simulated(""))
+  })
+}
+
 test "rows come while the recording goes on, and losing them exits with 3" with scenarios {
   with_tool(() => {
     recording = simulated("")
