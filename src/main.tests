@@ -230,6 +230,19 @@ test "readings that happen to spell WAVE aren't taken for a header" with scenari
   })
 }
 
+test "each kind of WAV header is refused, and neither of its tags is by itself" with scenarios {
+  container = each("RIFF", "RIFX", "RF64", "BW64")
+  with_tool(() => {
+    tagged = "{container}....WAVE"
+    expect decoded(tagged).exit_code == 2
+    for at in [0, 1, 2, 3, 8, 9, 10, 11] {
+      var recording = copy tagged.bytes
+      recording[at] = 0
+      expect decoded(recording) == decoded([])
+    }
+  })
+}
+
 test "rows come while the recording goes on, and losing them exits with 3" with scenarios {
   with_tool(() => {
     recording = simulated("")
