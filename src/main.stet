@@ -65,13 +65,20 @@ fn fill(edit recording: io.Reader, at_least: Int) -> Int {
   recording.fill(at_least) catch e { fail Failure.bad_input("{e.unquoted()}") }
 }
 
+fn is_wav(start: [u8]) -> Bool {
+  require start.size >= 12
+
+  ["RIFF", "RIFX", "RF64", "BW64"].any(tag => start.starts_with(tag))
+    and start[8..12] == "WAVE".bytes
+}
+
 fn open_recording(file: cli.FileOrDash) -> io.Reader {
   var recording = io.reader_or_stdin(file.path()) catch e {
     fail Failure.bad_input("{e.unquoted()}")
   }
 
   // A header would be read as samples, and would silently move every onset.
-  if fill(edit recording, 12) >= 12 and recording.buffered()[8..12] == "WAVE".bytes {
+  if fill(edit recording, 12) >= 12 and is_wav(recording.buffered()) {
     fail Failure.bad_input("{file.text()}: this is a WAV file, and not raw samples")
   }
 
