@@ -17,6 +17,8 @@ DuplicateTrial is Shown {
 }
 
 pub fn Plan.new(trials: [PlannedTrial]) -> Plan {
+  claim if succeeds { result.trials == trials }
+
   var positions = Map<TrialNumber, Size>()
   for position, planned in trials {
     if positions.has(planned.trial) { fail DuplicateTrial { number: planned.trial } }

@@ -33,6 +33,12 @@ fn sighting_row(sighting: Sighting, edit judged: Ledger, timebase: Timebase) -> 
     sighting is :picture(seen) and ledger.is_as_planned(seen, judged.plan)
   }
 
+  // A picture's row has its verdict, so a good trial isn't reported as faulty either.
+  claim if sighting is :picture(_) {
+    last Ledger.judge returned verdict
+      and result.status == if verdict.is_good() { Status.good } else { Status.faulty }
+  }
+
   // A dropped frame makes its trial faulty, even if a skipped one makes up for it.
   claim every planned in judged.plan.trials {
     if sighting is :picture(seen)
