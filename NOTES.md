@@ -12,7 +12,20 @@ SPEC.md is a short brief, so these were decided here. The owner may want them ot
 - **A recording is raw 16-bit samples of one channel.** SPEC.md names no format.
 - **Between trials, only `--min-step` tells noise from a blink.** The thresholds start again after
   each trial, so that a glint can't hide the dim trials that follow it. So noise above `--min-step`
-  can make any rest `unreadable`, add to `dropped_before` or cost a marker, until that's raised.
+  can make any rest `unreadable`, until that's raised. So can flicker.
+- **A count is trusted to within 2/5 of a frame.** With 70% flicker or more at 700 samples a second or
+  fewer, where many markers are unreadable too, a dropped or skipped frame still passes now and then.
+  A narrower margin would fault more sound trials. The alternative is to require a higher rate.
+- **An edge is timed at halfway, even under deep flicker.** If the backlight dims by more than about
+  half, a good picture's onset can be late, and its end early, by up to one flicker. A lower threshold
+  would mend that unless the backlight goes fully dark, but would time slow pixels earlier.
+- **Everything up to a silence belongs to the picture.** So a glint within 20 frames after one faults
+  it. If the next marker comes within 20 frames of that glint, or a rest is shorter than that, the next
+  trial is counted into the first, and listed as `missing`. Light that's stronger than the patch also
+  loses a marker that follows within 20 frames. An end marker would keep trials apart, but change the code.
+- **The check has 8 bits.** Two misread frames in one marker can shift the bits between them, and about
+  1 such pair in 10,000 spells another number. If that trial comes later, it's then `repeated`. A longer
+  check would lengthen every marker.
 
 ## Rules that must always hold
 1. A trial is marked good only if its number passes the check and its frame count matches the plan.
@@ -31,8 +44,6 @@ SPEC.md is a short brief, so these were decided here. The owner may want them ot
 - Noise that takes a sample beside an edge past halfway moves that edge.
 - The patch should blink by at least 1.5 times `--min-step`, averaged over its flicker and at the
   bottom of a fade, or markers can become unreadable, and slow pixels are timed less exactly.
-- If the backlight dims by more than about half as it flickers, a picture that appears in a dip can
-  be timed from the next pulse, so up to one flicker late.
 - A frame needs at least 8 samples. Deep flicker has to be well over twice the refresh rate, and well
   under the sample rate, or markers become unreadable.
 - Each run of a picture is timed twice, by its edges and by the filter. If the filter's time is 2/5 of
@@ -48,6 +59,9 @@ SPEC.md is a short brief, so these were decided here. The owner may want them ot
   is faulted.
 - The exception to rule 4: a picture with an even count begins with two light frames, so showing one
   of those twice in place of the other can't be seen. Its onset and duration are still right.
-- Seconds come from sample positions and `--rate`, and never from `--refresh`.
+- Seconds come from sample positions and `--rate`, and never from `--refresh`. A display that's a
+  tenth faster than `--refresh` can be unreadable. One that's a sixth slower adds to `dropped_before`,
+  and its trials can still be good.
 - A WAV file is refused, as its header would move every onset. A recording that ends with half a
-  sample gets its full report, and then exits with 2.
+  sample gets its full report, and then exits with 2. A read that fails exits with 2 at once, with no
+  `missing` rows.

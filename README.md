@@ -26,6 +26,7 @@ That prints the report, and then a summary on standard error:
   light is a larger number. `-` is standard input. Give it the sensor's `--rate`, and `--refresh` if
   the display isn't at about 60 Hz. If noise shows up as `unreadable` rows, raise `--min-step`. It
   exits with 0 if every row is good, 1 if not, 2 for input that it can't use and 3 for lost output.
+  Start recording at least a frame before the first marker.
 - `simulate PLAN` makes a recording, with flicker, fades and noise. `--help` lists its mishaps.
 - `pattern PLAN` prints the patch for each frame, for the program that shows the pictures: `#` is
   light and `.` is dark. Play the marker, then the picture, and then at least 24 dark frames.
@@ -51,7 +52,7 @@ marker after its first blink, which delay the picture but don't fault it.
 | `cut_off` | The recording stopped before 20 quiet frames had followed the picture |
 | `unplanned` | The number isn't in the plan |
 | `repeated` | The number was seen before |
-| `out_of_order` | The plan has it earlier than the trial that was seen before it |
+| `out_of_order` | The plan has it earlier than the trial that was seen before it, leaving out repeats |
 
 ## What's proved
 
@@ -72,9 +73,9 @@ report's rows and the exit code. That they're the changes that the screen made i
   how high the blinks were. So an unreadable marker can't renumber a later trial.
 - **Onsets and ends.** A picture's onset is the rising edge that ended its marker, and its end is its
   last edge before the silence. It has no end if that edge was a rise, or the recording stopped first.
-  If the samples that the filter has just read step cleanly across the threshold, the edge is the
-  first sample after that step, counted from the start of the recording. After a burst's first edge,
-  that threshold is never past the middle of the levels that are being tracked.
+  If the samples that are searched step cleanly across the threshold, the edge is the first sample
+  after that step, counted from the start of the recording. After a burst's first edge, that threshold
+  is never past the middle of the levels that are being tracked.
 - **The report.** If `decode` exits with 0 or 1, every planned trial has a row, there's a row for each
   thing that the marker reader reported, and all the text that the CSV writer gave was printed. The
   code is then 0 exactly when every row is good.
@@ -86,10 +87,12 @@ run time, and would stop the program if they failed.
 
 ## What's only tested
 
-- **Finding the edges:** the filter, the levels of the thresholds, when a silence is declared, and
-  edges that aren't clean. Simulated sessions are compared with what the display showed, to the
-  sample, at several rates and with bright and dim patches, through flicker, fades and noise. Other
-  tests add damage, lamps, flashes and slow pixels. No real sensor has been tried.
+- **Finding the edges:** the filter, the levels of the thresholds, which samples are searched, when a
+  silence is declared or a count is unclear, and edges that aren't clean. Simulated sessions are
+  compared with what the display showed, to the sample, at several rates and with bright and dim
+  patches, through flicker, fades and noise. Other tests add damage, lamps, flashes and slow pixels.
+  No real sensor has been tried. Wrong edges can, rarely, hide a dropped frame or spell another
+  number, and NOTES.md says when.
 - **Reading and writing:** the plan, the options, passing each byte and sighting on unchanged, and the
   text of a row, with its seconds, its faults' names and `dropped_before`. So is telling which trials
   are repeated or out of order, and that the size of a recording's pieces changes nothing.

@@ -1,7 +1,7 @@
 // Finds the samples at which the patch changed, in a recording that arrives in pieces.
 //
 // The filtered level says reliably that the patch has changed, but says it late and only to the
-// nearest block. So each change is then located in the raw samples that the filter had just read.
+// nearest block. So each change is then located in the raw samples that led up to it.
 import ./code
 import ./filter { Filter, sample_at }
 import ./slicer { Slicer }
@@ -28,7 +28,7 @@ pub type EdgeFinder {
   slicer: Slicer,
   filtered: Size = 0,  // How many samples have been through the filter.
   last_edge: Size = 0,
-  noticed: Size = 0,       // How many had been when that edge was found.
+  noticed: Size = 0,       // What `filtered` was when that edge was found.
   early_height: Int = 0,   // How high the current run was, halfway to a silence.
   reach: u16 = any_reach,  // How far the samples around that edge were from its threshold.
 
@@ -114,8 +114,8 @@ fn EdgeFinder.lookback(self) -> Int {
 fn EdgeFinder.locate_edge(edit self, threshold: Int) -> Event {
   proved require not @slicer.is_resting
 
-  // If the samples behind the filter's latest level step cleanly, the edge is that step's position
-  // in the whole recording.
+  // If the samples that are searched step cleanly, the edge is that step's position in the whole
+  // recording.
   claim {
     first = max(@filtered - @lookback(), old @last_edge + 1)
     behind = @recording[2 * first..2 * @filtered]
