@@ -2,30 +2,13 @@
 
 ## Open questions
 SPEC.md is a short brief, so these were decided here. The owner may want them otherwise.
-- **The number blinks before its picture,** for 30 to 70 frames. That allows a picture of any length,
-  and lets the thresholds settle before the edge that matters. But a picture can't appear at once
-  when the infant looks.
-- **The plan gives each trial's number, length and order, but no start time,** since an infant study
-  waits for the child between trials. So the time between trials is never a fault.
-- **A matching frame count isn't enough to be good.** A display that drops a frame and skips another
-  to catch up keeps the count, and is still a fault. So is a trial that's repeated or out of order.
-- **A recording is raw 16-bit samples of one channel.** SPEC.md names no format.
 - **Between trials, only `--min-step` tells noise from a blink.** The thresholds start again after
   each trial, so that a glint can't hide the dim trials that follow it. So noise above `--min-step`
   can make any rest `unreadable`, until that's raised. So can flicker.
-- **A count is trusted to within 2/5 of a frame.** With 70% flicker or more at 700 samples a second or
-  fewer, where many markers are unreadable too, a dropped or skipped frame still passes now and then.
-  A narrower margin would fault more sound trials. The alternative is to require a higher rate.
-- **An edge is timed at halfway, even under deep flicker.** If the backlight dims by more than about
-  half, a good picture's onset can be late, and its end early, by up to one flicker. A lower threshold
-  would mend that unless the backlight goes fully dark, but would time slow pixels earlier.
 - **Everything up to a silence belongs to the picture.** So a glint within 20 frames after one faults
   it. If the next marker comes within 20 frames of that glint, or a rest is shorter than that, the next
   trial is counted into the first, and listed as `missing`. Light that's stronger than the patch also
   loses a marker that follows within 20 frames. An end marker would keep trials apart, but change the code.
-- **The check has 8 bits.** Two misread frames in one marker can shift the bits between them, and about
-  1 such pair in 10,000 spells another number. If that trial comes later, it's then `repeated`. A longer
-  check would lengthen every marker.
 
 ## Rules that must always hold
 1. A trial is marked good only if its number passes the check and its frame count matches the plan.
@@ -36,6 +19,11 @@ SPEC.md is a short brief, so these were decided here. The owner may want them ot
 6. A longer recording takes no more memory, and the way that it arrives doesn't change the report.
 
 ## Other rules that a user would notice
+- The number blinks before its picture, for 30 to 70 frames, so a picture can't appear at once when
+  the infant looks. There's no end marker.
+- A plan has no start times, so the time between trials is never compared with it.
+- The check has 8 bits. Two misread frames in one marker can shift the bits between them, and about
+  1 such pair in 10,000 spells another number. If that trial comes later, it's then `repeated`.
 - An onset is the first sample past halfway from dark to light. With slow pixels, that's after they
   begin to change, and flicker then moves it by some of their rise time. Light is as bright as the
   marker's last blink got, so pixels that need more than a frame are timed a little early.

@@ -34,6 +34,16 @@ That prints the report, and then a summary on standard error:
 
 A plan lists the trials in order. Each has its own number, from 0 to 4095.
 
+## Setting up
+
+Run the display at full backlight, since many dim it by flickering, and record at least 1,000 samples
+a second. As few as 8 samples a frame are allowed, so an EEG input at 500 Hz works at 60 Hz. But:
+
+- If the backlight's flicker dims it by more than about half, a good picture's onset can be late, and
+  its end early, by up to one flicker.
+- With 70% flicker or more at 700 samples a second or fewer, many markers are unreadable, sound
+  trials can get `unclear_frames`, and now and then a dropped or skipped frame passes as good.
+
 ## The report
 
 A row is `good`, `faulty`, `unreadable` (blinks with no valid marker) or `missing` (planned and never
@@ -92,7 +102,7 @@ run time, and would stop the program if they failed.
   compared with what the display showed, to the sample, at several rates and with bright and dim
   patches, through flicker, fades and noise. Other tests add damage, lamps, flashes and slow pixels.
   No real sensor has been tried. Wrong edges can, rarely, hide a dropped frame or spell another
-  number, and NOTES.md says when.
+  number. "Setting up" and NOTES.md say when.
 - **Reading and writing:** the plan, the options, passing each byte and sighting on unchanged, and the
   text of a row, with its seconds, its faults' names and `dropped_before`. So is telling which trials
   are repeated or out of order, and that the size of a recording's pieces changes nothing.
