@@ -192,6 +192,61 @@ test "a little more light in the room isn't taken for dropped frames" with scena
   with_tool(() => { expect decoded(brightened(12)).stdout.lines()[2] == good_toy })
 }
 
+// A marker and its picture, frame by frame, for each trial of the plan that `decoded_readings`
+// uses.
+const face = "#####.#.#.#.#.#.###...#...###.#...###.....#.#"
+const toy = "#####.#.#.#.#.#...#...###.#.#...#.....##.#"
+
+const dark_reading = 11_822
+const blink_height = 12_336
+
+fn dark(frames: Size) -> Text { ".".repeat(frames) }
+
+// Returns what a perfect sensor reads of these frames.
+fn readings_of(frames: Str, rate: Int, height: Int = blink_height) -> List<Int> {
+  frames.bytes.flat_map(frame => {
+    List.filled(rate / 60, dark_reading + if frame == '#' { height } else { 0 })
+  })
+}
+
+// Decodes the readings by a plan of this many trials.
+fn decoded_readings(readings: [Int], rate: Int, trials: Size) -> CommandResult {
+  lines = ["trial,frames,picture", "1,3,face", "2,4,toy", "3,5,house"]
+  write_file("plan.csv", lines[..trials + 1].join("\n"))
+  var recording = List<u8>()
+  for reading in readings { recording.put_le16(u16.wrap(reading)) }
+  run_command("decode plan.csv - --rate {rate}", input: recording)
+}
+
+test "a glint in a rest faults the picture before it, and spares the next trial" with scenarios {
+  with_tool(() => {
+    readings = readings_of("{dark(4)}{face}{dark(10)}##{dark(12)}{toy}{dark(24)}", 480)
+    expect decoded_readings(readings, 480, trials: 2) == printed(
+      [
+        header,
+        "1,face,faulty,368,488,0.766667,0.250000,15,3,10,0,wrong_frames dropped_frames",
+        "2,toy,good,888,920,1.850000,0.066667,4,4,0,0,",
+      ],
+      1,
+      "1 good, 1 faulty, 0 unreadable, 0 missing\n",
+    )
+  })
+}
+
+test "a short rest spoils neither trial" with scenarios {
+  with_tool(() => {
+    readings = readings_of("{dark(4)}{face}{dark(10)}{toy}{dark(24)}", 480)
+    expect decoded_readings(readings, 480, trials: 2) == printed(
+      [
+        header,
+        "1,face,good,368,392,0.766667,0.050000,3,3,0,0,",
+        "2,toy,good,776,808,1.616667,0.066667,4,4,0,0,",
+      ],
+      stderr: "2 good, 0 faulty, 0 unreadable, 0 missing\n",
+    )
+  })
+}
+
 test "a recording that stops early still gets its report" with scenarios {
   with_tool(() => {
     recording = simulated("")
