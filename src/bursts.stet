@@ -42,9 +42,11 @@ pub type BurstReader {
     is_read_from(seen, @burst, @timebase) and seen.ending is :unseen
   }
 
-  // The search never goes past a marker.
-  claim if @phase is :searching(search) and @is_light {
-    every number: code.TrialNumber { not code.spells(search.runs, number) }
+  // No marker is passed over, whatever came before it.
+  claim every runs: Marker, number: code.TrialNumber {
+    if @is_light and are_latest_runs(runs, @burst, @timebase) and code.spells(runs, number) {
+      @phase is :counting(seen) and seen.number == number and seen.onset == @last_edge
+    }
   }
 
 pub data Edge { at: Size, is_light: Bool }

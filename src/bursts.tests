@@ -80,3 +80,19 @@ test "whatever came before a silence, the next trial reads the same" (
   expect read_all(edges_of(0, junk.map(frames => u8(frames))) + [:silence] + trial).last()
     == read_all(trial).first()
 }
+
+test "with no silence before a marker, each trial reads as it would alone" (
+  blinks: List<(RunFrames, RunFrames)>,
+  number: TrialNumber,
+) {
+  // The last of these runs is the rest. If there are none, the lead-in begins at the onset.
+  first = trial_runs(2, blinks.flat_map(((light, dark)) => [u8(light), u8(dark)]))
+  next = edges_of(100 * first.sum(frames => Int(frames)), trial_runs(number, [1, 1, 1]))
+  edges = edges_of(0, first)[..first.size]
+  alone = match blinks.last() {
+    some((_, rest)) => read_all(if rest >= 5 { edges + [:silence] } else { edges })
+    none => read_all(edges + next[..1])
+  }
+
+  expect read_all(edges + next + [:silence]) == alone + read_all(next + [:silence])
+}

@@ -244,6 +244,27 @@ test "a freeze of any length faults its trial and no other" {
   expect found.map(seen => (seen.number, seen.is_good)) == [(1, true), (2, false), (3, true)]
 }
 
+test "after a rest of any length, a trial is good, and so is the one before if it had 5 frames" {
+  (plan, rate, short_rest) = (three_trials(), each(rates), each(1..rest))
+  var lights = List.filled(rest, false), shown = List<Found>()
+  for planned in plan.trials {
+    lights.append(code.marker_frames(planned.trial))
+    onset = first_sample(lights.size, rate)
+    for frame in 0..planned.frames { lights.push(code.is_light_in_picture(frame, planned.frames)) }
+    frames_after = if planned.trial == 3 { rest } else { short_rest }
+    is_good = frames_after >= 5
+    end: Int? = if is_good { first_sample(lights.size, rate) } else { none }
+    shown.push(Found { number: planned.trial, onset, end, frames: planned.frames, is_good })
+    lights.grow_by(frames_after, false)
+  }
+
+  conditions = Conditions { ..usual, swing: each(swings), noise: 20 }
+  var light_sensor = Sensor.new(Timebase { rate, refresh: 59.94 }, conditions)
+  var recording = List<u8>()
+  for is_light in lights { light_sensor.record_frame(is_light, edit recording) }
+  expect pictures_in(recording, plan, rate) == shown
+}
+
 test "a lamp that's switched on or off during a trial spares the next" {
   set_time_limit(120s)
   (plan, rate, lamp) = (three_trials(), each(rates), each(11_000, -11_000))
