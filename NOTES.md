@@ -5,10 +5,6 @@ SPEC.md is a short brief, so these were decided here. The owner may want them ot
 - **Between trials, only `--min-step` tells noise from a blink.** The thresholds start again after
   each trial, so that a glint can't hide the dim trials that follow it. So noise above `--min-step`
   can make any rest `unreadable`, until that's raised. So can flicker.
-- **Everything up to a silence belongs to the picture.** So a glint within 20 frames after one faults
-  it. If the next marker comes within 20 frames of that glint, or a rest is shorter than that, the next
-  trial is counted into the first, and listed as `missing`. Light that's stronger than the patch also
-  loses a marker that follows within 20 frames. An end marker would keep trials apart, but change the code.
 
 ## Rules that must always hold
 1. A trial is marked good only if its number passes the check and its frame count matches the plan.
@@ -17,6 +13,8 @@ SPEC.md is a short brief, so these were decided here. The owner may want them ot
 4. If a frame of a picture was dropped, I'm told.
 5. No planned trial vanishes from the report. It's listed as seen or as missing.
 6. A longer recording takes no more memory, and the way that it arrives doesn't change the report.
+7. A trial whose marker is clearly seen gets its own row, and none of its blinks count into the
+   picture before it.
 
 ## Other rules that a user would notice
 - The number blinks before its picture, for 30 to 70 frames, so a picture can't appear at once when
@@ -40,6 +38,12 @@ SPEC.md is a short brief, so these were decided here. The owner may want them ot
 - A trial ends when the patch hasn't changed for 20 frames. So a freeze that long on a dark frame
   reads as a picture that ended early (`wrong_frames`), and the rest of it as `unreadable`. Light
   that doubles in the last 10 of those frames gets 10 more, since a marker may have begun.
+- A marker that passes its check ends the trial before it too. That picture is judged as if a silence
+  had followed its last fall before the lead-in, so a glint in the rest faults it. Unless that fall is
+  5 frames or more before the lead-in, to the nearest frame, the picture has no end and is `cut_off`.
+  Its frames are still counted up to that fall.
+- With no silence before it, a damaged marker is counted into the picture before. Light that's much
+  stronger than the patch hides a marker that follows within 20 frames. Either trial is `missing`.
 - Two dropped frames in one bit of a marker, or a skipped one, can make it unreadable. Its trial is
   then `missing`, since a number is never guessed from the plan.
 - A frame that's dropped and then made up for by a skip adds 2 to `dropped`, and a skip alone can add

@@ -59,7 +59,7 @@ marker after its first blink, which delay the picture but don't fault it.
 | `unclear_frames` | A blink was too far from a whole number of frames to trust the count |
 | `glitch` | A blink in the picture was shorter than half a frame |
 | `stuck_light` | The patch stayed light, so the picture's end is unknown |
-| `cut_off` | The recording stopped before 20 quiet frames had followed the picture |
+| `cut_off` | The recording stopped before 20 quiet frames had followed the picture, or the next marker began before 5 had |
 | `unplanned` | The number isn't in the plan |
 | `repeated` | The number was seen before |
 | `out_of_order` | The plan has it earlier than the trial that was seen before it, leaving out repeats |

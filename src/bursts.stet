@@ -1,7 +1,8 @@
-// Counts the frames between edges, and reads each burst of blinks as a marker and a picture.
+// Counts the frames between edges, and reads each burst of blinks as markers and their pictures.
 //
-// A number comes only from the burst's own runs, and nothing is carried over a silence. That's why
+// A number comes only from its marker's own runs, and nothing is carried over a silence. That's why
 // a damaged burst can't affect a later one.
+import arrays
 import ./code { Marker, marker_runs }
 import ./edges { Event }
 import ./showing { Ending, Showing }
@@ -11,51 +12,59 @@ pub type Sighting =
   | picture(Showing)
   | unreadable(from: Size, to: Size)  // Blinks that held no marker.
 
-// The latest runs of a burst that has had no marker yet. Trying each stretch of them finds a marker
-// even after stray blinks.
-type Search {
-  began: Size,
-  runs: Marker = [0; marker_runs],
-  starts: [Size; marker_runs] = [0; marker_runs],
-}
+// A run has no frames until it has ended.
+data Run { start: Size = 0, frames: u8 = 0, is_doubted: Bool = false }
 
-fn Search.add_run(edit self, start: Size, frames: u8) {
-  for at in 1..marker_runs { (@runs[at - 1], @starts[at - 1]) = (@runs[at], @starts[at]) }
-  (@runs[marker_runs - 1], @starts[marker_runs - 1]) = (frames, start)
-}
+// Enough for a marker, and the rest before it.
+const latest_runs = marker_runs + 1
 
-type Phase = resting | searching(Search) | counting(Showing)
+type Phase = resting | searching(began: Size) | counting(Showing)
 
 pub type BurstReader {
   pub readonly timebase: Timebase,
   phase: Phase = :resting,
-  last_edge: Size = 0,
+  current: Run = Run {},
   is_light: Bool = false,
+
+  // The runs before the current one, oldest first. Any of them may turn out to be the next
+  // marker's, so the last `held` of them, which came after the latest marker, aren't counted yet.
+  latest: [Run; latest_runs] = [Run {}; latest_runs],
+  held: Size = 0,
 
   // Every edge since the last silence.
   pub readonly burst: ProofOnly<List<Edge>> = proof_only([]),
 }
-  claim if @burst.last() is some(edge) { edge.at == @last_edge and edge.is_light == @is_light }
+  claim if @burst.last() is some(edge) {
+    edge == Edge { at: @current.start, is_light: @is_light, is_doubted: @current.is_doubted }
+  }
   claim (@phase is :resting) == @burst.is_empty()
-  claim if @phase is :searching(search) { are_latest_runs(search.runs, @burst, @timebase) }
+  claim @held <= latest_runs and are_latest_runs(@latest, @burst, @timebase)
   claim if @phase is :counting(seen) {
-    is_read_from(seen, @burst, @timebase) and seen.ending is :unseen
+    is_read_from(seen, @burst, @burst.size - 1 - @held, @timebase)
+      and seen.ending is :unseen
+      and (@held == latest_runs or seen.runs.is_empty())
   }
 
   // No marker is passed over, whatever came before it.
   claim every runs: Marker, number: code.TrialNumber {
-    if @is_light and are_latest_runs(runs, @burst, @timebase) and code.spells(runs, number) {
-      @phase is :counting(seen) and seen.number == number and seen.onset == @last_edge
+    if @is_light
+        and has_marker(@burst, @burst.size - 1, runs, @timebase)
+        and code.spells(runs, number) {
+      @phase is :counting(seen) and seen.number == number and seen.onset == @current.start
     }
   }
 
-pub data Edge { at: Size, is_light: Bool }
+// A doubt is about the run that the edge begins.
+pub data Edge { at: Size, is_light: Bool, is_doubted: Bool = false }
 
 pub spec fn with_event(burst: [Edge], event: Event) -> [Edge] {
   match event {
     :rise(at) => burst + [Edge { at, is_light: true }]
     :fall(at) => burst + [Edge { at, is_light: false }]
-    :doubt => burst
+    :doubt => match burst.last() {
+      some(edge) => burst[..burst.size - 1] + [Edge { ..edge, is_doubted: true }]
+      none => burst
+    }
     :silence => []
   }
 }
@@ -65,28 +74,37 @@ pub spec fn has_run(burst: [Edge], from: Int, frames: Int, timebase: Timebase) -
   0 <= from < burst.size - 1 and timebase.rounds_to(burst[from + 1].at - burst[from].at, frames)
 }
 
-// Those that would be from before the burst began are 0, which no marker has.
-spec fn are_latest_runs(runs: Marker, burst: [Edge], timebase: Timebase) -> Bool {
-  first = burst.size - 1 - marker_runs
-  every at in 0..marker_runs {
-    if first + at < 0 { runs[at] == 0 } else { has_run(burst, first + at, runs[at], timebase) }
+// Those that would be from before the burst began have no frames, so they're in no marker.
+spec fn are_latest_runs(runs: [Run; latest_runs], burst: [Edge], timebase: Timebase) -> Bool {
+  first = burst.size - 1 - latest_runs
+  every at in 0..latest_runs {
+    if first + at < 0 {
+      runs[at].frames == 0
+    } else {
+      has_run(burst, first + at, runs[at].frames, timebase)
+        and runs[at].start == burst[first + at].at
+        and runs[at].is_doubted == burst[first + at].is_doubted
+    }
   }
 }
 
-// Which edge of the burst began the picture.
-pub spec fn onset_edge(seen: Showing, burst: [Edge]) -> Int { burst.size - 1 - seen.runs.size }
+// Whether these are the runs just before this edge of the burst.
+spec fn has_marker(burst: [Edge], edge: Int, marker: Marker, timebase: Timebase) -> Bool {
+  every at in 0..marker_runs {
+    has_run(burst, edge - marker_runs + at, marker[at], timebase)
+  }
+}
 
 // Whether the onset is a rising edge of the burst, the marker is the runs just before that edge,
-// and the picture is all the runs after it.
-pub spec fn is_read_from(seen: Showing, burst: [Edge], timebase: Timebase) -> Bool {
-  onset = onset_edge(seen, burst)
-  onset >= marker_runs
+// and the picture is all the runs from there to the edge `last`, with any doubt about them.
+pub spec fn is_read_from(seen: Showing, burst: [Edge], last: Int, timebase: Timebase) -> Bool {
+  onset = last - seen.runs.size
+  marker_runs <= onset <= last < burst.size
     and burst[onset].at == seen.onset
     and burst[onset].is_light
-    and (every at in 0..marker_runs {
-      has_run(burst, onset - marker_runs + at, seen.marker[at], timebase)
-    })
+    and has_marker(burst, onset, seen.marker, timebase)
     and (every run, frames in seen.runs { has_run(burst, onset + run, frames, timebase) })
+    and seen.is_unclear == any edge in onset..last { burst[edge].is_doubted }
 }
 
 pub fn BurstReader.new(timebase: Timebase) -> BurstReader { BurstReader { timebase } }
@@ -98,29 +116,42 @@ pub fn BurstReader.push(edit self, event: Event) -> Sighting? {
   claim @timebase == old @timebase
   claim @burst == with_event(old @burst, event)
 
-  // A picture is given out at the silence after it. Its end is its last edge, if that was a fall.
-  claim (result is some(:picture(_))) == (event is :silence and old @phase is :counting(_))
-  claim if result is some(:picture(seen)) {
-    is_read_from(seen, old @burst, @timebase)
+  // A picture is given out at the silence or the marker after it.
+  claim (result is some(:picture(_)))
+    == (old @phase is :counting(_) and (event is :silence or (event is :rise(_) and @held == 0)))
+
+  // At a silence, its end is its last edge, if that was a fall.
+  claim if result is some(:picture(seen)) and event is :silence {
+    is_read_from(seen, old @burst, (old @burst).size - 1, @timebase)
       and (old @burst).last() is some(last)
       and seen.ending == if last.is_light { :stuck } else { :at(last.at) }
   }
 
-  // A doubt about one of a picture's runs stays with it until it's given out.
-  claim if old @phase is :counting(before) and (before.is_unclear or event is :doubt) {
-    (@phase is :counting(seen) and seen.is_unclear)
-      or (result is some(:picture(given)) and given.is_unclear)
+  // At a marker, it stops at the edge before the lead-in, which is its end if that's 5 frames
+  // earlier, to the nearest frame. If the lead-in began at its onset, it has no runs and no end.
+  claim if result is some(:picture(seen)) and event is :rise(_) {
+    last = @burst.size - 1 - marker_runs - 1
+    if old @held < marker_runs {
+      seen.runs.is_empty()
+        and seen.ending is :unseen
+        and is_read_from(seen, old @burst, (old @burst).size - 1 - old @held, @timebase)
+    } else {
+      has_rested = @timebase.lasts_half_frames(@burst[last + 1].at - @burst[last].at, 2 * 5 - 1)
+      is_read_from(seen, @burst, last, @timebase)
+        and seen.ending == if has_rested { :at(@burst[last].at) } else { :unseen }
+    }
   }
 
   match event {
     :rise(at) => @add_edge(at, true)
     :fall(at) => @add_edge(at, false)
     :doubt => {
-      if edit @phase is :counting(seen) { seen.is_unclear = true }  // A marker has its own check.
+      @current.is_doubted = true
+      @burst = proof_only(with_event(@burst, event))
       none
     }
     :silence => {
-      ending: Ending = if @is_light { :stuck } else { :at(@last_edge) }
+      ending: Ending = if @is_light { :stuck } else { :at(@current.start) }
       var sighting = @finish()
       if edit sighting is some(:picture(seen)) { seen.ending = ending }
       sighting
@@ -134,39 +165,71 @@ pub fn BurstReader.finish(edit self) -> Sighting? {
   claim (result is none) == (old @burst).is_empty()
   claim (result is some(:picture(_))) == (old @phase is :counting(_))
   claim if result is some(:picture(seen)) {
-    is_read_from(seen, old @burst, @timebase) and seen.ending is :unseen
+    is_read_from(seen, old @burst, (old @burst).size - 1, @timebase) and seen.ending is :unseen
   }
 
   sighting: Sighting? = match @phase {
     :resting => none
-    :searching(search) => :unreadable(search.began, @last_edge)
-    :counting(seen) => :picture(seen)
+    :searching(began) => :unreadable(began, @current.start)
+    :counting(counted) => {
+      var seen = counted
+      for at in latest_runs - @held..latest_runs {
+        invariant is_read_from(seen, @burst, @burst.size - 1 - latest_runs + at, @timebase)
+
+        count_run(edit seen, @latest[at])
+      }
+
+      :picture(seen)
+    }
   }
 
   self = BurstReader.new(@timebase)
   sighting
 }
 
+// A doubt only matters in a picture, since a marker has its own check.
+fn count_run(edit seen: Showing, run: Run) {
+  seen.add_run(run.frames)
+  if run.is_doubted { seen.is_unclear = true }
+}
+
 fn BurstReader.add_edge(edit self, at: Size, is_light: Bool) -> Sighting? {
-  start = replace(edit @last_edge, at)
+  ended = replace(edit @current, Run { start: at })
   @is_light = is_light
   @burst = proof_only(@burst + [Edge { at, is_light }])
   if @phase is :resting {
-    @phase = :searching(Search { began: at })
+    @phase = :searching(at)
     return none
   }
 
-  // A run too long for these types would have been a silence.
-  frames = u8(@timebase.frames_in(u32(at - start)))
-  if edit @phase is :counting(seen) { seen.add_run(frames) }
-  if edit @phase is :searching(search) {
-    search.add_run(start, frames)
-    if is_light and Showing.begin(search.runs, at) is some(seen) {
-      (began, lead_in) = (search.began, search.starts[0])
-      @phase = :counting(seen)
-      if began < lead_in { return :unreadable(began, lead_in) }
-    }
+  if @held < latest_runs {
+    @held += 1
+  } else if edit @phase is :counting(seen) {
+    count_run(edit seen, @latest[0])
   }
 
-  none
+  // A run too long for these types would have been a silence.
+  frames = u8(@timebase.frames_in(u32(at - ended.start)))
+  for run in 1..latest_runs { @latest[run - 1] = @latest[run] }
+  @latest[latest_runs - 1] = Run { ..ended, frames }
+  if not is_light { return none }
+
+  marker: Marker = arrays.filled_by(run => @latest[run + 1].frames)
+  prove every runs: Marker {
+    if has_marker(@burst, @burst.size - 1, runs, @timebase) { runs == marker }
+  }
+
+  next = try Showing.begin(marker, at)
+  (rest, lead_in) = (@latest[0], @latest[1])
+  has_rested = @held == latest_runs and rest.frames >= code.short_rest_frames
+  @held = 0
+  match replace(edit @phase, :counting(next)) {
+    :searching(began) if began < lead_in.start => :unreadable(began, lead_in.start)
+    :searching(_) | :resting => none
+    :counting(counted) => {
+      var seen = counted
+      if has_rested { seen.ending = :at(rest.start) }
+      :picture(seen)
+    }
+  }
 }

@@ -27,6 +27,9 @@ const fence_frames = 5  // The lead-in and the pause.
 pub const silence_frames = 20
 pub const min_rest_frames = 24
 
+// The next marker ends a trial too. Its picture then has an end if it rested for this long first.
+pub const short_rest_frames = 5
+
 pub type TrialNumber = Int where 0 <= it < 1 << number_bits
 pub type PictureFrames = Int where it >= 1
 

@@ -40,11 +40,12 @@ pub proof fn good_picture_never_froze(
   seen: Showing,
   plan: Plan,
   burst: [Edge],
+  last: Int,
   timebase: Timebase,
 ) {
-  require is_as_planned(seen, plan), bursts.is_read_from(seen, burst, timebase)
+  require is_as_planned(seen, plan), bursts.is_read_from(seen, burst, last, timebase)
 
-  claim every edge in bursts.onset_edge(seen, burst)..burst.size - 1 {
+  claim every edge in last - seen.runs.size..last {
     is_double = burst[edge].at == seen.onset and seen.frames % 2 == 0
     not timebase.lasts_half_frames(
       burst[edge + 1].at - burst[edge].at,

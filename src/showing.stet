@@ -3,7 +3,7 @@
 import ./code { Marker, PictureFrames, TrialNumber }
 
 pub type Ending =
-  | unseen    // The recording has gone no further.
+  | unseen    // The recording has gone no further, or the next marker came too soon.
   | stuck     // The patch stayed light.
   | at(Size)  // The first sample after the picture.
 
