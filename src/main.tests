@@ -218,6 +218,30 @@ fn decoded_readings(readings: [Int], rate: Int, trials: Size) -> CommandResult {
   run_command("decode plan.csv - --rate {rate}", input: recording)
 }
 
+test "a flash just before an onset, or just after an end, faults its trial" with scenarios {
+  (flash, row) = each(
+    (914, "1,face,faulty,914,980,0.761667,0.055000,3,3,0,0,unclear_edge"),
+    (982, "1,face,faulty,920,986,0.766667,0.055000,3,3,0,0,unclear_edge"),
+  )
+  with_tool(() => {
+    var readings = readings_of("{dark(4)}{face}{dark(24)}", 1200)
+    for at in flash..flash + 4 { readings[at] += blink_height }
+    expect decoded_readings(readings, 1200, trials: 1)
+      == printed([header, row], 1, "0 good, 1 faulty, 0 unreadable, 0 missing\n")
+  })
+}
+
+test "flicker that goes fully dark isn't taken for a flash" with scenarios {
+  with_tool(() => {
+    var readings = readings_of("{dark(4)}{face}{dark(24)}", 1200)
+    for at in 2..readings.size by 5 { readings[at] = dark_reading }
+    expect decoded_readings(readings, 1200, trials: 1) == printed(
+      [header, "1,face,good,920,980,0.766667,0.050000,3,3,0,0,"],
+      stderr: "1 good, 0 faulty, 0 unreadable, 0 missing\n",
+    )
+  })
+}
+
 test "a glint in a rest faults the picture before it, and spares the next trial" with scenarios {
   with_tool(() => {
     readings = readings_of("{dark(4)}{face}{dark(10)}##{dark(12)}{toy}{dark(24)}", 480)
