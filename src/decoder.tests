@@ -237,6 +237,29 @@ test "a flash that's taken for a good picture's onset is within half a frame of 
   }
 }
 
+test "with a flash near a picture that doesn't touch it, a good row is still exact" {
+  set_time_limit(120s)
+  (plan, rate, swing) = (Plan.new(three_trials().trials[..1]), each(rates), each(swings))
+  conditions = each(Conditions { swing }, Conditions { ..usual, swing, noise: swing / 30 })
+  steady = record(plan, Mishaps {}, conditions, rate)
+  [shown] = pictures_in(steady, plan, rate) else panic("one picture was shown")
+  (end, frame) = (shown.end else panic("it ended"), rate / 60)
+  expect shown.is_good
+
+  (width, height) =
+    (each(1, frame / 5, frame / 3, frame), each(Int(swing) * 2 / 3, Int(swing), 32_767))
+  for gap in 1..2 * frame {
+    for from in [shown.onset - gap - width, end + gap] {
+      var recording = copy steady
+      for at in from..from + width {
+        recording.store_le16(2 * at, u16(min(Int(recording.load_le16(2 * at)) + height, 32_767)))
+      }
+
+      expect pictures_in(recording, plan, rate).filter(seen => seen.is_good and seen != shown) == []
+    }
+  }
+}
+
 test "a freeze of any length faults its trial and no other" {
   plan = three_trials()
   drops = List.filled(each(2, 18, 19, 20, 100), (code.TrialNumber(2), Size(each(4, 5))))
