@@ -5,6 +5,9 @@ SPEC.md is a short brief, so these were decided here. The owner may want them ot
 - **Between trials, only `--min-step` tells noise from a blink.** The thresholds start again after
   each trial, so that a glint can't hide the dim trials that follow it. So noise above `--min-step`
   can make any rest `unreadable`, until that's raised. So can flicker.
+- **Should light just after an end make it unclear too?** A flash that's brighter than the patch, and
+  overlaps a picture's last frame, lifts the threshold above the patch. The end can then be up to a
+  frame early in a good row. Nothing is dark before that end, so `unclear_edge` doesn't apply.
 
 ## Rules that must always hold
 1. A trial is marked good only if its number passes the check and its frame count matches the plan.
@@ -15,6 +18,8 @@ SPEC.md is a short brief, so these were decided here. The owner may want them ot
 6. A longer recording takes no more memory, and the way that it arrives doesn't change the report.
 7. A trial whose marker is clearly seen gets its own row, and none of its blinks count into the
    picture before it.
+8. In a faultless session with no stray light, flicker, noise and slow pixels don't make an edge
+   unclear. README.md gives the limits.
 
 ## Other rules that a user would notice
 - The number blinks before its picture, for 30 to 70 frames, so a picture can't appear at once when
@@ -25,8 +30,9 @@ SPEC.md is a short brief, so these were decided here. The owner may want them ot
 - An onset is the first sample past halfway from dark to light. With slow pixels, that's after they
   begin to change, and flicker then moves it by some of their rise time. Light is as bright as the
   marker's last blink got, so pixels that need more than a frame are timed a little early.
-- A flash of other light that's large enough to be a blink, and is within half a frame of a picture's
-  onset, can be taken for that onset.
+- For `unclear_edge`, a sample is clearly dark if it's less than a quarter of the way from dark to
+  light, and is below the marker's deepest dip by a quarter of that way and by twice the noise. One
+  stray sample doesn't count if it's well below the dark, or if a frame has 100 samples or more.
 - Noise that takes a sample beside an edge past halfway moves that edge.
 - The patch should blink by at least 1.5 times `--min-step`, averaged over its flicker and at the
   bottom of a fade, or markers can become unreadable, and slow pixels are timed less exactly.

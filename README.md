@@ -57,12 +57,25 @@ marker after its first blink, which delay the picture but don't fault it.
 | `wrong_frames` | The count of frames isn't the plan's |
 | `dropped_frames` | The patch missed a change during the picture |
 | `unclear_frames` | A blink was too far from a whole number of frames to trust the count |
+| `unclear_edge` | The samples were clearly dark within half a frame after the onset or before the end, so that edge may be a flash's |
 | `glitch` | A blink in the picture was shorter than half a frame |
 | `stuck_light` | The patch stayed light, so the picture's end is unknown |
 | `cut_off` | The recording stopped before 20 quiet frames had followed the picture, or the next marker began before 5 had |
 | `unplanned` | The number isn't in the plan |
 | `repeated` | The number was seen before |
 | `out_of_order` | The plan has it earlier than the trial that was seen before it, leaving out repeats |
+
+A flash can still give a good row a wrong time:
+
+- If it touches the edge, it can move it by up to half a frame. Slow pixels widen the edge, since they
+  have to get dark before the flash comes.
+- So can one that doesn't touch it, if the marker's own light frames have deep dips. That's where
+  flicker and noise take them down to about a quarter of their height, or to half with heavy noise.
+- If it's brighter than the patch and overlaps the picture's last frame, the end can be up to a frame
+  early. Glare that's over ten times as bright, just after the end, can make it slightly early too.
+
+Rarely, a sound trial gets `unclear_edge`, from a deep dip that its marker never showed. That takes
+very heavy noise, or deep flicker whose dips are so brief that most fall between samples.
 
 ## What's proved
 
@@ -71,8 +84,8 @@ report's rows and the exit code. That they're the changes that the screen made i
 
 - **Good trials.** A row is marked good only if its marker spelled a planned number and that number's
   check, its frames are that trial's planned frames, and the picture was seen to end. A trial that
-  meets all that, with no drop, glitch or unclear count, is judged good unless it's a repeat or out of
-  order.
+  meets all that, with no drop, glitch, unclear count or unclear edge, is judged good unless it's a
+  repeat or out of order.
 - **Frames and drops.** A picture's frames are the gaps between its edges, each rounded to whole
   frames, and added up. In a planned trial, a gap that's half a frame too long or more makes the row
   faulty, even if the total is right. `dropped_frames` is found then, and only then.
@@ -98,8 +111,8 @@ run time, and would stop the program if they failed.
 ## What's only tested
 
 - **Finding the edges:** the filter, the levels of the thresholds, which samples are searched, when a
-  silence is declared or a count is unclear, and edges that aren't clean. Simulated sessions are
-  compared with what the display showed, to the sample, at several rates and with bright and dim
+  silence is declared or a count or an edge is unclear, and edges that aren't clean. Simulated sessions
+  are compared with what the display showed, to the sample, at several rates and with bright and dim
   patches, through flicker, fades and noise. Other tests add damage, lamps, flashes and slow pixels.
   No real sensor has been tried. Wrong edges can, rarely, hide a dropped frame or spell another
   number. "Setting up" and NOTES.md say when.

@@ -4,6 +4,7 @@
 // a damaged burst can't affect a later one.
 import arrays
 import ./code { Marker, marker_runs }
+import ./dips { Dip }
 import ./edges { Event }
 import ./showing { Ending, Showing }
 import ./timebase { Timebase }
@@ -12,8 +13,8 @@ pub type Sighting =
   | picture(Showing)
   | unreadable(from: Size, to: Size)  // Blinks that held no marker.
 
-// A run has no frames until it has ended.
-data Run { start: Size = 0, frames: u8 = 0, is_doubted: Bool = false }
+// A run has no frames until it has ended. Its dip is the one beside the edge that began it.
+data Run { start: Size = 0, frames: u8 = 0, is_doubted: Bool = false, dip: Dip? = none }
 
 // Enough for a marker, and the rest before it.
 const latest_runs = marker_runs + 1
@@ -65,6 +66,7 @@ pub spec fn with_event(burst: [Edge], event: Event) -> [Edge] {
       some(edge) => burst[..burst.size - 1] + [Edge { ..edge, is_doubted: true }]
       none => burst
     }
+    :dip(_) => burst
     :silence => []
   }
 }
@@ -150,10 +152,18 @@ pub fn BurstReader.push(edit self, event: Event) -> Sighting? {
       @burst = proof_only(with_event(@burst, event))
       none
     }
+    :dip(dip) => {
+      @current.dip = dip
+      if @held == 0 and edit @phase is :counting(seen) { seen.check_edge(dip) }  // The onset's.
+      none
+    }
     :silence => {
-      ending: Ending = if @is_light { :stuck } else { :at(@current.start) }
+      (last, is_light) = (@current, @is_light)
       var sighting = @finish()
-      if edit sighting is some(:picture(seen)) { seen.ending = ending }
+      if edit sighting is some(:picture(seen)) {
+        if is_light { seen.ending = :stuck } else { end_picture(edit seen, last) }
+      }
+
       sighting
     }
   }
@@ -193,6 +203,21 @@ fn count_run(edit seen: Showing, run: Run) {
   if run.is_doubted { seen.is_unclear = true }
 }
 
+fn end_picture(edit seen: Showing, rest: Run) {
+  seen.ending = :at(rest.start)
+  if rest.dip is some(dip) { seen.check_edge(dip) }
+}
+
+// The lead-in's two dips are left out, since no blink of the patch came before to give a baseline.
+fn deepest_dip(marker: [Run]) -> Int {
+  var percent = 100
+  for run in marker[2..] {
+    if run.dip is some(dip) { percent = min(percent, dip.percent()) }
+  }
+
+  percent
+}
+
 fn BurstReader.add_edge(edit self, at: Size, is_light: Bool) -> Sighting? {
   ended = replace(edit @current, Run { start: at })
   @is_light = is_light
@@ -219,7 +244,8 @@ fn BurstReader.add_edge(edit self, at: Size, is_light: Bool) -> Sighting? {
     if has_marker(@burst, @burst.size - 1, runs, @timebase) { runs == marker }
   }
 
-  next = try Showing.begin(marker, at)
+  var next = try Showing.begin(marker, at)
+  next.marker_dip = deepest_dip(@latest[1..])
   (rest, lead_in) = (@latest[0], @latest[1])
   has_rested = @held == latest_runs and rest.frames >= code.short_rest_frames
   @held = 0
@@ -228,7 +254,7 @@ fn BurstReader.add_edge(edit self, at: Size, is_light: Bool) -> Sighting? {
     :searching(_) | :resting => none
     :counting(counted) => {
       var seen = counted
-      if has_rested { seen.ending = :at(rest.start) }
+      if has_rested { end_picture(edit seen, rest) }
       :picture(seen)
     }
   }

@@ -248,6 +248,10 @@ test "with a flash near a picture that doesn't touch it, a good row is still exa
 
   (width, height) =
     (each(1, frame / 5, frame / 3, frame), each(Int(swing) * 2 / 3, Int(swing), 32_767))
+
+  // Glare can lift the threshold above the patch before its fall is noticed. The end is then a
+  // little early, with no dark before it to make it unclear.
+  most_early = if height > 10 * Int(swing) { frame / 8 } else { 0 }
   for gap in 1..2 * frame {
     for from in [shown.onset - gap - width, end + gap] {
       var recording = copy steady
@@ -255,9 +259,49 @@ test "with a flash near a picture that doesn't touch it, a good row is still exa
         recording.store_le16(2 * at, u16(min(Int(recording.load_le16(2 * at)) + height, 32_767)))
       }
 
-      expect pictures_in(recording, plan, rate).filter(seen => seen.is_good and seen != shown) == []
+      for seen in pictures_in(recording, plan, rate).filter(seen => seen.is_good) {
+        expect Found { ..seen, end } == shown
+        expect seen.end is some(at) and end - most_early <= at <= end
+      }
     }
   }
+}
+
+fn unclear_edges(recording: [u8], rate: Int) -> List<Int> {
+  var stream = Decoder.new(Timebase { rate, refresh: 60 }, 200), numbers = List<Int>()
+  stream.feed(recording, sighting => {
+    if sighting is :picture(seen) and seen.has_unclear_edge { numbers.push(seen.number) }
+  })
+
+  numbers
+}
+
+test "flicker, noise, fades and slow pixels make no edge unclear" {
+  set_time_limit(120s)
+  plan = Plan.new(List.filled_by(20, index => PlannedTrial {
+    trial: index * 977 % 4096,
+    frames: if index == 0 { 500 } else { 1 + index % 8 },
+    picture: "",
+  }))
+
+  conditions = Conditions {
+    flicker: each(0, 30, 50, 70, 100),
+    flicker_hz: u16(each(157, 240)),
+    fade: 90,
+    noise: u16(each(0, 100, 2000)),
+    response: each(0ms, 1ms, 4ms, 12ms),
+  }
+
+  rate = each(rates)
+  expect unclear_edges(record(plan, Mishaps {}, conditions, rate), rate) == []
+}
+
+test "a flash after a long picture is noticed, though the patch has faded to a fifth" {
+  plan = Plan.new([PlannedTrial { trial: 1, frames: 500, picture: "" }])
+  var recording = record(plan, Mishaps {}, Conditions { ..usual, fade: 85 })
+  end = first_sample(rest + 42 + 500)
+  for at in end + 2..end + 6 { recording.store_le16(2 * at, 4000) }
+  expect unclear_edges(recording, usual_rate) == [1]
 }
 
 test "a freeze of any length faults its trial and no other" {

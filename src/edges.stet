@@ -3,6 +3,7 @@
 // The filtered level says reliably that the patch has changed, but says it late and only to the
 // nearest block. So each change is then located in the raw samples that led up to it.
 import ./code
+import ./dips { Baseline, Dip }
 import ./filter { Filter, sample_at }
 import ./slicer { Slicer }
 import ./timebase { Timebase }
@@ -12,7 +13,8 @@ pub type MinStep = Int where 1 <= it <= 65_535
 // An edge has the position of the first sample at the new level, counting from 0. Each burst of
 // blinks begins with a rise, alternates, and ends with `silence` once a run has been too long.
 // `doubt` comes just before an edge, if the run that it ends may be miscounted.
-pub type Event = rise(Size) | fall(Size) | doubt | silence
+// `dip` comes after each edge, and is about the half frame on its light side.
+pub type Event = rise(Size) | fall(Size) | doubt | dip(Dip) | silence
 
 const any_reach: u16 = 65_535
 
@@ -25,14 +27,17 @@ pub type EdgeFinder {
   filter: Filter,
   min_step: Size,
   silence_samples: Int,
+  half_frame: Size,
   slicer: Slicer,
   filtered: Size = 0,  // How many samples have been through the filter.
   last_edge: Size = 0,
   noticed: Size = 0,       // What `filtered` was when that edge was found.
   early_height: Int = 0,   // How high the current run was, halfway to a silence.
   reach: u16 = any_reach,  // How far the samples around that edge were from its threshold.
+  baseline: Baseline = Baseline {},
+  is_dip_due: Bool = false,  // The last edge was a rise, and its dip hasn't been reported.
 
-  // The samples that an edge may yet be found in, and then the start of a block.
+  // The samples that an edge or its dip may yet be found in, and then the start of a block.
   kept: List<u8> = [],
   kept_from: Size = 0,
 
@@ -50,6 +55,7 @@ pub fn EdgeFinder.new(timebase: Timebase, min_step: MinStep) -> EdgeFinder {
     filter: low_pass,
     min_step: min_step * low_pass.gain(),
     silence_samples: timebase.samples_in(code.silence_frames),
+    half_frame: timebase.half_frame(),
     slicer: Slicer.new(min_step * low_pass.gain(), 0),
   }
 }
@@ -162,6 +168,23 @@ fn EdgeFinder.doubts_run(self, start: Size) -> Bool {
     or (frames > 1 and five_runs <= @timebase.samples_in(5 * frames - 2))
 }
 
+// Sets the baseline for the blink that has just crossed this threshold.
+inline fn EdgeFinder.begin_blink(edit self, threshold: Int, dark_since: Size?) {
+  dark = @slicer.previous_extreme
+  @baseline.dark = i32(dark.floor_div(@filter.gain()))
+  @baseline.height = i32((2 * (threshold - dark)).ceil_div(@filter.gain()))
+  from = @filtered - dim_spans * @filter.span()
+  if dark_since is some(start) and start <= from {
+    @baseline.measure_noise(@kept[2 * (from - @kept_from)..2 * (@filtered - @kept_from)])
+  }
+
+  @is_dip_due = true
+}
+
+inline fn EdgeFinder.dip_in(self, from: Int, to: Int) -> Event {
+  :dip(@baseline.dip_in(@kept[2 * (from - @kept_from)..2 * (to - @kept_from)]))
+}
+
 // Stray light can begin a run that a lead-in then joins, with no edge of its own. So a run that
 // doubles its height late gets half as long again, for that lead-in to end.
 inline fn EdgeFinder.has_gone_silent(edit self) -> Bool {
@@ -179,7 +202,7 @@ fn EdgeFinder.rest(edit self, level: Int) {
 }
 
 spec fn EdgeFinder.kept_limit(self) -> Int {
-  2 * (dim_spans * @filter.span() + @filter.block_samples)
+  2 * (dim_spans * @filter.span() + @half_frame + @filter.block_samples)
 }
 
 // Takes the next bytes of the recording, which may end anywhere, and appends what they show.
@@ -214,18 +237,33 @@ pub simd fn EdgeFinder.feed(edit self, bytes: [u8], edit events: List<Event>) {
     run_start: Size? = if @slicer.is_resting { none } else { @last_edge }
     if @filtered <= span {
       @rest(level)  // The filter is still filling.
-    } else if @slicer.push(level) is some(threshold) {
+      continue
+    }
+
+    crossed = @slicer.push(level)
+    dip_end = @last_edge + @half_frame + 1
+    if @is_dip_due and (@filtered >= dip_end or crossed is not none) {
+      events.push(@dip_in(@last_edge, min(dip_end, @filtered)))
+      @is_dip_due = false
+    }
+
+    if crossed is some(threshold) {
       edge = @locate_edge(threshold)
       if run_start is some(start) and @doubts_run(start) { events.push(:doubt) }
       events.push(edge)
       @noticed = @filtered
+      if @slicer.is_light {
+        @begin_blink(threshold, run_start)
+      } else {
+        events.push(@dip_in(max(@last_edge - @half_frame, 0), @last_edge))
+      }
     } else if not @slicer.is_resting and @has_gone_silent() {
       @rest(level)
       events.push(:silence)
     }
   }
 
-  keep_from = max(@filtered - dim_spans * span, 0)
+  keep_from = max(@filtered - dim_spans * span - @half_frame, 0)
   @kept.remove_range(0, 2 * (keep_from - @kept_from))
   @kept_from = keep_from
 }

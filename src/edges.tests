@@ -8,10 +8,15 @@ fn bytes_of(samples: [Int]) -> List<u8> {
   bytes
 }
 
-fn events_of(timebase: Timebase, bytes: [u8]) -> List<Event> {
+fn all_events_of(timebase: Timebase, bytes: [u8]) -> List<Event> {
   var finder = EdgeFinder.new(timebase, 200), events = List<Event>()
   finder.feed(bytes, edit events)
   events
+}
+
+// Leaves out the events that measure the light.
+fn events_of(timebase: Timebase, bytes: [u8]) -> List<Event> {
+  all_events_of(timebase, bytes).filter(event => event is not :dip(_))
 }
 
 // A run that isn't a whole number of frames may be doubted, which doesn't move its edges.
@@ -112,7 +117,7 @@ test "any bytes give the same events however they arrive, and few of them are ke
     at = end
   }
 
-  expect events.size > 0 and events == events_of(lab, bytes)
+  expect events.size > 0 and events == all_events_of(lab, bytes)
 }
 
 // Random bytes are never quiet. These runs go from one sample to longer than a silence, at readings

@@ -13,6 +13,7 @@ pub type Fault =
   | wrong_frames
   | dropped_frames
   | unclear_frames
+  | unclear_edge
   | glitch
   | stuck_light
   | cut_off
@@ -28,6 +29,7 @@ pub spec fn is_as_planned(seen: Showing, plan: Plan) -> Bool {
     and seen.ending is :at(_)
     and not seen.runs.has(0)
     and not seen.is_unclear
+    and not seen.has_unclear_edge
     and any planned in plan.trials {
       planned.trial == seen.number
         and planned.frames == seen.runs.sum()
@@ -111,6 +113,7 @@ pub fn Ledger.judge(edit self, seen: Showing) -> Verdict {
   }
 
   if seen.is_unclear { faults.push(:unclear_frames) }
+  if seen.has_unclear_edge { faults.push(:unclear_edge) }
   if seen.has_glitch { faults.push(:glitch) }
   match seen.ending {
     :unseen => faults.push(:cut_off)

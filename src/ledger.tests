@@ -37,6 +37,12 @@ test "a count that matches the plan isn't enough if it's unclear" {
   expect faults_alone(seen) == [:unclear_frames]
 }
 
+test "an unclear edge is listed just after an unclear count" {
+  var seen = shown(7, [1, 1, 0, 0, 1])
+  (seen.is_unclear, seen.has_unclear_edge) = (true, true)
+  expect faults_alone(seen) == [:unclear_frames, :unclear_edge, :glitch]
+}
+
 test "order goes by the plan, and a repeat doesn't disturb it" {
   var ledger = new_ledger()
   expect ledger.judge(shown(5)).is_good()

@@ -231,6 +231,21 @@ test "a flash just before an onset, or just after an end, faults its trial" with
   })
 }
 
+test "a flash faults only the picture whose onset or end it's beside" with scenarios {
+  (flash, faults) = each(
+    (194, ["", ""]),  // In the first marker.
+    (954, ["", ""]),  // In the first picture.
+    (982, ["unclear_edge", ""]),
+    (1934, ["", "unclear_edge"]),
+  )
+  with_tool(() => {
+    var readings = readings_of("{dark(4)}{face}{dark(10)}{toy}{dark(24)}", 1200)
+    for at in flash..flash + 4 { readings[at] += blink_height }
+    rows = decoded_readings(readings, 1200, trials: 2).stdout
+    expect rows.lines()[1..].map(row => row.cut_last(',').1 else "?") == faults
+  })
+}
+
 test "flicker that goes fully dark isn't taken for a flash" with scenarios {
   with_tool(() => {
     var readings = readings_of("{dark(4)}{face}{dark(24)}", 1200)

@@ -1,6 +1,7 @@
 // What the sensor saw of one picture. There's no way to make one without a marker that passed its
 // check.
 import ./code { Marker, PictureFrames, TrialNumber }
+import ./dips { Dip }
 
 pub type Ending =
   | unseen    // The recording has gone no further, or the next marker came too soon.
@@ -10,11 +11,13 @@ pub type Ending =
 pub type Showing {
   pub readonly marker: Marker,
   pub readonly number: TrialNumber,
+  pub marker_dip: Int = 100,  // The percent of a blink that the marker's deepest dip left.
   pub readonly onset: Size,
   pub ending: Ending = :unseen,
   pub readonly frames: Size = 0,
   pub readonly has_glitch: Bool = false,  // A run was shorter than half a frame.
   pub is_unclear: Bool = false,           // A run may be miscounted.
+  pub has_unclear_edge: Bool = false,     // The onset or the end may be a flash's.
   first_run: u8? = none,
   held_later: Size = 0,  // The frames by which the other runs were too long.
 
@@ -48,6 +51,11 @@ pub fn Showing.add_run(edit self, frames: u8) {
   @frames += frames
   if frames == 0 { @has_glitch = true }
   if @first_run is none { @first_run = frames } else if frames > 1 { @held_later += frames - 1 }
+}
+
+// Takes the dip just after the onset, or just before the end.
+pub fn Showing.check_edge(edit self, dip: Dip) {
+  if dip.is_clearly_dark(@marker_dip) { @has_unclear_edge = true }
 }
 
 // Returns how often the patch should have changed and didn't, if this many frames were planned.

@@ -16,7 +16,7 @@ pub type Slicer {
   pub readonly is_resting: Bool = true,
   pub readonly is_dim: Bool = false,  // The latest change was noticed only past its threshold.
   extreme: Int,  // The darkest level of this run if it's dark, or else the brightest.
-  previous_extreme: Int,  // The same for the run before.
+  pub readonly previous_extreme: Int,  // The same for the run before.
 }
   claim not (@is_resting and @is_light)
 
