@@ -196,6 +196,7 @@ test "a little more light in the room isn't taken for dropped frames" with scena
 // uses.
 const face = "#####.#.#.#.#.#.###...#...###.#...###.....#.#"
 const toy = "#####.#.#.#.#.#...#...###.#.#...#.....##.#"
+const house = "#####.#.#.#.#.#...###...###...#...###.###.....#.#.#"
 
 const dark_reading = 11_822
 const blink_height = 12_336
@@ -282,6 +283,42 @@ test "a short rest spoils neither trial" with scenarios {
         "2,toy,good,776,808,1.616667,0.066667,4,4,0,0,",
       ],
       stderr: "2 good, 0 faulty, 0 unreadable, 0 missing\n",
+    )
+  })
+}
+
+test "faint hum doesn't fail a faultless session" with scenarios {
+  with_tool(() => {
+    var readings = readings_of("{dark(30)}{face}{dark(40)}{toy}{dark(40)}", 600)
+    for at in 0..readings.size { readings[at] += 514 * (at / 6 % 2) }
+    expect decoded_readings(readings, 600, trials: 2) == printed(
+      [
+        header,
+        "1,face,good,720,750,1.200000,0.050000,3,3,0,0,",
+        "2,toy,good,1530,1570,2.550000,0.066667,4,4,0,0,",
+      ],
+      stderr: "2 good, 0 faulty, 0 unreadable, 0 missing\n",
+    )
+  })
+}
+
+test "faint blinks get no row, but a damaged marker and a dim trial do" with scenarios {
+  with_tool(() => {
+    damaged = "#####.#...#.#.#.#...#...###.#.#...#.....##.#"
+    readings = readings_of("{dark(4)}{face}{dark(24)}", 480)
+      + readings_of("##..##{dark(24)}", 480, blink_height / 8)
+      + readings_of("{damaged}{dark(24)}", 480)
+      + readings_of("{house}{dark(24)}", 480, blink_height / 8)
+    expect decoded_readings(readings, 480, trials: 3) == printed(
+      [
+        header,
+        "1,face,good,368,392,0.766667,0.050000,3,3,0,0,",
+        ",,unreadable,824,1176,1.716667,,,,,,",
+        "3,house,good,1736,1776,3.616667,0.083333,5,5,0,0,",
+        "2,toy,missing,,,,,,4,,,",
+      ],
+      1,
+      "2 good, 0 faulty, 1 unreadable, 1 missing\n",
     )
   })
 }
