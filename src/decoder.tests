@@ -45,18 +45,21 @@ data Found {
 }
 
 // The decoder is told 60 Hz, which is a little off, as it would be in a lab.
+fn sightings_in(recording: [u8], rate: Int, min_step: Int = 200) -> List<Sighting> {
+  var stream = Decoder.new(Timebase { rate, refresh: 60 }, min_step), sightings = List<Sighting>()
+  stream.feed(recording, sighting => sightings.push(sighting))
+  if stream.finish() is some(sighting) { sightings.push(sighting) }
+  sightings
+}
+
 fn pictures_in(
   recording: [u8],
   plan: Plan,
   rate: Int = usual_rate,
   min_step: Int = 200,
 ) -> List<Found> {
-  var stream = Decoder.new(Timebase { rate, refresh: 60 }, min_step), sightings = List<Sighting>()
-  stream.feed(recording, sighting => sightings.push(sighting))
-  if stream.finish() is some(sighting) { sightings.push(sighting) }
-
   var judged = Ledger.new(plan), found = List<Found>()
-  for sighting in sightings {
+  for sighting in sightings_in(recording, rate, min_step) {
     :picture(seen) = sighting else continue
     is_good = judged.judge(seen).is_good()
     end: Int? = if seen.ending is :at(at) { at } else { none }
@@ -267,13 +270,8 @@ test "with a flash near a picture that doesn't touch it, a good row is still exa
   }
 }
 
-fn unclear_edges(recording: [u8], rate: Int) -> List<Int> {
-  var stream = Decoder.new(Timebase { rate, refresh: 60 }, 200), numbers = List<Int>()
-  stream.feed(recording, sighting => {
-    if sighting is :picture(seen) and seen.has_unclear_edge { numbers.push(seen.number) }
-  })
-
-  numbers
+fn unclear_edges(recording: [u8], rate: Int) -> Int {
+  sightings_in(recording, rate).count(found => found is :picture(seen) and seen.has_unclear_edge)
 }
 
 test "flicker, noise, fades and slow pixels make no edge unclear" {
@@ -293,7 +291,7 @@ test "flicker, noise, fades and slow pixels make no edge unclear" {
   }
 
   rate = each(rates)
-  expect unclear_edges(record(plan, Mishaps {}, conditions, rate), rate) == []
+  expect unclear_edges(record(plan, Mishaps {}, conditions, rate), rate) == 0
 }
 
 test "a flash after a long picture is noticed, though the patch has faded to a fifth" {
@@ -301,7 +299,7 @@ test "a flash after a long picture is noticed, though the patch has faded to a f
   var recording = record(plan, Mishaps {}, Conditions { ..usual, fade: 85 })
   end = first_sample(rest + 42 + 500)
   for at in end + 2..end + 6 { recording.store_le16(2 * at, 4000) }
-  expect unclear_edges(recording, usual_rate) == [1]
+  expect unclear_edges(recording, usual_rate) == 1
 }
 
 test "a freeze of any length faults its trial and no other" {
@@ -381,6 +379,70 @@ test "weaker light at any time in a rest leaves every trial as it was" (
   clean = pictures_in(record(plan, Mishaps {}, usual, rate, long_rest), plan, rate)
   expect clean.size == 3 and clean.all(found => found.is_good)
   expect pictures_in(disturbed_rest(disturbance, rate, edit rng), plan, rate) == clean
+}
+
+// Each part is some frames, and how high their blinks are.
+fn sighted(parts: [(List<Bool>, Int)], rate: Int) -> List<Text> {
+  var recording = List<u8>(), frames = 0
+  for (lights, height) in parts {
+    for is_light in lights {
+      frames += 1
+      for _ in recording.size / 2..first_sample(frames, rate) {
+        recording.put_le16(if is_light { u16(height) } else { 0 })
+      }
+    }
+  }
+
+  sightings_in(recording, rate).map(sighting => {
+    if sighting is :picture(seen) { "trial {seen.number}" } else { "blinks" }
+  })
+}
+
+type Part = trial | blinks | blinks_into_trial
+type Parts = List<Part> where it.size <= 8
+
+test "stray blinks are left out just if they're all under a quarter of their marker" (
+  session: Parts,
+  is_cut_off: Bool,
+  seed: u32,
+) {
+  var rng = random.new(seed), latest = 0, expected = List<Text>()
+  quiet = (List.filled(rest, false), 0)
+  var parts: List<(List<Bool>, Int)> = [quiet]
+  for part in session {
+    // None of these is near a quarter of another, or high enough to hide a marker.
+    height = [1000, 3000, 10_000, 30_000][rng.below(4)]
+    var highest = 0
+    for _ in 0..if part is :trial { 0 } else { rng.between(1, 30) } {
+      stray = if rng.below(10) == 0 { height } else { 300 }
+      parts.push(([true, false, false], stray))
+      highest = max(highest, stray)
+    }
+
+    if part is not :blinks { latest = height }
+    if part is not :trial and 4 * highest >= latest { expected.push("blinks") }
+    if part is not :blinks {
+      number = rng.below(4096)
+      parts.push((code.marker_frames(number) + [true], height))
+      expected.push("trial {number}")
+    }
+
+    parts.push(quiet)
+  }
+
+  // Last, a lamp comes on and stays on.
+  lamp = [300, 1000, 30_000][rng.below(3)]
+  parts.push((List.filled(if is_cut_off { 2 } else { long_rest }, true), lamp))
+  if 4 * lamp >= latest { expected.push("blinks") }
+  expect sighted(parts, each(rates)) == expected
+}
+
+test "a blink that's a quarter as high as the marker is reported, and a slightly lower one isn't" {
+  quiet = (List.filled(rest, false), 0)
+  rate = each(rates)
+  trial: List<(List<Bool>, Int)> = [quiet, (code.marker_frames(1) + [true], 12_000), quiet]
+  expect sighted(trial + [([true], 3000), quiet], rate) == ["trial 1", "blinks"]
+  expect sighted(trial + [([true], 2880), quiet], rate) == ["trial 1"]
 }
 
 test "with a backlight that goes fully dark, an onset is late by less than one flicker" {
