@@ -1,10 +1,6 @@
 # Notes
 
 ## Open questions
-SPEC.md is a short brief, so these were decided here. The owner may want them otherwise.
-- **Between trials, only `--min-step` tells noise from a blink.** The thresholds start again after
-  each trial, so that a glint can't hide the dim trials that follow it. So noise above `--min-step`
-  can make any rest `unreadable`, until that's raised. So can flicker.
 - **Should light just after an end make it unclear too?** A flash that's brighter than the patch, and
   overlaps a picture's last frame, lifts the threshold above the patch. The end can then be up to a
   frame early in a good row. Nothing is dark before that end, so `unclear_edge` doesn't apply.
@@ -20,6 +16,7 @@ SPEC.md is a short brief, so these were decided here. The owner may want them ot
    picture before it.
 8. In a faultless session with no stray light, flicker, noise and slow pixels don't make an edge
    unclear. README.md gives the limits.
+9. Leaving out faint blinks never changes or removes a trial's row.
 
 ## Other rules that a user would notice
 - The number blinks before its picture, for 30 to 70 frames, so a picture can't appear at once when
@@ -50,6 +47,10 @@ SPEC.md is a short brief, so these were decided here. The owner may want them ot
   Its frames are still counted up to that fall.
 - With no silence before it, a damaged marker is counted into the picture before. Light that's much
   stronger than the patch hides a marker that follows within 20 frames. Either trial is `missing`.
+- A blink's height is how far the filtered light rose, as for `--min-step`. A marker's is the mean of
+  its blinks'. One blink that isn't faint keeps the row for all those in its burst.
+- The thresholds start again at each silence, so a dim trial is still read after a bright trial or a
+  glint. If it's under a quarter as high and its marker is damaged, it's only listed as `missing`.
 - Two dropped frames in one bit of a marker, or a skipped one, can make it unreadable. Its trial is
   then `missing`, since a number is never guessed from the plan.
 - A frame that's dropped and then made up for by a skip adds 2 to `dropped`, and a skip alone can add

@@ -52,6 +52,10 @@ after it, counting from 0. In an `unreadable` row they only say where the blinks
 the frames at which the patch should have changed and didn't. `dropped_before` counts those in the
 marker after its first blink, which delay the picture but don't fault it.
 
+Faint blinks with no marker, such as hum, get no row, and count in neither the summary nor the exit
+code. They're faint if they're all less than a quarter as high as the marker that they run straight
+into, or failing that, the latest one that was read. With neither marker, they keep their row.
+
 | Fault | Meaning |
 |-|-|
 | `wrong_frames` | The count of frames isn't the plan's |

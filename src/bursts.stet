@@ -11,15 +11,24 @@ import ./timebase { Timebase }
 
 pub type Sighting =
   | picture(Showing)
-  | unreadable(from: Size, to: Size)  // Blinks that held no marker.
+  | unreadable(from: Size, to: Size, highest: Int)  // Blinks that held no marker.
 
 // A run has no frames until it has ended. Its dip is the one beside the edge that began it.
-data Run { start: Size = 0, frames: u8 = 0, is_doubted: Bool = false, dip: Dip? = none }
+data Run {
+  start: Size = 0,
+  frames: u8 = 0,
+  is_doubted: Bool = false,
+  dip: Dip? = none,
+  height: Int = 0,  // 0 for a dark run.
+}
 
 // Enough for a marker, and the rest before it.
 const latest_runs = marker_runs + 1
 
-type Phase = resting | searching(began: Size) | counting(Showing)
+type Phase =
+  | resting
+  | searching(began: Size, highest: Int)  // The burst has had no marker yet.
+  | counting(Showing)
 
 pub type BurstReader {
   pub readonly timebase: Timebase,
@@ -66,7 +75,7 @@ pub spec fn with_event(burst: [Edge], event: Event) -> [Edge] {
       some(edge) => burst[..burst.size - 1] + [Edge { ..edge, is_doubted: true }]
       none => burst
     }
-    :dip(_) => burst
+    :dip(_) | :peak(_) => burst
     :silence => []
   }
 }
@@ -157,6 +166,10 @@ pub fn BurstReader.push(edit self, event: Event) -> Sighting? {
       if @held == 0 and edit @phase is :counting(seen) { seen.check_edge(dip) }  // The onset's.
       none
     }
+    :peak(height) => {
+      @current.height = height
+      none
+    }
     :silence => {
       (last, is_light) = (@current, @is_light)
       var sighting = @finish()
@@ -167,6 +180,11 @@ pub fn BurstReader.push(edit self, event: Event) -> Sighting? {
       sighting
     }
   }
+}
+
+// Returns the height of the latest marker in the current burst.
+pub fn BurstReader.marker_height(self) -> Int? {
+  if @phase is :counting(seen) { seen.marker_height } else { none }
 }
 
 // Returns what there is of the current burst, and forgets it.
@@ -180,7 +198,11 @@ pub fn BurstReader.finish(edit self) -> Sighting? {
 
   sighting: Sighting? = match @phase {
     :resting => none
-    :searching(began) => :unreadable(began, @current.start)
+    :searching(began, earlier) => {
+      var highest = max(earlier, @current.height)
+      for run in @latest { highest = max(highest, run.height) }
+      :unreadable(began, @current.start, highest)
+    }
     :counting(counted) => {
       var seen = counted
       for at in latest_runs - @held..latest_runs {
@@ -210,12 +232,12 @@ fn end_picture(edit seen: Showing, rest: Run) {
 
 // The lead-in's two dips are left out, since no blink of the patch came before to give a baseline.
 fn deepest_dip(marker: [Run]) -> Int {
-  var percent = 100
+  var level = 100
   for run in marker[2..] {
-    if run.dip is some(dip) { percent = min(percent, dip.percent()) }
+    if run.dip is some(dip) { level = min(level, dip.level) }
   }
 
-  percent
+  level
 }
 
 fn BurstReader.add_edge(edit self, at: Size, is_light: Bool) -> Sighting? {
@@ -223,7 +245,7 @@ fn BurstReader.add_edge(edit self, at: Size, is_light: Bool) -> Sighting? {
   @is_light = is_light
   @burst = proof_only(@burst + [Edge { at, is_light }])
   if @phase is :resting {
-    @phase = :searching(at)
+    @phase = :searching(at, 0)
     return none
   }
 
@@ -237,6 +259,7 @@ fn BurstReader.add_edge(edit self, at: Size, is_light: Bool) -> Sighting? {
   frames = u8(@timebase.frames_in(u32(at - ended.start)))
   for run in 1..latest_runs { @latest[run - 1] = @latest[run] }
   @latest[latest_runs - 1] = Run { ..ended, frames }
+  if edit @phase is :searching(_, highest) { highest = max(highest, @latest[0].height) }
   if not is_light { return none }
 
   marker: Marker = arrays.filled_by(run => @latest[run + 1].frames)
@@ -245,13 +268,15 @@ fn BurstReader.add_edge(edit self, at: Size, is_light: Bool) -> Sighting? {
   }
 
   var next = try Showing.begin(marker, at)
+  next.marker_height = @latest[1..].sum(run => run.height) / (marker_runs / 2)
   next.marker_dip = deepest_dip(@latest[1..])
   (rest, lead_in) = (@latest[0], @latest[1])
   has_rested = @held == latest_runs and rest.frames >= code.short_rest_frames
   @held = 0
   match replace(edit @phase, :counting(next)) {
-    :searching(began) if began < lead_in.start => :unreadable(began, lead_in.start)
-    :searching(_) | :resting => none
+    :searching(began, highest) if began < lead_in.start =>
+      :unreadable(began, lead_in.start, highest)
+    :searching(_, _) | :resting => none
     :counting(counted) => {
       var seen = counted
       if has_rested { end_picture(edit seen, rest) }

@@ -23,7 +23,7 @@ fn trial_runs(number: TrialNumber, picture: [u8]) -> List<u8> {
 fn describe(sighting: Sighting) -> Text {
   match sighting {
     :picture(seen) => "trial {seen.number} from {seen.onset}, {seen.frames} frames, {seen.ending}"
-    :unreadable(from, to) => "unreadable from {from} to {to}"
+    :unreadable(from, to, _) => "unreadable from {from} to {to}"
   }
 }
 

@@ -1,12 +1,17 @@
 // The whole way from a recording's bytes to what was seen in it.
 import ./bursts { BurstReader, Edge, Sighting }
 import ./edges { EdgeFinder, Event, MinStep }
+import ./sieve { Sieve }
 import ./timebase { Timebase }
 
-pub type Decoder { finder: EdgeFinder, reader: BurstReader, events: List<Event> = [] }
+pub type Decoder { finder: EdgeFinder, reader: BurstReader, sieve: Sieve, events: List<Event> = [] }
 
 pub fn Decoder.new(timebase: Timebase, min_step: MinStep) -> Decoder {
-  Decoder { finder: EdgeFinder.new(timebase, min_step), reader: BurstReader.new(timebase) }
+  Decoder {
+    finder: EdgeFinder.new(timebase, min_step),
+    reader: BurstReader.new(timebase),
+    sieve: Sieve.new(),
+  }
 }
 
 spec fn burst_after(burst: [Edge], events: [Event]) -> [Edge] {
@@ -14,7 +19,8 @@ spec fn burst_after(burst: [Edge], events: [Event]) -> [Edge] {
   bursts.with_event(burst_after(burst, events[..events.size - 1]), event)
 }
 
-// Takes the next bytes of the recording, and passes on each sighting that they complete.
+// Takes the next bytes of the recording, and passes on the sightings that they complete, apart from
+// faint blinks.
 pub fn Decoder.feed(edit self, bytes: [u8], handle: fn(Sighting)) {
   claim @finder.recording == old @finder.recording + bytes
 
@@ -26,11 +32,17 @@ pub fn Decoder.feed(edit self, bytes: [u8], handle: fn(Sighting)) {
   @events.clear()
   @finder.feed(bytes, edit @events)
   for event in @events {
-    if @reader.push(event) is some(sighting) { handle(sighting) }
+    if @reader.push(event) is some(sighting) and @sieve.admit(sighting, @reader.marker_height()) {
+      handle(sighting)
+    }
   }
 }
 
 // Returns the sighting that the end of the recording cut off.
-pub fn Decoder.finish(edit self) -> Sighting? { @reader.finish() }
+pub fn Decoder.finish(edit self) -> Sighting? {
+  _ = @reader.push(:peak(@finder.unfinished_peak()))
+  sighting = try @reader.finish()
+  if @sieve.admit(sighting, none) { sighting } else { none }
+}
 
 pub fn Decoder.has_half_sample(self) -> Bool { @finder.has_half_sample() }

@@ -412,9 +412,10 @@ test "stray blinks are left out just if they're all under a quarter of their mar
   for part in session {
     // None of these is near a quarter of another, or high enough to hide a marker.
     height = [1000, 3000, 10_000, 30_000][rng.below(4)]
-    var highest = 0
+    var stray = 0, highest = 0
     for _ in 0..if part is :trial { 0 } else { rng.between(1, 30) } {
-      stray = if rng.below(10) == 0 { height } else { 300 }
+      // They die away slowly, since a sudden drop would hide them and make a silence.
+      stray = if rng.below(10) == 0 { height } else { max(stray * 2 / 3, 300) }
       parts.push(([true, false, false], stray))
       highest = max(highest, stray)
     }
@@ -515,7 +516,7 @@ fn sightings_in_pieces(recording: [u8], piece_bytes: Int) -> List<Text> {
   for piece in recording.chunks(piece_bytes) {
     stream.feed(piece, sighting => found.push(match sighting {
       :picture(seen) => "{seen.number} {seen.onset} {seen.ending} {seen.frames} {seen.dropped(15)}"
-      :unreadable(from, to) => "unreadable {from} {to}"
+      :unreadable(from, to, _) => "unreadable {from} {to}"
     }))
   }
 

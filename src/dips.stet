@@ -8,18 +8,19 @@ import ./filter { sample_at }
 // With this many samples in half a frame, a single dark one is too brief to be more than noise.
 const fine_half_frame = 50
 
-pub type Height = i32 where it >= 1
+pub type Height = Int where it >= 1
 
 // What a blink is measured against, in readings. It's taken from just before that blink, so it
 // follows a fade, and a flash in the blink can't raise it.
 pub data Baseline {
-  dark: i32 = 0,
+  dark: Int = 0,
   height: Height = 1,  // That of the blink before.
-  noise: i32 = 0,      // How far the samples went below the dark, in the latest long dark run.
+  noise: Size = 0,     // How far the samples went below the dark, in the latest long dark run.
 }
 
-// The lowest sample within half a frame after a rise, or before a fall.
-pub data Dip { lowest: i16, baseline: Baseline }
+// The lowest sample within half a frame after a rise, or before a fall, and the noise at that time.
+// Both are in percent of the blink's height, where the dark is 0.
+pub data Dip { level: i32, noise: i32 }
 
 // Returns the lowest sample, or the next lowest if that one is below `stray_below`.
 inline fn lowest_sample(window: [u8], stray_below: Int) -> i16 {
@@ -48,16 +49,13 @@ pub inline fn Baseline.measure_noise(edit self, window: [u8]) {
 pub inline fn Baseline.dip_in(self, window: [u8]) -> Dip {
   is_fine = window.size / 2 >= fine_half_frame
   stray_below = if is_fine { @dark + @height / 4 } else { @dark - @height / 4 }
-  Dip { lowest: lowest_sample(window, stray_below), baseline: self }
+  level = lowest_sample(window, stray_below) - @dark
+  Dip { level: i32(100 * level / @height), noise: i32(100 * @noise / @height) }
 }
 
-// Returns how much of the blink's height is left at the bottom of the dip.
-pub fn Dip.percent(self) -> Int { 100 * (Int(@lowest) - @baseline.dark) / @baseline.height }
-
-// `marker_percent` is that of the marker's deepest dip. A clearly dark one leaves less than a
+// `marker_dip` is the level of the marker's deepest dip. A clearly dark one leaves less than a
 // quarter of the blink, which the marker's never did. It's also deeper than the marker's by a
 // quarter of the blink, and by twice the noise.
-pub fn Dip.is_clearly_dark(self, marker_percent: Int) -> Bool {
-  margin = max(25, 200 * Int(@baseline.noise) / @baseline.height)
-  @percent() < 25 <= marker_percent and @percent() + margin < marker_percent
+pub fn Dip.is_clearly_dark(self, marker_dip: Int) -> Bool {
+  @level < 25 <= marker_dip and @level + max(25, 2 * Int(@noise)) < marker_dip
 }

@@ -14,7 +14,8 @@ pub type MinStep = Int where 1 <= it <= 65_535
 // blinks begins with a rise, alternates, and ends with `silence` once a run has been too long.
 // `doubt` comes just before an edge, if the run that it ends may be miscounted.
 // `dip` comes after each edge, and is about the half frame on its light side.
-pub type Event = rise(Size) | fall(Size) | doubt | dip(Dip) | silence
+// `peak` comes before whatever ends a light run, with its height in the filter's units.
+pub type Event = rise(Size) | fall(Size) | doubt | dip(Dip) | peak(Int) | silence
 
 const any_reach: u16 = 65_535
 
@@ -185,6 +186,12 @@ inline fn EdgeFinder.dip_in(self, from: Int, to: Int) -> Event {
   :dip(@baseline.dip_in(@kept[2 * (from - @kept_from)..2 * (to - @kept_from)]))
 }
 
+// This is due when half a frame has passed, or at the fall if that's noticed sooner.
+inline fn EdgeFinder.dip_after_rise(edit self) -> Event {
+  @is_dip_due = false
+  @dip_in(@last_edge, min(@last_edge + @half_frame + 1, @filtered))
+}
+
 // Stray light can begin a run that a lead-in then joins, with no edge of its own. So a run that
 // doubles its height late gets half as long again, for that lead-in to end.
 inline fn EdgeFinder.has_gone_silent(edit self) -> Bool {
@@ -234,22 +241,15 @@ pub simd fn EdgeFinder.feed(edit self, bytes: [u8], edit events: List<Event>) {
     level = @filter.push(@kept[at..at + block_bytes])
     at += block_bytes
     @filtered += @filter.block_samples
-    run_start: Size? = if @slicer.is_resting { none } else { @last_edge }
+    was_resting = @slicer.is_resting
     if @filtered <= span {
       @rest(level)  // The filter is still filling.
-      continue
-    }
-
-    crossed = @slicer.push(level)
-    dip_end = @last_edge + @half_frame + 1
-    if @is_dip_due and (@filtered >= dip_end or crossed is not none) {
-      events.push(@dip_in(@last_edge, min(dip_end, @filtered)))
-      @is_dip_due = false
-    }
-
-    if crossed is some(threshold) {
+    } else if @slicer.push(level) is some(threshold) {
+      if @is_dip_due { events.push(@dip_after_rise()) }
+      run_start: Size? = if was_resting { none } else { @last_edge }
       edge = @locate_edge(threshold)
       if run_start is some(start) and @doubts_run(start) { events.push(:doubt) }
+      if not @slicer.is_light { events.push(:peak(@slicer.peak)) }
       events.push(edge)
       @noticed = @filtered
       if @slicer.is_light {
@@ -257,7 +257,10 @@ pub simd fn EdgeFinder.feed(edit self, bytes: [u8], edit events: List<Event>) {
       } else {
         events.push(@dip_in(max(@last_edge - @half_frame, 0), @last_edge))
       }
-    } else if not @slicer.is_resting and @has_gone_silent() {
+    } else if @is_dip_due {
+      if @filtered - @last_edge > @half_frame { events.push(@dip_after_rise()) }
+    } else if not was_resting and @has_gone_silent() {
+      if @slicer.is_light { events.push(:peak(@slicer.peak)) }
       @rest(level)
       events.push(:silence)
     }
@@ -266,6 +269,11 @@ pub simd fn EdgeFinder.feed(edit self, bytes: [u8], edit events: List<Event>) {
   keep_from = max(@filtered - dim_spans * span - @half_frame, 0)
   @kept.remove_range(0, 2 * (keep_from - @kept_from))
   @kept_from = keep_from
+}
+
+// Returns the height of a light run that hasn't ended yet, or 0 in the dark.
+pub fn EdgeFinder.unfinished_peak(self) -> Int {
+  if @slicer.is_light { @slicer.peak } else { 0 }
 }
 
 // Whether the bytes so far stop in the middle of a sample.

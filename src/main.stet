@@ -10,6 +10,7 @@ import ./edges { MinStep }
 import ./plan { Plan }
 import ./report { Report }
 import ./sensor { Conditions, Percent, Sensor }
+import ./sieve { Sieve }
 import ./timebase { RefreshRate, SampleRate, Timebase }
 
 // Finds when each picture reached the screen, from a light sensor taped over a blinking patch.
@@ -100,12 +101,13 @@ fn decode_recording(take plan: Plan, file: cli.FileOrDash, options: Decode) -> B
     io.printed() == Report.take_text.calls.flat_map(call => (call.result else "").bytes)
   }
 
-  // Every sighting gets a row, even one that the end of the recording cut off.
+  // Every sighting but faint blinks gets a row, even one that the end of the recording cut off.
   claim if succeeds {
-    Decoder.finish.calls.size == 1
-      and Report.add.calls.size
+    bursts.BurstReader.finish.calls.size == 1
+      and Sieve.admit.calls.size
         == bursts.BurstReader.push.calls.count(call => call.result is some(some(_)))
-          + Decoder.finish.calls.count(call => call.result is some(some(_)))
+          + bursts.BurstReader.finish.calls.count(call => call.result is some(some(_)))
+      and Report.add.calls.size == Sieve.admit.calls.count(call => call.result is some(true))
   }
 
   timing = choose_timebase(options.rate, options.refresh)

@@ -163,12 +163,17 @@ test "each kind of bad row is enough by itself to exit with 1" with scenarios {
   })
 }
 
-test "noise between trials is reported, until --min-step is above it" with scenarios {
+test "noise is left out beside a marker, and else reported until --min-step is above it"
+    with scenarios {
   with_tool(() => {
+    raised = "decode plan.csv - --rate 1200 --min-step 2000"
     recording = simulated("--noise 1000")
-    expect decoded(recording).exit_code == 1 and decoded(recording).stdout.contains("unreadable")
-    expect run_command("decode plan.csv - --rate 1200 --min-step 2000", input: recording)
-      == decoded(simulated(""))
+    expect decoded(recording) == decoded(simulated(""))
+    expect run_command(raised, input: recording) == decoded(simulated(""))
+
+    first_rest = recording[..2 * 1200]
+    expect decoded(first_rest).stderr == "0 good, 0 faulty, 1 unreadable, 3 missing\n"
+    expect run_command(raised, input: first_rest) == decoded([])
   })
 }
 

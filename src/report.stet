@@ -59,12 +59,12 @@ fn sighting_row(sighting: Sighting, edit judged: Ledger, timebase: Timebase) -> 
       } else {
         result.end_sample is none
       })
-    :unreadable(_, _) => result.trial is none
+    :unreadable(_, _, _) => result.trial is none
   }
 
   match sighting {
     :picture(seen) => picture_row(seen, judged.judge(seen), timebase)
-    :unreadable(from, to) => Row {
+    :unreadable(from, to, _) => Row {
       status: :unreadable,
       onset_sample: from,
       end_sample: to,

@@ -28,7 +28,7 @@ test "each kind of row leaves blank what isn't known" {
   report.add(shown(1, :at(900)))
   expect report.is_all_good()
   report.add(shown(9, :stuck))
-  report.add(:unreadable(3000, 3500))
+  report.add(:unreadable(3000, 3500, 1))
   report.add_missing()
   expect report.take_text().lines() == [
     `1,"toy, 1",good,600,900,0.100000,0.050000,3,3,0,0,`,

@@ -11,7 +11,8 @@ pub type Ending =
 pub type Showing {
   pub readonly marker: Marker,
   pub readonly number: TrialNumber,
-  pub marker_dip: Int = 100,  // The percent of a blink that the marker's deepest dip left.
+  pub marker_height: Int = 0,  // The mean of its blinks', so that a glint on one matters little.
+  pub marker_dip: Int = 100,   // The level of its deepest dip.
   pub readonly onset: Size,
   pub ending: Ending = :unseen,
   pub readonly frames: Size = 0,

@@ -17,6 +17,7 @@ pub type Slicer {
   pub readonly is_dim: Bool = false,  // The latest change was noticed only past its threshold.
   extreme: Int,  // The darkest level of this run if it's dark, or else the brightest.
   pub readonly previous_extreme: Int,  // The same for the run before.
+  pub readonly peak: Int = 0,  // The most that `height` came to in the latest light run.
 }
   claim not (@is_resting and @is_light)
 
@@ -52,9 +53,11 @@ pub inline fn Slicer.push(edit self, level: Int) -> Int? {
     threshold = @extreme + step * toward_other
     (@previous_extreme, @extreme) = (@extreme, level)
     (@is_light, @is_resting) = (not @is_light, false)
+    if @is_light { @peak = moved }
     return threshold
   }
 
   @extreme += if moved < 0 { level - @extreme } else { (level - @extreme) >> follow_shift }
+  if @is_light { @peak = max(@peak, @height()) }
   none
 }
