@@ -294,6 +294,25 @@ test "flicker, noise, fades and slow pixels make no edge unclear" {
   expect unclear_edges(record(plan, Mishaps {}, conditions, rate), rate) == 0
 }
 
+// A frame has 20 samples, and the picture goes from 1320 to 1340.
+test "dark makes an edge unclear just if it's in the picture's first or last half frame" {
+  lights = List.filled(rest, false) + code.marker_frames(1) + [true] + List.filled(rest, false)
+  var recording = List<u8>()
+  for at in 0..20 * lights.size {
+    recording.put_le16(if lights[at / 20] { 9000 } else { 0 })
+  }
+
+  // The dark beyond a picture of just half a frame is no part of it.
+  var short = copy recording
+  for at in 1330..1340 { short.store_le16(2 * at, 0) }
+  expect unclear_edges(short, 1200) == 0
+
+  for at in 1340..1360 { recording.store_le16(2 * at, 9000) }
+  dip = each(1323..1357)
+  recording.store_le16(2 * dip, 0)
+  expect unclear_edges(recording, 1200) == if 1330 <= dip < 1350 { 0 } else { 1 }
+}
+
 test "a flash after a long picture is noticed, though the patch has faded to a fifth" {
   plan = Plan.new([PlannedTrial { trial: 1, frames: 500, picture: "" }])
   var recording = record(plan, Mishaps {}, Conditions { ..usual, fade: 85 })

@@ -28,7 +28,7 @@ pub type EdgeFinder {
   filter: Filter,
   min_step: Size,
   silence_samples: Int,
-  half_frame: Size,
+  half_frame: Size,  // The fewest samples that count as a frame.
   slicer: Slicer,
   filtered: Size = 0,  // How many samples have been through the filter.
   last_edge: Size = 0,
@@ -56,7 +56,7 @@ pub fn EdgeFinder.new(timebase: Timebase, min_step: MinStep) -> EdgeFinder {
     filter: low_pass,
     min_step: min_step * low_pass.gain(),
     silence_samples: timebase.samples_in(code.silence_frames),
-    half_frame: timebase.half_frame(),
+    half_frame: timebase.samples_in(1).ceil_div(2),
     slicer: Slicer.new(min_step * low_pass.gain(), 0),
   }
 }
@@ -189,7 +189,7 @@ inline fn EdgeFinder.dip_in(self, from: Int, to: Int) -> Event {
 // This is due when half a frame has passed, or at the fall if that's noticed sooner.
 inline fn EdgeFinder.dip_after_rise(edit self) -> Event {
   @is_dip_due = false
-  @dip_in(@last_edge, min(@last_edge + @half_frame + 1, @filtered))
+  @dip_in(@last_edge, min(@last_edge + @half_frame, @filtered))
 }
 
 // Stray light can begin a run that a lead-in then joins, with no edge of its own. So a run that
@@ -258,7 +258,7 @@ pub simd fn EdgeFinder.feed(edit self, bytes: [u8], edit events: List<Event>) {
         events.push(@dip_in(max(@last_edge - @half_frame, 0), @last_edge))
       }
     } else if @is_dip_due {
-      if @filtered - @last_edge > @half_frame { events.push(@dip_after_rise()) }
+      if @filtered - @last_edge >= @half_frame { events.push(@dip_after_rise()) }
     } else if not was_resting and @has_gone_silent() {
       if @slicer.is_light { events.push(:peak(@slicer.peak)) }
       @rest(level)

@@ -23,9 +23,6 @@ pub fn Timebase.samples_in(self, frames: Size) -> Int {
   frames.mul_div(@rate * 1000, @refresh.units, :up) else panic("a recording's length fits an Int")
 }
 
-// Returns how many samples half a frame takes, rounded down.
-pub fn Timebase.half_frame(self) -> Size { @rate * 500 / @refresh.units }
-
 // Whether these samples take at least this many half frames.
 pub spec fn Timebase.lasts_half_frames(self, samples: Int, halves: Int) -> Bool {
   2 * samples * @refresh.units >= halves * @rate * 1000
