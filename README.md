@@ -98,14 +98,19 @@ report's rows and the exit code. That they're the changes that the screen made i
   own marker spelled, or none, and is compared with the plan's row for that number.
 - **Later trials.** At each silence the marker reader forgets everything, and the thresholds forget
   how high the blinks were. So an unreadable marker can't renumber a later trial.
+- **Each marker begins a trial.** Whenever the latest edges spell a marker, a new picture begins there,
+  even with no silence before it. The picture before is given out with none of that marker's runs.
 - **Onsets and ends.** A picture's onset is the rising edge that ended its marker, and its end is its
   last edge before the silence. It has no end if that edge was a rise, or the recording stopped first.
+  If a marker comes first, its end is the edge before that marker's lead-in, provided that's 5 frames
+  earlier or more, to the nearest frame. Otherwise it has none.
   If the samples that are searched step cleanly across the threshold, the edge is the first sample
   after that step, counted from the start of the recording. After a burst's first edge, that threshold
   is never past the middle of the levels that are being tracked.
 - **The report.** If `decode` exits with 0 or 1, every planned trial has a row, there's a row for each
-  thing that the marker reader reported, and all the text that the CSV writer gave was printed. The
-  code is then 0 exactly when every row is good.
+  thing that the marker reader reported and that wasn't left out as faint, and all the text that the
+  CSV writer gave was printed. The code is then 0 exactly when every row is good. A picture is never
+  left out as faint.
 - **Memory.** The samples that are kept between reads have a fixed limit, and the marker reader never
   allocates.
 
@@ -120,6 +125,7 @@ run time, and would stop the program if they failed.
   patches, through flicker, fades and noise. Other tests add damage, lamps, flashes and slow pixels.
   No real sensor has been tried. Wrong edges can, rarely, hide a dropped frame or spell another
   number. "Setting up" and NOTES.md say when.
+- **Faint blinks:** measuring their heights, and choosing which to leave out.
 - **Reading and writing:** the plan, the options, passing each byte and sighting on unchanged, and the
   text of a row, with its seconds, its faults' names and `dropped_before`. So is telling which trials
   are repeated or out of order, and that the size of a recording's pieces changes nothing.

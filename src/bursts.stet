@@ -230,6 +230,17 @@ fn end_picture(edit seen: Showing, rest: Run) {
   if rest.dip is some(dip) { seen.check_edge(dip) }
 }
 
+fn shift_in(edit runs: [Run; latest_runs], newest: Run) {
+  claim every at in 0..latest_runs - 1 { runs[at] == (old runs)[at + 1] }
+  claim runs[latest_runs - 1] == newest
+
+  for at in 1..latest_runs { runs[at - 1] = runs[at] }
+  runs[latest_runs - 1] = newest
+}
+
+// Half of a marker's runs are light.
+fn mean_height(marker: [Run]) -> Int { marker.sum(run => run.height) / (marker_runs / 2) }
+
 // The lead-in's two dips are left out, since no blink of the patch came before to give a baseline.
 fn deepest_dip(marker: [Run]) -> Int {
   var level = 100
@@ -255,23 +266,36 @@ fn BurstReader.add_edge(edit self, at: Size, is_light: Bool) -> Sighting? {
     count_run(edit seen, @latest[0])
   }
 
+  prove if @phase is :counting(seen) {
+    is_read_from(seen, @burst, @burst.size - 1 - @held, @timebase)
+  }
+
   // A run too long for these types would have been a silence.
   frames = u8(@timebase.frames_in(u32(at - ended.start)))
-  for run in 1..latest_runs { @latest[run - 1] = @latest[run] }
-  @latest[latest_runs - 1] = Run { ..ended, frames }
-  if edit @phase is :searching(_, highest) { highest = max(highest, @latest[0].height) }
+  shift_in(edit @latest, Run { ..ended, frames })
+  prove are_latest_runs(@latest, @burst, @timebase)
+
+  // These are their roles if this edge ends a marker.
+  (rest, lead_in) = (@latest[0], @latest[1])
+  has_rested = @held == latest_runs and rest.frames >= code.short_rest_frames
+  prove if @held == latest_runs and @phase is :counting(_) {
+    has_rested == @timebase.lasts_half_frames(lead_in.start - rest.start, 2 * 5 - 1)
+  } by {
+    prove @timebase.rounds_to(lead_in.start - rest.start, rest.frames)
+  }
+
+  if edit @phase is :searching(_, highest) { highest = max(highest, rest.height) }
   if not is_light { return none }
 
   marker: Marker = arrays.filled_by(run => @latest[run + 1].frames)
   prove every runs: Marker {
     if has_marker(@burst, @burst.size - 1, runs, @timebase) { runs == marker }
+  } by {
+    prove every run in 0..marker_runs { runs[run] == marker[run] }
   }
 
   var next = try Showing.begin(marker, at)
-  next.marker_height = @latest[1..].sum(run => run.height) / (marker_runs / 2)
-  next.marker_dip = deepest_dip(@latest[1..])
-  (rest, lead_in) = (@latest[0], @latest[1])
-  has_rested = @held == latest_runs and rest.frames >= code.short_rest_frames
+  (next.marker_height, next.marker_dip) = (mean_height(@latest[1..]), deepest_dip(@latest[1..]))
   @held = 0
   match replace(edit @phase, :counting(next)) {
     :searching(began, highest) if began < lead_in.start =>

@@ -39,9 +39,14 @@ pub fn Decoder.feed(edit self, bytes: [u8], handle: fn(Sighting)) {
 }
 
 // Returns the sighting that the end of the recording cut off.
-pub fn Decoder.finish(edit self) -> Sighting? {
+pub fn Decoder.cut_off(edit self) -> Sighting? {
   _ = @reader.push(:peak(@finder.unfinished_peak()))
-  sighting = try @reader.finish()
+  @reader.finish()
+}
+
+// Returns that sighting, unless it's of faint blinks.
+pub fn Decoder.finish(edit self) -> Sighting? {
+  sighting = try @cut_off()
   if @sieve.admit(sighting, none) { sighting } else { none }
 }
 

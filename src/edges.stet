@@ -237,6 +237,9 @@ pub simd fn EdgeFinder.feed(edit self, bytes: [u8], edit events: List<Event>) {
   var at = 2 * (@filtered - @kept_from)
   while at + block_bytes <= @kept.size {
     invariant at == 2 * (@filtered - @kept_from)
+    invariant events.filter(event => event is :rise(_) | :fall(_))
+      == (old events).filter(event => event is :rise(_) | :fall(_))
+        + EdgeFinder.locate_edge.calls.filter_map(call => call.result)
 
     level = @filter.push(@kept[at..at + block_bytes])
     at += block_bytes

@@ -103,10 +103,10 @@ fn decode_recording(take plan: Plan, file: cli.FileOrDash, options: Decode) -> B
 
   // Every sighting but faint blinks gets a row, even one that the end of the recording cut off.
   claim if succeeds {
-    bursts.BurstReader.finish.calls.size == 1
+    Decoder.cut_off.calls.size == 1
       and Sieve.admit.calls.size
         == bursts.BurstReader.push.calls.count(call => call.result is some(some(_)))
-          + bursts.BurstReader.finish.calls.count(call => call.result is some(some(_)))
+          + Decoder.cut_off.calls.count(call => call.result is some(some(_)))
       and Report.add.calls.size == Sieve.admit.calls.count(call => call.result is some(true))
   }
 
@@ -114,6 +114,8 @@ fn decode_recording(take plan: Plan, file: cli.FileOrDash, options: Decode) -> B
   var recording = open_recording(file)
   var stream = Decoder.new(timing, options.min_step), rows = Report.new(plan, timing)
   while fill(edit recording, 1) > 0 {
+    invariant io.printed() == Report.take_text.calls.flat_map(call => (call.result else "").bytes)
+
     stream.feed(recording.buffered(), sighting => rows.add(sighting))
     recording.skip(recording.buffered().size)
     print_rows(edit rows)
