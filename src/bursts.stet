@@ -2,7 +2,6 @@
 //
 // A number comes only from its marker's own runs, and nothing is carried over a silence. That's why
 // a damaged burst can't affect a later one.
-import arrays
 import ./code { Marker, marker_runs }
 import ./dips { Dip }
 import ./edges { Event }
@@ -238,6 +237,12 @@ fn shift_in(edit runs: [Run; latest_runs], newest: Run) {
   runs[latest_runs - 1] = newest
 }
 
+fn marker_in(runs: [Run; latest_runs]) -> Marker {
+  var marker: Marker = [0; marker_runs]
+  for at in 0..marker_runs { marker[at] = runs[at + 1].frames }
+  marker
+}
+
 // Half of a marker's runs are light.
 fn mean_height(marker: [Run]) -> Int { marker.sum(run => run.height) / (marker_runs / 2) }
 
@@ -287,7 +292,7 @@ fn BurstReader.add_edge(edit self, at: Size, is_light: Bool) -> Sighting? {
   if edit @phase is :searching(_, highest) { highest = max(highest, rest.height) }
   if not is_light { return none }
 
-  marker: Marker = arrays.filled_by(run => @latest[run + 1].frames)
+  marker = marker_in(@latest)
   prove every runs: Marker {
     if has_marker(@burst, @burst.size - 1, runs, @timebase) { runs == marker }
   } by {
