@@ -202,6 +202,7 @@ test "a little more light in the room isn't taken for dropped frames" with scena
 const face = "#####.#.#.#.#.#.###...#...###.#...###.....#.#"
 const toy = "#####.#.#.#.#.#...#...###.#.#...#.....##.#"
 const house = "#####.#.#.#.#.#...###...###...#...###.###.....#.#.#"
+const damaged_toy = "#####.#...#.#.#.#...#...###.#.#...#.....##.#"
 
 const dark_reading = 11_822
 const blink_height = 12_336
@@ -292,6 +293,23 @@ test "a short rest spoils neither trial" with scenarios {
   })
 }
 
+test "a picture is cut off by a marker within 5 frames, and runs on through a damaged one"
+    with scenarios {
+  with_tool(() => {
+    hurried = readings_of("{dark(4)}{face}{dark(4)}{toy}{dark(24)}", 480)
+    expect decoded_readings(hurried, 480, trials: 2).stdout.lines()[1..] == [
+      "1,face,faulty,368,,0.766667,,3,3,0,0,cut_off",
+      "2,toy,good,728,760,1.516667,0.066667,4,4,0,0,",
+    ]
+
+    damaged = readings_of("{dark(4)}{face}{dark(10)}{damaged_toy}{dark(24)}", 480)
+    expect decoded_readings(damaged, 480, trials: 2).stdout.lines()[1..] == [
+      "1,face,faulty,368,824,0.766667,0.950000,57,3,28,0,wrong_frames dropped_frames",
+      "2,toy,missing,,,,,,4,,,",
+    ]
+  })
+}
+
 test "faint hum doesn't fail a faultless session" with scenarios {
   with_tool(() => {
     var readings = readings_of("{dark(30)}{face}{dark(40)}{toy}{dark(40)}", 600)
@@ -309,10 +327,9 @@ test "faint hum doesn't fail a faultless session" with scenarios {
 
 test "faint blinks get no row, but a damaged marker and a dim trial do" with scenarios {
   with_tool(() => {
-    damaged = "#####.#...#.#.#.#...#...###.#.#...#.....##.#"
     readings = readings_of("{dark(4)}{face}{dark(24)}", 480)
       + readings_of("##..##{dark(24)}", 480, blink_height / 8)
-      + readings_of("{damaged}{dark(24)}", 480)
+      + readings_of("{damaged_toy}{dark(24)}", 480)
       + readings_of("{house}{dark(24)}", 480, blink_height / 8)
     expect decoded_readings(readings, 480, trials: 3) == printed(
       [
