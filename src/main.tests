@@ -293,6 +293,16 @@ test "a short rest spoils neither trial" with scenarios {
   })
 }
 
+test "a dim marker that begins just as a silence is declared is still read" with scenarios {
+  with_tool(() => {
+    readings = readings_of("{dark(4)}{face}{dark(19)}", 480, 300)
+      + List.filled(5, dark_reading)
+      + readings_of("{toy}{dark(24)}", 480, 300)
+    expect decoded_readings(readings, 480, trials: 2).stderr
+      == "2 good, 0 faulty, 0 unreadable, 0 missing\n"
+  })
+}
+
 test "a picture is cut off by a marker within 5 frames, and runs on through a damaged one"
     with scenarios {
   with_tool(() => {
