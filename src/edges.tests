@@ -73,6 +73,12 @@ test "a run of 19 frames goes on with its burst, and one of 20 ends it" {
     == [:rise(300), :fall(400), :silence, :rise(2400)]
 }
 
+test "a blink as high as the last is found, however it falls around the silence" {
+  (height, gap) = (each(250, 300, 390, 410, 450, 9000), each(1880..2020))
+  events = events_of_runs([(0, 300), (height, 100), (0, gap), (height, 500), (0, 300)])
+  expect events.count(event => event is :rise(_)) == 2 and events.last() is some(:fall(_))
+}
+
 // The light goes from 1000 to this reading after 17 frames, and then off after these many more.
 fn is_waited_for(reading: Int, frames: Int) -> Bool {
   not events_of_runs([(0, 300), (1000, 1700), (reading, 100 * frames), (0, 100)]).has(:silence)
