@@ -46,7 +46,8 @@
   5 frames or more before the lead-in, to the nearest frame, the picture has no end and is `cut_off`.
   Its frames are still counted up to that fall.
 - With no silence before it, a damaged marker is counted into the picture before. Light that's much
-  stronger than the patch hides a marker that follows within 20 frames. Either trial is `missing`.
+  stronger than the patch hides a marker that follows within 20 frames. So, rarely, does a glint that
+  barely passes `--min-step`, if the patch is under about twice that. Each such trial is `missing`.
 - A blink's height is how far the filtered light rose, as for `--min-step`. A marker's is the mean of
   its blinks'. One blink that isn't faint keeps the row for all those in its burst.
 - The thresholds start again at each silence, so a dim trial is still read after a bright trial or a

@@ -264,7 +264,7 @@ pub simd fn EdgeFinder.feed(edit self, bytes: [u8], edit events: List<Event>) {
       if @filtered - @last_edge >= @half_frame { events.push(@dip_after_rise()) }
     } else if not was_resting and @has_gone_silent() {
       if @slicer.is_light { events.push(:peak(@slicer.peak)) }
-      @rest(level)
+      @rest(@slicer.next_dark(level))
       events.push(:silence)
     }
   }

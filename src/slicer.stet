@@ -29,6 +29,12 @@ pub fn Slicer.new(min_step: Size, level: Int) -> Slicer {
 // How much brighter this run is than the one before.
 pub fn Slicer.height(self) -> Int { @extreme - @previous_extreme }
 
+// Returns the dark for the next burst to start from, if this one ends at this level. A dim blink
+// may have begun unnoticed, and what's left of it would be too little, so its dark is kept.
+pub fn Slicer.next_dark(self, level: Int) -> Int {
+  if @is_dim and not @is_light and level - @extreme <= @min_step { @extreme } else { level }
+}
+
 // Takes the next level. If the patch has changed, returns the threshold that was crossed.
 pub inline fn Slicer.push(edit self, level: Int) -> Int? {
   // No earlier light, however bright, can hide the first blink of a burst.
