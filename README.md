@@ -71,10 +71,11 @@ into, or failing that, the latest one that was read. With neither marker, they k
 
 A flash can still give a good row a wrong time:
 
-- If it touches the edge, it can move it by up to half a frame. Slow pixels widen the edge, since they
-  have to get dark before the flash comes.
+- If it touches the edge, it can move it by about half a frame. Slow pixels widen the edge, since they
+  have to get dark before the flash comes. At 100 samples a frame or more, a gap of one sample counts
+  as touching.
 - So can one that doesn't touch it, if the marker's own light frames have deep dips. That's where
-  flicker and noise take them down to about a quarter of their height, or to half with heavy noise.
+  flicker takes them down to about a quarter of their height, or less far if the noise is heavy too.
 - If it's brighter than the patch and overlaps the picture's last frame, the end can be up to a frame
   early. Glare that's over ten times as bright, just after the end, can make it slightly early too.
 
@@ -120,11 +121,11 @@ run time, and would stop the program if they failed.
 ## What's only tested
 
 - **Finding the edges:** the filter, the levels of the thresholds, which samples are searched, when a
-  silence is declared or a count or an edge is unclear, and edges that aren't clean. Simulated sessions
-  are compared with what the display showed, to the sample, at several rates and with bright and dim
-  patches, through flicker, fades and noise. Other tests add damage, lamps, flashes and slow pixels.
-  No real sensor has been tried. Wrong edges can, rarely, hide a dropped frame or spell another
-  number. "Setting up" and NOTES.md say when.
+  silence is declared or a count or an edge is unclear, and edges that aren't clean. Simulated
+  sessions are compared with what the display showed, to the sample, at several rates and with bright
+  and dim patches, through flicker, fades and noise. Other tests add damage, lamps, flashes and slow
+  pixels. No real sensor has been tried. Wrong edges can, rarely, hide a dropped frame or spell
+  another number. "Setting up" and NOTES.md say when.
 - **Faint blinks:** measuring their heights, and choosing which to leave out.
 - **Reading and writing:** the plan, the options, passing each byte and sighting on unchanged, and the
   text of a row, with its seconds, its faults' names and `dropped_before`. So is telling which trials
