@@ -1,9 +1,7 @@
 # Notes
 
 ## Open questions
-- **Should light just after an end make it unclear too?** A flash that's brighter than the patch, and
-  overlaps a picture's last frame, lifts the threshold above the patch. The end can then be up to a
-  frame early in a good row. Nothing is dark before that end, so `unclear_edge` doesn't apply.
+None.
 
 ## Rules that must always hold
 1. A trial is marked good only if its number passes the check and its frame count matches the plan.
@@ -11,12 +9,17 @@
 3. An onset is the exact position of a sample in my recording, with no delay from the filter.
 4. If a frame of a picture was dropped, I'm told.
 5. No planned trial vanishes from the report. It's listed as seen or as missing.
-6. A longer recording takes no more memory, and the way that it arrives doesn't change the report.
+6. Memory doesn't grow with the recording, its chunks or its triggers, and the way that it arrives
+   doesn't change the report.
 7. A trial whose marker is clearly seen gets its own row, and none of its blinks count into the
    picture before it.
 8. In a faultless session with no stray light, flicker, noise and slow pixels don't make an edge
    unclear. README.md gives the limits.
 9. Leaving out faint blinks never changes or removes a trial's row.
+10. A lag comes only from the single trigger in that picture's own window. A trigger that's lost or
+    added elsewhere never changes it.
+11. Onsets, ends and counts are those of the sensor's samples alone, whatever the header, the other
+    chunks and the other channels hold.
 
 ## Other rules that a user would notice
 - The number blinks before its picture, for 30 to 70 frames, so a picture can't appear at once when
@@ -30,6 +33,7 @@
 - For `unclear_edge`, a sample is clearly dark if it's less than a quarter of the way from dark to
   light, and is below the marker's deepest dip by a quarter of that way and by twice the noise. One
   stray sample doesn't count if it's well below the dark, or if a frame has 100 samples or more.
+- Light just after an end is no fault, though a bright flash there can make the end up to a frame early.
 - Noise that takes a sample beside an edge past halfway moves that edge.
 - The patch should blink by at least 1.5 times `--min-step`, averaged over its flicker and at the
   bottom of a fade, or markers can become unreadable, and slow pixels are timed less exactly.
@@ -59,9 +63,22 @@
   is faulted.
 - The exception to rule 4: a picture with an even count begins with two light frames, so showing one
   of those twice in place of the other can't be seen. Its onset and duration are still right.
-- Seconds come from sample positions and `--rate`, and never from `--refresh`. A display that's a
+- Seconds come from sample positions and the rate, and never from `--refresh`. A display that's a
   tenth faster than `--refresh` can be unreadable. One that's a sixth slower adds to `dropped_before`,
   and its trials can still be good.
-- A WAV file is refused, as its header would move every onset. A recording that ends with half a
-  sample gets its full report, and then exits with 2. A read that fails exits with 2 at once, with no
-  `missing` rows.
+- A recording is a WAV file if its first 12 bytes say so, whatever its name. RIFX, RF64 and BW64 are
+  other kinds of WAV. An extensible file may say that fewer than 16 of a sample's 16 bits are valid.
+- A header is damaged if it ends early, has no format before its samples, has two formats that
+  disagree, has no channels or no rate, or gives bytes per set or per second that don't follow from
+  those. Its rate has the same limits as `--rate`.
+- The RIFF size isn't checked, since a recorder that streams can't know it, and nor is what follows
+  the declared samples. With a data size of 0 or 0xFFFFFFFF, a chunk after them is read as samples.
+- A data size that ends partway through a set of channels is like a recording that stops there: it
+  gets its report, and exits with 2. A read that fails exits with 2 at once, with no `missing` rows.
+- If the recording stops inside a picture's window, only the triggers that were recorded count. That
+  picture is `cut_off` anyway.
+- `--trigger-level` does nothing without `--trigger`. The summary's words never change, so one trigger
+  is `1 triggers`.
+- `simulate --lag` rounds half a sample of lag up, and a pulse's length up to whole samples. Every
+  trial gets its pulse, timed from the end of its marker, even if that's smudged or frames are
+  skipped. A lag within half a sample of 12 frames can be rounded to just outside the window.
