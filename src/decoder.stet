@@ -49,5 +49,3 @@ pub fn Decoder.finish(edit self) -> Sighting? {
   sighting = try @cut_off()
   if @sieve.admit(sighting, none) { sighting } else { none }
 }
-
-pub fn Decoder.has_half_sample(self) -> Bool { @finder.has_half_sample() }

@@ -278,10 +278,3 @@ pub simd fn EdgeFinder.feed(edit self, bytes: [u8], edit events: List<Event>) {
 pub fn EdgeFinder.unfinished_peak(self) -> Int {
   if @slicer.is_light { @slicer.peak } else { 0 }
 }
-
-// Whether the bytes so far stop in the middle of a sample.
-pub fn EdgeFinder.has_half_sample(self) -> Bool {
-  claim result == (@recording.size % 2 == 1)
-
-  @kept.size % 2 == 1
-}

@@ -119,7 +119,7 @@ test "any bytes give the same events however they arrive, and few of them are ke
     end = min(at + rng.below(100), bytes.size)
     finder.feed(bytes[at..end], edit events)
     expect finder.kept.size < 2 * lab.samples_in(3)
-    expect finder.has_half_sample() == (end % 2 == 1)
+    expect finder.kept.size % 2 == end % 2
     at = end
   }
 

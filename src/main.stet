@@ -1,13 +1,15 @@
-// The command line. Only this module reads and writes anything.
+// The command line. Only this module opens or writes anything.
 import cli
 import io
 import system
 import ./bursts
+import ./channels { Channel, ChannelCount, ChannelNumber }
 import ./code { TrialNumber }
 import ./decoder { Decoder }
 import ./display { Mishaps, RestFrames }
 import ./edges { MinStep }
 import ./plan { Plan }
+import ./recording { Recording }
 import ./report { Report }
 import ./sensor { Conditions, Percent, Sensor }
 import ./sieve { Sieve }
@@ -20,9 +22,12 @@ type Command =
   | simulate(plan: cli.File, Simulate)  // write a simulated recording to standard output
 
 data Decode {
-  rate: SampleRate,           // the sensor's samples per second
-  refresh: RefreshRate = 60,  // the display's frames per second
-  min_step: MinStep = 200,    // a change in the reading has to be larger than this to be a blink
+  rate: SampleRate,            // the sensor's samples per second
+  refresh: RefreshRate = 60,   // the display's frames per second
+  min_step: MinStep = 200,     // a change in the reading has to be larger than this to be a blink
+  channels: ChannelCount = 1,  // how many channels are interleaved
+  sensor: ChannelNumber = 1,   // the sensor's channel, counting from 1
+  invert: Bool,                // more light is a smaller number, on the sensor's channel
 }
 
 data Simulate {
@@ -61,9 +66,14 @@ fn choose_timebase(rate: SampleRate, refresh: RefreshRate) -> Timebase {
   )
 }
 
-// Returns how many bytes are buffered, which is fewer than were asked for only at the end.
-fn fill(edit recording: io.Reader, at_least: Int) -> Int {
-  recording.fill(at_least) catch e { fail Failure.bad_input("{e.unquoted()}") }
+fn choose_channel(source: Recording, number: ChannelNumber, is_inverted: Bool) -> Channel {
+  Channel.checked(number, source.channels, is_inverted) else fail Failure.bad_input(
+    "there's no channel {number}, as the recording has only {source.channels}"
+  )
+}
+
+fn fill(edit source: Recording) -> Bool {
+  source.fill() catch e { fail Failure.bad_input("{e.unquoted()}") }
 }
 
 fn is_wav(start: [u8]) -> Bool {
@@ -73,17 +83,16 @@ fn is_wav(start: [u8]) -> Bool {
     and start[8..12] == "WAVE".bytes
 }
 
-fn open_recording(file: cli.FileOrDash) -> io.Reader {
-  var recording = io.reader_or_stdin(file.path()) catch e {
-    fail Failure.bad_input("{e.unquoted()}")
-  }
+fn open_recording(file: cli.FileOrDash, options: Decode) -> Recording {
+  var input = io.reader_or_stdin(file.path()) catch e { fail Failure.bad_input("{e.unquoted()}") }
+  size = input.fill(12) catch e { fail Failure.bad_input("{e.unquoted()}") }
 
   // A header would be read as samples, and would silently move every onset.
-  if fill(edit recording, 12) >= 12 and is_wav(recording.buffered()) {
+  if size >= 12 and is_wav(input.buffered()) {
     fail Failure.bad_input("{file.text()}: this is a WAV file, and not raw samples")
   }
 
-  recording
+  Recording.new(input, options.channels)
 }
 
 fn print_rows(edit rows: Report) {
@@ -111,13 +120,18 @@ fn decode_recording(take plan: Plan, file: cli.FileOrDash, options: Decode) -> B
   }
 
   timing = choose_timebase(options.rate, options.refresh)
-  var recording = open_recording(file)
+  var source = open_recording(file, options)
+  var light = choose_channel(source, options.sensor, options.invert)
   var stream = Decoder.new(timing, options.min_step), rows = Report.new(plan, timing)
-  while fill(edit recording, 1) > 0 {
+  while fill(edit source) {
     invariant io.printed() == Report.take_text.calls.flat_map(call => (call.result else "").bytes)
 
-    stream.feed(recording.buffered(), sighting => rows.add(sighting))
-    recording.skip(recording.buffered().size)
+    sets = source.sets()
+    stream.feed(
+      if light.is_whole_recording() { sets } else { light.pick(sets)[..] },
+      sighting => rows.add(sighting),
+    )
+    source.skip_sets()
     print_rows(edit rows)
   }
 
@@ -125,8 +139,8 @@ fn decode_recording(take plan: Plan, file: cli.FileOrDash, options: Decode) -> B
   rows.add_missing()
   print_rows(edit rows)
   io.print_error(rows.summary())
-  if stream.has_half_sample() {
-    fail Failure.bad_input("{file.text()}: the recording ends in the middle of a sample")
+  if source.bad_ending() is some(ending) {
+    fail Failure.bad_input("{file.text()}: the recording ends {ending}")
   }
 
   rows.is_all_good()
@@ -177,8 +191,8 @@ fn simulate_session(plan: Plan, options: Simulate) {
 
 fn run(command: Command) -> u8 {
   match command {
-    :decode(file, recording, options) => {
-      if not decode_recording(read_plan(file), recording, options) { return 1 }
+    :decode(file, recorded, options) => {
+      if not decode_recording(read_plan(file), recorded, options) { return 1 }
     }
     :pattern(file) => print_pattern(read_plan(file))
     :simulate(file, options) => simulate_session(read_plan(file), options)

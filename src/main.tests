@@ -1,4 +1,5 @@
 // These tests run the real main on a simulated machine.
+import random
 import system { Stdin, Stdout }
 import tasks
 import server/scenarios { CommandResult, becomes_true, run_command, start_command, write_file }
@@ -73,8 +74,8 @@ const good_face = "1,face,good,2040,2160,1.700000,0.100000,6,6,0,0,"
 const good_toy = `2,"toy, red",good,4120,4220,3.433333,0.083333,5,5,0,0,`
 const good_house = "3,house,good,6340,6580,5.283333,0.200000,12,12,0,0,"
 
-fn decoded(recording: [u8]) -> CommandResult {
-  run_command("decode plan.csv - --rate 1200", input: recording)
+fn decoded(recording: [u8], options: Str = "") -> CommandResult {
+  run_command("decode plan.csv - --rate 1200 {options}", input: recording)
 }
 
 test "a faultless session is all good, from a file or a pipe" with scenarios {
@@ -373,6 +374,60 @@ test "a recording that stops early still gets its report" with scenarios {
     torn = decoded(recording[..recording.size - 1])
     expect torn.exit_code == 2 and torn.stdout == decoded(recording).stdout
     expect torn.stderr.ends_with("flashmark: -: the recording ends in the middle of a sample\n")
+  })
+}
+
+fn interleaved(tracks: [List<Int>]) -> List<u8> {
+  var bytes = List<u8>()
+  for at in 0..tracks[0].size {
+    for track in tracks { bytes.put_le16(u16.wrap(track[at])) }
+  }
+
+  bytes
+}
+
+fn samples_of(bytes: [u8]) -> List<Int> { bytes.load_le16s(sample => Int(i16.wrap(sample))) }
+
+test "the report is that of the sensor's channel alone, either way up" (
+  seed: u32,
+  is_inverted: Bool,
+) with scenarios {
+  with_tool(() => {
+    var rng = random.new(seed)
+    alone = simulated("--smudge 1 --drop 2=3")
+    var tracks = List.filled_by(rng.between(1, 7), _ => samples_of(rng.bytes(alone.size)))
+    index = rng.below(tracks.size)
+    tracks[index] = samples_of(alone).map(sample => if is_inverted { -sample } else { sample })
+    options = "--channels {tracks.size} --sensor {index + 1}"
+      + if is_inverted { " --invert" } else { "" }
+    expect decoded(interleaved(tracks), options) == decoded(alone)
+  })
+}
+
+test "a recording that stops partway through a set gets the report for its whole sets"
+    with scenarios {
+  extra = each(1..6)
+  with_tool(() => {
+    light = samples_of(simulated(""))
+    whole = decoded(interleaved([light])[..2 * 4200])
+    expect decoded(interleaved([light, light, light])[..6 * 4200 + extra], "--channels 3")
+      == CommandResult {
+        ..whole,
+        exit_code: 2,
+        stderr: "{whole.stderr}flashmark: -: the recording ends partway through a set of channels\n",
+      }
+  })
+}
+
+test "a channel that isn't there is refused" with scenarios {
+  with_tool(() => {
+    expect decoded([], "--sensor 2") == refusal("there's no channel 2, as the recording has only 1")
+    for options in ["--sensor 0", "--channels 0", "--channels 65536", "--channels 3 --sensor 4"] {
+      result = decoded([], options)
+      expect result.exit_code == 2 and result.stdout == ""
+    }
+
+    expect decoded(List.filled(4 * 65_535, u8(0)), "--channels 65535 --sensor 65535") == decoded([])
   })
 }
 
