@@ -22,12 +22,12 @@ type Command =
   | simulate(plan: cli.File, Simulate)  // write a simulated recording to standard output
 
 data Decode {
-  rate: SampleRate,            // the sensor's samples per second
-  refresh: RefreshRate = 60,   // the display's frames per second
-  min_step: MinStep = 200,     // a change in the reading has to be larger than this to be a blink
-  channels: ChannelCount = 1,  // how many channels are interleaved
-  sensor: ChannelNumber = 1,   // the sensor's channel, counting from 1
-  invert: Bool,                // more light is a smaller number, on the sensor's channel
+  rate: SampleRate?,          // samples per second in each channel, which a raw recording needs
+  refresh: RefreshRate = 60,  // the display's frames per second
+  min_step: MinStep = 200,    // a change in the reading has to be larger than this to be a blink
+  channels: ChannelCount?,    // how many channels a raw recording interleaves, if it's more than 1
+  sensor: ChannelNumber = 1,  // the sensor's channel, counting from 1
+  invert: Bool,               // more light is a smaller number, on the sensor's channel
 }
 
 data Simulate {
@@ -60,15 +60,15 @@ fn read_plan(file: cli.File) -> Plan {
   Plan.parse(text) catch e { fail Failure.bad_input("{file.text()}: {e}") }
 }
 
-fn choose_timebase(rate: SampleRate, refresh: RefreshRate) -> Timebase {
+fn choose_timebase(rate: SampleRate, refresh: RefreshRate, rate_name: Str = "--rate") -> Timebase {
   Timebase.checked(rate, refresh) else fail Failure.bad_input(
-    "--rate has to be at least {timebase.min_samples_per_frame} times --refresh"
+    "{rate_name} has to be at least {timebase.min_samples_per_frame} times --refresh"
   )
 }
 
 fn choose_channel(source: Recording, number: ChannelNumber, is_inverted: Bool) -> Channel {
-  Channel.checked(number, source.channels, is_inverted) else fail Failure.bad_input(
-    "there's no channel {number}, as the recording has only {source.channels}"
+  Channel.checked(number, source.format.channels, is_inverted) else fail Failure.bad_input(
+    "there's no channel {number}, as the recording has only {source.format.channels}"
   )
 }
 
@@ -76,23 +76,13 @@ fn fill(edit source: Recording) -> Bool {
   source.fill() catch e { fail Failure.bad_input("{e.unquoted()}") }
 }
 
-fn is_wav(start: [u8]) -> Bool {
-  require start.size >= 12
-
-  ["RIFF", "RIFX", "RF64", "BW64"].any(tag => start.starts_with(tag))
-    and start[8..12] == "WAVE".bytes
-}
-
 fn open_recording(file: cli.FileOrDash, options: Decode) -> Recording {
-  var input = io.reader_or_stdin(file.path()) catch e { fail Failure.bad_input("{e.unquoted()}") }
-  size = input.fill(12) catch e { fail Failure.bad_input("{e.unquoted()}") }
-
-  // A header would be read as samples, and would silently move every onset.
-  if size >= 12 and is_wav(input.buffered()) {
-    fail Failure.bad_input("{file.text()}: this is a WAV file, and not raw samples")
+  Recording.open(io.reader_or_stdin(file.path()), options.rate, options.channels) catch e {
+    fail Failure.bad_input(match e {
+      recording.Unusable(unusable) => "{file.text()}: {unusable.reason}"
+      io.Error(error) => "{error.unquoted()}"
+    })
   }
-
-  Recording.new(input, options.channels)
 }
 
 fn print_rows(edit rows: Report) {
@@ -119,8 +109,9 @@ fn decode_recording(take plan: Plan, file: cli.FileOrDash, options: Decode) -> B
       and Report.add.calls.size == Sieve.admit.calls.count(call => call.result is some(true))
   }
 
-  timing = choose_timebase(options.rate, options.refresh)
   var source = open_recording(file, options)
+  rate_name = if options.rate is none { "the header's rate" } else { "--rate" }
+  timing = choose_timebase(source.format.rate, options.refresh, rate_name)
   var light = choose_channel(source, options.sensor, options.invert)
   var stream = Decoder.new(timing, options.min_step), rows = Report.new(plan, timing)
   while fill(edit source) {
@@ -135,11 +126,12 @@ fn decode_recording(take plan: Plan, file: cli.FileOrDash, options: Decode) -> B
     print_rows(edit rows)
   }
 
+  bad_ending = source.finish() catch e { fail Failure.bad_input("{e.unquoted()}") }
   if stream.finish() is some(sighting) { rows.add(sighting) }
   rows.add_missing()
   print_rows(edit rows)
   io.print_error(rows.summary())
-  if source.bad_ending() is some(ending) {
+  if bad_ending is some(ending) {
     fail Failure.bad_input("{file.text()}: the recording ends {ending}")
   }
 

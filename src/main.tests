@@ -3,6 +3,7 @@ import random
 import system { Stdin, Stdout }
 import tasks
 import server/scenarios { CommandResult, becomes_true, run_command, start_command, write_file }
+import ./helpers { chunk, chunk_start, interleaved, plain_format, riff, samples_of, wav_file }
 
 const plan_text = "trial,frames,picture\n1,6,face\n2,5,\"toy, red\"\n3,12,house\n"
 
@@ -377,17 +378,6 @@ test "a recording that stops early still gets its report" with scenarios {
   })
 }
 
-fn interleaved(tracks: [List<Int>]) -> List<u8> {
-  var bytes = List<u8>()
-  for at in 0..tracks[0].size {
-    for track in tracks { bytes.put_le16(u16.wrap(track[at])) }
-  }
-
-  bytes
-}
-
-fn samples_of(bytes: [u8]) -> List<Int> { bytes.load_le16s(sample => Int(i16.wrap(sample))) }
-
 test "the report is that of the sensor's channel alone, either way up" (
   seed: u32,
   is_inverted: Bool,
@@ -431,11 +421,112 @@ test "a channel that isn't there is refused" with scenarios {
   })
 }
 
+// Writes a plan whose pictures have these counts of frames.
+fn write_plan(frames: [Int]) {
+  var text = "trial,frames,picture\n"
+  for at, count in frames {
+    text.add("{at + 1},{count},{["face", "toy", "house", "ball"][at]}\n")
+  }
+
+  write_file("plan.csv", text)
+}
+
+fn marker(number: TrialNumber) -> Text {
+  code.marker_frames(number).map(is_light => patch_text(is_light)).join("")
+}
+
+// Returns the readings at 600 Hz of trials from 1 on, whose pictures blink these frames.
+fn session(pictures: [Str], last_rest: Int = 24) -> List<Int> {
+  var frames = ""
+  for at, picture in pictures { frames.add("{dark(24)}{marker(at + 1)}{picture}") }
+  readings_of(frames + dark(last_rest), 600)
+}
+
+fn upside_down(readings: [Int]) -> List<Int> {
+  readings.map(reading => 2 * dark_reading + blink_height - reading)
+}
+
+// Each pulse is its first sample and its length.
+fn pulsed(size: Size, pulses: [(Int, Int)], high: Int = 31_354) -> List<Int> {
+  var line = List.filled(size, 8224)
+  for (start, length) in pulses { line[start..start + length].fill(high) }
+  line
+}
+
+// The answer has to be the same from a file and from a pipe.
+fn decoded_file(bytes: [u8], options: Str = "") -> CommandResult {
+  write_file("session", bytes)
+  result = run_command("decode plan.csv session {options}")
+  expect run_command("decode plan.csv - {options}", input: bytes)
+    == CommandResult { ..result, stderr: result.stderr.replace("session:", "-:") }
+  result
+}
+
+test "a WAV file's other chunks and channels don't move an onset" with scenarios {
+  with_tool(() => {
+    write_plan([5, 4])
+    light = upside_down(session(["#.#.#", "##.#"]))
+    file = riff([
+      chunk("fmt ", plain_format(600, 2)),
+      chunk("JUNK", "odd"),
+      chunk("data", interleaved([pulsed(light.size, [(300, 40), (900, 10)]), light])),
+      chunk("JUNK", ".".repeat(120) + "^".repeat(140)),
+    ])
+    expect decoded_file(file, "--sensor 2 --invert") == printed(
+      [
+        header,
+        "1,face,good,660,710,1.100000,0.083333,5,5,0,0,",
+        "2,toy,good,1330,1370,2.216667,0.066667,4,4,0,0,",
+      ],
+      stderr: "2 good, 0 faulty, 0 unreadable, 0 missing\n",
+    )
+  })
+}
+
+test "a WAV file that stops early gets the report for its whole sets" with scenarios {
+  with_tool(() => {
+    raw = simulated("")
+    whole = decoded(raw[..2 * 4200])
+    expect decoded_file(wav_file(1200, [samples_of(raw)])[..44 + 2 * 4200]) == CommandResult {
+      ..whole,
+      exit_code: 2,
+      stderr: "{whole.stderr}flashmark: session: the recording ends before its declared samples do\n",
+    }
+  })
+}
+
+test "a WAV file is refused if it's of another kind, or doesn't fit the options" with scenarios {
+  with_tool(() => {
+    file = wav_file(600, [readings_of(".", 600), pulsed(10, [])])
+    expect decoded_file(file, "--rate 600 --channels 2") == decoded([])
+    expect decoded_file(file, "--rate 1000")
+      == refusal("session: --rate is 1000, but the header says 600")
+    expect decoded_file(file, "--channels 1")
+      == refusal("session: --channels is 1, but the header says 2")
+    expect decoded_file(file, "--sensor 3")
+      == refusal("there's no channel 3, as the recording has only 2")
+    expect decoded_file(file, "--refresh 76")
+      == refusal("the header's rate has to be at least 8 times --refresh")
+    expect decoded_file(riff([chunk_start("JUNK", 0xffff_ffff), copy file[12..]]))
+      == refusal("session: the WAV header is damaged: it ends before the samples begin")
+
+    deep = riff([chunk("fmt ", plain_format(600, 1, bits: 24)), chunk("data", ".".repeat(60))])
+    expect decoded_file(deep) == refusal("session: this WAV file's samples aren't 16-bit PCM")
+    for container in ["RIFX", "RF64", "BW64"] {
+      expect decoded_file(concat([container, file[4..]]))
+        == refusal("session: only RIFF WAV files can be read, and not RIFX, RF64 or BW64")
+    }
+  })
+}
+
 test "a recording that can't be used is refused" with scenarios {
   with_tool(() => {
     expect run_command("decode plan.csv none.raw --rate 1200")
       == refusal("none.raw: no such file or folder")
-    expect decoded("RIFF....WAVEfmt ") == refusal("-: this is a WAV file, and not raw samples")
+    expect decoded("RIFF....WAVEfmt ")
+      == refusal("-: the WAV header is damaged: it ends before the samples begin")
+    expect run_command("decode plan.csv -", input: simulated(""))
+      == refusal("-: it has no WAV header, so it needs --rate")
   })
 }
 
