@@ -56,7 +56,7 @@ pub fn EdgeFinder.new(timebase: Timebase, min_step: MinStep) -> EdgeFinder {
     filter: low_pass,
     min_step: min_step * low_pass.gain(),
     silence_samples: timebase.samples_in(code.silence_frames),
-    half_frame: timebase.samples_in(1).ceil_div(2),
+    half_frame: timebase.half_frame(),
     slicer: Slicer.new(min_step * low_pass.gain(), 0),
   }
 }

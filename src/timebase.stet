@@ -23,6 +23,18 @@ pub fn Timebase.samples_in(self, frames: Size) -> Int {
   frames.mul_div(@rate * 1000, @refresh.units, :up) else panic("a recording's length fits an Int")
 }
 
+// Returns how many whole samples fit in these frames.
+pub fn Timebase.samples_within(self, frames: u8) -> Size {
+  Int(frames) * @rate * 1000 / @refresh.units
+}
+
+// Returns the fewest samples that take half a frame.
+pub fn Timebase.half_frame(self) -> Size {
+  claim every samples: Int { (samples >= result) == @lasts_half_frames(samples, 1) }
+
+  (@rate * 500).ceil_div(@refresh.units)
+}
+
 // Whether these samples take at least this many half frames.
 pub spec fn Timebase.lasts_half_frames(self, samples: Int, halves: Int) -> Bool {
   2 * samples * @refresh.units >= halves * @rate * 1000
