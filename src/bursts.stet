@@ -186,6 +186,11 @@ pub fn BurstReader.marker_height(self) -> Int? {
   if @phase is :counting(seen) { seen.marker_height } else { none }
 }
 
+// Returns the onset of the picture that's being counted.
+pub fn BurstReader.onset(self) -> Size? {
+  if @phase is :counting(seen) { seen.onset } else { none }
+}
+
 // Returns what there is of the current burst, and forgets it.
 pub fn BurstReader.finish(edit self) -> Sighting? {
   claim self == BurstReader.new(old @timebase)

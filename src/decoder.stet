@@ -3,6 +3,7 @@ import ./bursts { BurstReader, Edge, Sighting }
 import ./edges { EdgeFinder, Event, MinStep }
 import ./sieve { Sieve }
 import ./timebase { Timebase }
+import ./triggers { Awaited }
 
 pub type Decoder { finder: EdgeFinder, reader: BurstReader, sieve: Sieve, events: List<Event> = [] }
 
@@ -36,6 +37,11 @@ pub fn Decoder.feed(edit self, bytes: [u8], handle: fn(Sighting)) {
       handle(sighting)
     }
   }
+}
+
+// A new onset is an edge, and those are only found in the samples that are kept, or still to come.
+pub fn Decoder.awaited(self) -> Awaited {
+  Awaited { current: @reader.onset(), earliest_new: @finder.kept_from }
 }
 
 // Returns the sighting that the end of the recording cut off.

@@ -40,7 +40,7 @@ pub type EdgeFinder {
 
   // The samples that an edge or its dip may yet be found in, and then the start of a block.
   kept: List<u8> = [],
-  kept_from: Size = 0,
+  pub readonly kept_from: Size = 0,
 
   pub readonly recording: ProofOnly<List<u8>> = proof_only([]),  // Every byte so far.
 }

@@ -5,6 +5,7 @@ import ./code
 import ./plan { Plan, PlannedTrial }
 import ./showing { Showing }
 import ./timebase { Timebase }
+import ./triggers { Pairing }
 
 pub type Fault =
   | unplanned
@@ -17,6 +18,8 @@ pub type Fault =
   | glitch
   | stuck_light
   | cut_off
+  | no_trigger
+  | many_triggers
 
 pub data Verdict { planned: PlannedTrial?, faults: List<Fault> }
 
@@ -68,8 +71,11 @@ pub fn Ledger.new(take plan: Plan) -> Ledger {
   Ledger { plan, is_seen }
 }
 
-pub fn Ledger.judge(edit self, seen: Showing) -> Verdict {
+// There's no pairing if no channel has triggers.
+pub fn Ledger.judge(edit self, seen: Showing, pairing: Pairing? = none) -> Verdict {
   claim if result.is_good() { is_as_planned(seen, @plan) }
+  claim result.faults.has(:no_trigger) == (pairing is some(:no_trigger))
+  claim result.faults.has(:many_triggers) == (pairing is some(:many_triggers))
 
   // A trial is compared with the plan's row for its own number, whatever was seen before it.
   claim every planned in @plan.trials {
@@ -85,7 +91,7 @@ pub fn Ledger.judge(edit self, seen: Showing) -> Verdict {
   // A faultless trial is good, if it's in order and not a repeat.
   claim every at, planned in @plan.trials {
     if planned.trial == seen.number and at >= old @previous and not (old @is_seen)[at] {
-      result.is_good() == is_as_planned(seen, @plan)
+      result.is_good() == (is_as_planned(seen, @plan) and pairing is none | some(:single(_)))
     }
   }
 
@@ -119,6 +125,12 @@ pub fn Ledger.judge(edit self, seen: Showing) -> Verdict {
     :unseen => faults.push(:cut_off)
     :stuck => faults.push(:stuck_light)
     :at(_) => {}
+  }
+
+  match pairing {
+    some(:no_trigger) => faults.push(:no_trigger)
+    some(:many_triggers) => faults.push(:many_triggers)
+    some(:single(_)) | none => {}
   }
 
   Verdict { planned, faults }

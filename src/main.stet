@@ -22,13 +22,15 @@ type Command =
   | simulate(plan: cli.File, Simulate)  // write a simulated recording to standard output
 
 data Decode {
-  rate: SampleRate?,          // samples per second in each channel, which a raw recording needs
+  rate: SampleRate?,  // samples per second in each channel, which a raw recording needs
   refresh: RefreshRate = 60,  // the display's frames per second
-  min_step: MinStep = 200,    // a change in the reading has to be larger than this to be a blink
-  channels: ChannelCount?,    // how many channels a raw recording interleaves, if it's more than 1
+  min_step: MinStep = 200,  // a change in the reading has to be larger than this to be a blink
+  channels: ChannelCount?,  // how many channels a raw recording interleaves, if it's more than 1
   sensor: ChannelNumber = 1,  // the sensor's channel, counting from 1
-  invert: Bool,               // more light is a smaller number, on the sensor's channel
-}
+  invert: Bool,  // more light is a smaller number, on the sensor's channel
+  trigger: ChannelNumber?,  // the channel that pulses when each picture is requested
+  trigger_level: i16 = 10_000,  // a pulse is at or above this
+} where trigger != sensor, "--sensor and --trigger have to be different channels"
 
 data Simulate {
   rate: SampleRate,                 // the sensor's samples per second
@@ -112,12 +114,15 @@ fn decode_recording(take plan: Plan, file: cli.FileOrDash, options: Decode) -> B
   var source = open_recording(file, options)
   rate_name = if options.rate is none { "the header's rate" } else { "--rate" }
   timing = choose_timebase(source.format.rate, options.refresh, rate_name)
-  var light = choose_channel(source, options.sensor, options.invert)
-  var stream = Decoder.new(timing, options.min_step), rows = Report.new(plan, timing)
+  light = choose_channel(source, options.sensor, options.invert)
+  pulses = options.trigger.map(number => choose_channel(source, number, is_inverted: false))
+  var stream = Decoder.new(timing, options.min_step)
+  var rows = Report.new(plan, timing, pulses.map(_ => options.trigger_level))
   while fill(edit source) {
     invariant io.printed() == Report.take_text.calls.flat_map(call => (call.result else "").bytes)
 
     sets = source.sets()
+    if pulses is some(channel) { rows.feed_triggers(channel.pick(sets), stream.awaited()) }
     stream.feed(
       if light.is_whole_recording() { sets } else { light.pick(sets)[..] },
       sighting => rows.add(sighting),

@@ -519,6 +519,125 @@ test "a WAV file is refused if it's of another kind, or doesn't fit the options"
   })
 }
 
+const timed_header = "{header},trigger,trigger_sample,lag_ms"
+
+test "each picture is timed against its own trigger, and other events are no fault" with scenarios {
+  with_tool(() => {
+    write_plan([5, 4, 3])
+    light = session(["#.#.#", "##.#", "#.#"], 27)[..2368]
+    line = pulsed(light.size, [(645, 3), (860, 3), (1320, 1), (2072, 60)])
+    expect decoded_file(wav_file(600, [light, line]), "--trigger 2") == printed(
+      [
+        timed_header,
+        "1,face,good,660,710,1.100000,0.083333,5,5,0,0,,1,645,25.000",
+        "2,toy,good,1330,1370,2.216667,0.066667,4,4,0,0,,3,1320,16.667",
+        "3,house,good,2070,2100,3.450000,0.050000,3,3,0,0,,4,2072,-3.333",
+      ],
+      stderr: "3 good, 0 faulty, 0 unreadable, 0 missing\n",
+    )
+  })
+}
+
+test "a trigger at either end of a window counts, and one just outside it doesn't" with scenarios {
+  with_tool(() => {
+    write_plan([3, 3, 1, 3])
+    light = session(["#.#", "#.#", "#", "#.#"])
+    line = pulsed(light.size, [(540, 3), (1189, 3), (2080, 3), (2671, 3)])
+    expect decoded_file(interleaved([light, line]), "--rate 600 --channels 2 --trigger 2")
+      == printed(
+        [
+          timed_header,
+          "1,face,good,660,690,1.100000,0.050000,3,3,0,0,,1,540,200.000",
+          "2,toy,faulty,1310,1340,2.183333,0.050000,3,3,0,0,no_trigger,,,",
+          "3,house,good,2040,2050,3.400000,0.016667,1,1,0,0,,3,2080,-66.667",
+          "4,ball,faulty,2630,2660,4.383333,0.050000,3,3,0,0,no_trigger,,,",
+        ],
+        1,
+        "2 good, 2 faulty, 0 unreadable, 0 missing\n",
+      )
+  })
+}
+
+test "a bounce counts once, a second pulse is a fault, and --invert spares the triggers"
+    with scenarios {
+  with_tool(() => {
+    write_plan([3, 3, 3])
+    light = upside_down(session(["#.#", "#.#", "#.#.#"]))
+    var line = pulsed(light.size, [(0, 20), (640, 2), (646, 2), (1290, 2), (1297, 2)], 16_448)
+    line[2020..2025].fill(16_191)
+    file = interleaved([line, List.filled(light.size, 28_013), light])
+    options = "--rate 600 --channels 3 --sensor 3 --invert --trigger 1 --trigger-level 16448"
+    expect decoded_file(file, options) == printed(
+      [
+        timed_header,
+        "1,face,good,660,690,1.100000,0.050000,3,3,0,0,,1,640,33.333",
+        "2,toy,faulty,1310,1340,2.183333,0.050000,3,3,0,0,many_triggers,,,",
+        "3,house,faulty,2040,2090,3.400000,0.083333,5,3,0,0,wrong_frames no_trigger,,,",
+      ],
+      1,
+      "1 good, 2 faulty, 0 unreadable, 0 missing\n",
+    )
+  })
+}
+
+test "a faulty picture has its lag, and an unreadable or missing one has none" with scenarios {
+  with_tool(() => {
+    write_plan([3, 3, 5, 3])
+    damaged = "#####.#.###.#.#.#...#...###.#.#...#.....#.#"
+    trials: List<Text> = ["", face, damaged, "{marker(3)}#..#.#", "{marker(4)}#.#", dark(3)]
+    light = readings_of(trials.join(dark(24)), 600)[..2999]
+    line = pulsed(light.size, [(650, 3), (1318, 3), (2030, 3), (2687, 3)])
+    file = riff([
+      chunk("fmt ", plain_format(600, 2)),
+      chunk_start("data", 0),
+      interleaved([light, line]),
+    ])
+    expect decoded_file(file, "--rate 600 --channels 2 --trigger 2") == printed(
+      [
+        timed_header,
+        "1,face,good,660,690,1.100000,0.050000,3,3,0,0,,1,650,16.667",
+        ",,unreadable,930,1360,1.550000,,,,,,,,,",
+        "3,house,faulty,2060,2120,3.433333,0.100000,6,5,1,0,wrong_frames dropped_frames,3,2030,50.000",
+        "4,ball,good,2700,2730,4.500000,0.050000,3,3,0,0,,4,2687,21.667",
+        "2,toy,missing,,,,,,3,,,,,,",
+      ],
+      1,
+      "2 good, 1 faulty, 1 unreadable, 1 missing\n",
+    )
+  })
+}
+
+test "a recording with no triggers that stops early still gets its report" with scenarios {
+  with_tool(() => {
+    write_plan([5, 4])
+    light = session(["#.#.#", "##.#"])
+    expect decoded_file(wav_file(600, [light, pulsed(light.size, [])])[..3824], "--trigger 2")
+      == printed(
+        [
+          timed_header,
+          "1,face,faulty,660,710,1.100000,0.083333,5,5,0,0,no_trigger,,,",
+          "2,toy,missing,,,,,,4,,,,,,",
+        ],
+        2,
+        "0 good, 1 faulty, 0 unreadable, 1 missing\n"
+          + "flashmark: session: the recording ends before its declared samples do\n",
+      )
+  })
+}
+
+test "the trigger needs a channel of its own, and a level that a sample can have" with scenarios {
+  with_tool(() => {
+    for options in ["1", "2 --sensor 2", "0", "3", "2 --trigger-level 32768"] {
+      result = decoded([], "--channels 2 --trigger {options}")
+      expect result.exit_code == 2 and result.stdout == "" and result.stderr != ""
+    }
+
+    for level in [-32_768, 32_767] {
+      expect decoded([], "--channels 2 --trigger 2 --trigger-level {level}").exit_code == 1
+    }
+  })
+}
+
 test "a recording that can't be used is refused" with scenarios {
   with_tool(() => {
     expect run_command("decode plan.csv none.raw --rate 1200")

@@ -5,13 +5,15 @@ import ./plan { Plan, PlannedTrial }
 import ./sheet { Row, Sheet, Status }
 import ./showing { Showing }
 import ./timebase { Timebase }
+import ./triggers { Awaited, Pairing, Trigger, TriggerLine }
 
 fn planned_row(status: Status, planned: PlannedTrial) -> Row {
   Row { status, trial: planned.trial, picture: planned.picture, planned_frames: planned.frames }
 }
 
-fn picture_row(seen: Showing, verdict: Verdict, timebase: Timebase) -> Row {
+fn picture_row(seen: Showing, pairing: Pairing?, verdict: Verdict, timebase: Timebase) -> Row {
   end: Size? = if seen.ending is :at(at) { at } else { none }
+  trigger: Trigger? = if pairing is some(:single(only)) { only } else { none }
   Row {
     trial: seen.number,
     picture: verdict.planned?.picture,
@@ -25,10 +27,18 @@ fn picture_row(seen: Showing, verdict: Verdict, timebase: Timebase) -> Row {
     dropped: verdict.planned.map(planned => seen.dropped(planned.frames)),
     dropped_before: seen.dropped_before(),
     faults: verdict.faults.map(fault => fault.name).join(" "),
+    trigger: trigger?.number,
+    trigger_sample: trigger?.at,
+    lag_ms: trigger.map(only => timebase.milliseconds(seen.onset - only.at)),
   }
 }
 
-fn sighting_row(sighting: Sighting, edit judged: Ledger, timebase: Timebase) -> Row {
+fn sighting_row(
+  sighting: Sighting,
+  line: TriggerLine?,
+  edit judged: Ledger,
+  timebase: Timebase,
+) -> Row {
   claim if result.status is :good {
     sighting is :picture(seen) and ledger.is_as_planned(seen, judged.plan)
   }
@@ -62,8 +72,26 @@ fn sighting_row(sighting: Sighting, edit judged: Ledger, timebase: Timebase) -> 
     :unreadable(_, _, _) => result.trial is none
   }
 
+  // A row has a trigger and a lag just if it's a picture's, with only that trigger in its window.
+  // With none there or several, it isn't good.
+  claim if sighting is :picture(seen)
+      and line is some(found)
+      and found.window(seen.onset) is [only] {
+    result.trigger == only.number
+      and result.trigger_sample == only.at
+      and result.lag_ms == timebase.milliseconds(seen.onset - only.at)
+  } else {
+    result.trigger is none
+      and result.trigger_sample is none
+      and result.lag_ms is none
+      and (line is none or result.status is not :good)
+  }
+
   match sighting {
-    :picture(seen) => picture_row(seen, judged.judge(seen), timebase)
+    :picture(seen) => {
+      pairing = line.map(found => found.pair(seen.onset))
+      picture_row(seen, pairing, judged.judge(seen, pairing), timebase)
+    }
     :unreadable(from, to, _) => Row {
       status: :unreadable,
       onset_sample: from,
@@ -81,7 +109,12 @@ spec fn lists_as_seen(rows: [Row], planned: PlannedTrial) -> Bool {
   lists_as(rows, planned, :good) or lists_as(rows, planned, :faulty)
 }
 
-pub type Report { timebase: Timebase, pub readonly ledger: Ledger, pub readonly sheet: Sheet }
+pub type Report {
+  timebase: Timebase,
+  line: TriggerLine?,
+  pub readonly ledger: Ledger,
+  pub readonly sheet: Sheet,
+}
   claim every at, planned in @ledger.plan.trials {
     @ledger.is_seen[at] == lists_as_seen(@sheet.rows, planned)
   }
@@ -93,15 +126,25 @@ pub spec fn Report.lists_all(self, plan: Plan) -> Bool {
   }
 }
 
-pub fn Report.new(take plan: Plan, timebase: Timebase) -> Report {
-  Report { timebase, ledger: Ledger.new(plan), sheet: Sheet.new() }
+// With a `trigger_level`, each picture is timed against its trigger.
+pub fn Report.new(take plan: Plan, timebase: Timebase, trigger_level: i16? = none) -> Report {
+  line = trigger_level.map(level => TriggerLine.new(timebase, level))
+  Report { timebase, line, ledger: Ledger.new(plan), sheet: Sheet.new(trigger_level is not none) }
+}
+
+// Takes the next samples of the trigger's channel, before the decoder gets the sensor's for the
+// same time. `awaited` has the onsets that the pictures from then on may have.
+pub fn Report.feed_triggers(edit self, bytes: [u8], awaited: Awaited) {
+  edit line = @line else panic("this report was made with a trigger level")
+  line.keep_only(awaited)
+  line.feed(bytes)
 }
 
 pub fn Report.add(edit self, sighting: Sighting) {
   claim last sighting_row returned row and @sheet.rows == old @sheet.rows + [row]
   claim @ledger.plan.trials == old @ledger.plan.trials
 
-  @sheet.write(sighting_row(sighting, edit @ledger, @timebase))
+  @sheet.write(sighting_row(sighting, @line, edit @ledger, @timebase))
 }
 
 pub fn Report.add_missing(edit self) {

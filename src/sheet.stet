@@ -1,5 +1,6 @@
 // The report's rows as CSV text, and a count of each kind. No row is kept once its text is taken.
 import csv
+import ./timebase { Milliseconds }
 
 pub type Status = good | faulty | unreadable | missing
 
@@ -17,9 +18,14 @@ pub data Row {
   dropped: Int? = none,
   dropped_before: Int? = none,
   faults: Text = "",
+  trigger: Int? = none,
+  trigger_sample: Int? = none,
+  lag_ms: Milliseconds? = none,
 }
 
 Row is csv.Csv
+
+const trigger_columns = 3  // The last ones.
 
 pub type Sheet {
   writer: csv.Writer,
@@ -31,9 +37,13 @@ pub type Sheet {
     @counts[Int(status)] == @rows.count(row => row.status == status)
   }
 
-pub fn Sheet.new() -> Sheet {
+pub fn Sheet.new(has_triggers: Bool) -> Sheet {
+  var columns = csv.column_names<Row>()
+  if not has_triggers { columns.truncate(columns.size - trigger_columns) }
+
   var writer = csv.Writer.for_programs(',', line_ending: :lf)
-  writer.write_header<Row>()
+  writer.write_row(columns)
+  writer.use_header(columns)
   Sheet { writer }
 }
 

@@ -3,6 +3,7 @@
 pub type SampleRate = Int where 1 <= it <= 10_000_000
 pub type Hertz = Decimal(3)
 pub type RefreshRate = Hertz where 1 <= it <= 1000
+pub type Milliseconds = Decimal(3)
 
 // With fewer, there's no room in a frame for the filter.
 pub const min_samples_per_frame = 8
@@ -56,4 +57,11 @@ pub fn Timebase.frames_in(self, samples: u32) -> Size {
 pub fn Timebase.seconds_text(self, samples: Size) -> Text {
   micros = (samples % @rate * 1_000_000 + @rate / 2) / @rate
   "{samples / @rate + micros / 1_000_000}.{(micros % 1_000_000).zero_pad(6)}"
+}
+
+// Returns the time that these samples take, with halves rounded away from zero.
+pub fn Timebase.milliseconds(self, samples: Int) -> Milliseconds {
+  Milliseconds.units(
+    samples.mul_div(1_000_000, @rate, :half_up) else panic("a lag is a few frames")
+  )
 }

@@ -20,3 +20,9 @@ test "seconds have six places" {
   expect ntsc.seconds_text(48_001) == "1.000021"
   expect Timebase { rate: 10_000_000, refresh: 60 }.seconds_text(19_999_999) == "2.000000"
 }
+
+test "milliseconds have three places, with halves rounded away from zero, and no sign on zero" {
+  fine = Timebase { rate: 10_000_000, refresh: 60 }
+  expect [-25, -5, -4, 0, 4, 5, 25, 250_000].map(samples => "{fine.milliseconds(samples)}")
+    == ["-0.003", "-0.001", "0.000", "0.000", "0.000", "0.001", "0.003", "25.000"]
+}
