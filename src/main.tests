@@ -533,7 +533,8 @@ test "each picture is timed against its own trigger, and other events are no fau
         "2,toy,good,1330,1370,2.216667,0.066667,4,4,0,0,,3,1320,16.667",
         "3,house,good,2070,2100,3.450000,0.050000,3,3,0,0,,4,2072,-3.333",
       ],
-      stderr: "3 good, 0 faulty, 0 unreadable, 0 missing\n",
+      stderr: "3 good, 0 faulty, 0 unreadable, 0 missing\n"
+        + "4 triggers, 1 unmatched, lag min -3.333 mean 12.778 max 25.000 ms\n",
     )
   })
 }
@@ -553,7 +554,8 @@ test "a trigger at either end of a window counts, and one just outside it doesn'
           "4,ball,faulty,2630,2660,4.383333,0.050000,3,3,0,0,no_trigger,,,",
         ],
         1,
-        "2 good, 2 faulty, 0 unreadable, 0 missing\n",
+        "2 good, 2 faulty, 0 unreadable, 0 missing\n"
+          + "4 triggers, 2 unmatched, lag min -66.667 mean 66.667 max 200.000 ms\n",
       )
   })
 }
@@ -575,7 +577,8 @@ test "a bounce counts once, a second pulse is a fault, and --invert spares the t
         "3,house,faulty,2040,2090,3.400000,0.083333,5,3,0,0,wrong_frames no_trigger,,,",
       ],
       1,
-      "1 good, 2 faulty, 0 unreadable, 0 missing\n",
+      "1 good, 2 faulty, 0 unreadable, 0 missing\n"
+        + "3 triggers, 2 unmatched, lag min 33.333 mean 33.333 max 33.333 ms\n",
     )
   })
 }
@@ -602,7 +605,8 @@ test "a faulty picture has its lag, and an unreadable or missing one has none" w
         "2,toy,missing,,,,,,3,,,,,,",
       ],
       1,
-      "2 good, 1 faulty, 1 unreadable, 1 missing\n",
+      "2 good, 1 faulty, 1 unreadable, 1 missing\n"
+        + "4 triggers, 1 unmatched, lag min 16.667 mean 19.167 max 21.667 ms\n",
     )
   })
 }
@@ -620,6 +624,7 @@ test "a recording with no triggers that stops early still gets its report" with 
         ],
         2,
         "0 good, 1 faulty, 0 unreadable, 1 missing\n"
+          + "0 triggers, 0 unmatched\n"
           + "flashmark: session: the recording ends before its declared samples do\n",
       )
   })

@@ -1,5 +1,6 @@
 // The report: a CSV row for each sighting as it comes, and then one for each missing trial.
 import ./bursts { Sighting }
+import ./lags { LagTally }
 import ./ledger { Ledger, Verdict }
 import ./plan { Plan, PlannedTrial }
 import ./sheet { Row, Sheet, Status }
@@ -112,6 +113,7 @@ spec fn lists_as_seen(rows: [Row], planned: PlannedTrial) -> Bool {
 pub type Report {
   timebase: Timebase,
   line: TriggerLine?,
+  tally: LagTally = LagTally.new(),
   pub readonly ledger: Ledger,
   pub readonly sheet: Sheet,
 }
@@ -144,7 +146,9 @@ pub fn Report.add(edit self, sighting: Sighting) {
   claim last sighting_row returned row and @sheet.rows == old @sheet.rows + [row]
   claim @ledger.plan.trials == old @ledger.plan.trials
 
-  @sheet.write(sighting_row(sighting, @line, edit @ledger, @timebase))
+  added = sighting_row(sighting, @line, edit @ledger, @timebase)
+  @tally.add(added)
+  @sheet.write(added)
 }
 
 pub fn Report.add_missing(edit self) {
@@ -172,4 +176,7 @@ pub fn Report.is_all_good(self) -> Bool {
   @sheet.is_all_good()
 }
 
-pub fn Report.summary(self) -> Text { @sheet.summary() }
+pub fn Report.summary(self) -> Text {
+  line = @line else return @sheet.summary()
+  "{@sheet.summary()}\n{@tally.summary(line.count, @timebase)}"
+}

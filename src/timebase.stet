@@ -59,9 +59,16 @@ pub fn Timebase.seconds_text(self, samples: Size) -> Text {
   "{samples / @rate + micros / 1_000_000}.{(micros % 1_000_000).zero_pad(6)}"
 }
 
-// Returns the time that these samples take, with halves rounded away from zero.
-pub fn Timebase.milliseconds(self, samples: Int) -> Milliseconds {
+// Returns the time that these samples take, or an equal part of it, with halves rounded away from
+// zero.
+pub fn Timebase.milliseconds(self, samples: Int, parts: Size = 1) -> Milliseconds {
+  require parts >= 1
+  claim {
+    twice_excess = 2 * (result.units * @rate * parts - samples * 1_000_000)
+    -@rate * parts < (if samples < 0 { -twice_excess } else { twice_excess }) <= @rate * parts
+  }
+
   Milliseconds.units(
-    samples.mul_div(1_000_000, @rate, :half_up) else panic("a lag is a few frames")
+    samples.mul_div(1_000_000, @rate * parts, :half_up) else panic("a lag is a few frames")
   )
 }
