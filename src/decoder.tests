@@ -28,7 +28,7 @@ fn record(
 ) -> List<u8> {
   timing = Timebase { rate, refresh: 59.94 }
   var light_sensor = Sensor.new(timing, conditions), recording = List<u8>()
-  display.show_session(plan, mishaps, rest_frames, is_light => {
+  display.show_session(plan, mishaps, rest_frames, (is_light, _) => {
     light_sensor.record_frame(is_light, edit recording)
   })
 

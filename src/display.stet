@@ -25,25 +25,31 @@ pub fn Mishaps.misfit(self, plan: Plan) -> Text? {
   "trial {number} isn't in the plan"
 }
 
-fn show_trial<E>(planned: PlannedTrial, mishaps: Mishaps, show: fn(Bool) fails E) {
+fn show_trial<E>(planned: PlannedTrial, mishaps: Mishaps, show: fn(Bool, Size?) fails E) {
   is_smudged = mishaps.smudges.has(planned.trial)
-  for frame, is_light in code.marker_frames(planned.trial) {
-    show(is_light and not (is_smudged and smudge_from <= frame < smudge_to))
+  marker = code.marker_frames(planned.trial)
+  for frame, is_light in marker {
+    show(is_light and not (is_smudged and smudge_from <= frame < smudge_to), marker.size - frame)
   }
 
   for frame in 0..planned.frames {
     if mishaps.skips.has((planned.trial, Size(frame))) { continue }
     drops = mishaps.drops.count(drop => drop == (planned.trial, frame))
-    for _ in 0..=drops { show(code.is_light_in_picture(frame, planned.frames)) }
+    for _ in 0..=drops { show(code.is_light_in_picture(frame, planned.frames), none) }
   }
 }
 
-// Calls `show` for each refresh of the display, with whether the patch is light. There's a rest
-// before the first trial, and after each.
-pub fn show_session<E>(plan: Plan, mishaps: Mishaps, rest: RestFrames, show: fn(Bool) fails E) {
-  for _ in 0..rest { show(false) }
+// Calls `show` for each refresh of the display, with whether the patch is light, and in a marker,
+// how many frames later its picture begins. There's a rest before the first trial, and after each.
+pub fn show_session<E>(
+  plan: Plan,
+  mishaps: Mishaps,
+  rest: RestFrames,
+  show: fn(Bool, Size?) fails E,
+) {
+  for _ in 0..rest { show(false, none) }
   for planned in plan.trials {
     show_trial(planned, mishaps, show)
-    for _ in 0..rest { show(false) }
+    for _ in 0..rest { show(false, none) }
   }
 }

@@ -4,7 +4,12 @@ fn one_trial() -> Plan {
 
 fn session_text(mishaps: Mishaps) -> Text {
   var text = ""
-  show_session(one_trial(), mishaps, 24, is_light => text.add(if is_light { "#" } else { "." }))
+  show_session(
+    one_trial(),
+    mishaps,
+    24,
+    (is_light, _) => text.add(if is_light { "#" } else { "." }),
+  )
   text
 }
 

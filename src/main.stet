@@ -9,11 +9,13 @@ import ./decoder { Decoder }
 import ./display { Mishaps, RestFrames }
 import ./edges { MinStep }
 import ./plan { Plan }
+import ./pulser { Pulser }
 import ./recording { Recording }
 import ./report { Report }
 import ./sensor { Conditions, Percent, Sensor }
 import ./sieve { Sieve }
 import ./timebase { RefreshRate, SampleRate, Timebase }
+import ./triggers
 
 // Finds when each picture reached the screen, from a light sensor taped over a blinking patch.
 type Command =
@@ -42,6 +44,7 @@ data Simulate {
   noise: u16 = 100,                 // the most that noise changes a sample by
   response: Duration = 0s,          // the pixels' time constant, such as 2ms
   seed: u32 = 1,                    // chooses the noise
+  lag: Duration?,                   // add a trigger channel that pulses this long before each onset
   drop: List<(TrialNumber, Size)>,  // hold this frame of a picture for one more refresh
   skip: List<(TrialNumber, Size)>,  // leave out this frame of a picture
   smudge: List<TrialNumber>,        // hide a part of this trial's marker from the sensor
@@ -171,17 +174,26 @@ fn simulate_session(plan: Plan, options: Simulate) {
   mishaps = Mishaps { drops: options.drop, skips: options.skip, smudges: options.smudge }
   if mishaps.misfit(plan) is some(reason) { fail Failure.bad_input(reason) }
 
-  var light_sensor = Sensor.new(choose_timebase(options.rate, options.refresh), conditions)
+  timing = choose_timebase(options.rate, options.refresh)
+  var light_sensor = Sensor.new(timing, conditions)
+  var trigger_line = options.lag.map(lag => {
+    Pulser.checked(timing, lag)
+      else fail Failure.bad_input("--lag has to be from 0 to {triggers.frames_before} frames")
+  })
+
   if Terminal.is_terminal(:output) {
     fail Failure.bad_input("a recording isn't text, so send it to a file or a pipe")
   }
 
   var samples = List<u8>()
-  io.with_stdout(add => display.show_session(plan, mishaps, options.rest, is_light => {
-    samples.clear()
-    light_sensor.record_frame(is_light, edit samples)
-    add(samples)
-  })) catch e {
+  io.with_stdout(
+    add => display.show_session(plan, mishaps, options.rest, (is_light, frames_to_onset) => {
+      samples.clear()
+      light_sensor.record_frame(is_light, edit samples)
+      if edit trigger_line is some(line) { samples = line.record_beside(samples, frames_to_onset) }
+      add(samples)
+    })
+  ) catch e {
     fail Failure.lost_output("{e.unquoted()}")
   }
 }

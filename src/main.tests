@@ -67,6 +67,40 @@ test "simulate refuses what it couldn't show" with scenarios {
   })
 }
 
+test "simulate --lag adds a channel that pulses for a frame before each onset" with scenarios {
+  (rate, lag, lag_samples) = each(
+    (1200, "0s", 0),
+    (1200, "25ms", 30),
+    (1200, "200ms", 240),
+    (1000, "2499us", 2),
+    (1000, "2500us", 3),
+  )
+  with_tool(() => {
+    mishaps = "--smudge 1 --drop 2=3 --skip 3=0"
+    light = samples_of(simulated(mishaps, rate))
+    var line = List.filled(light.size, 0)
+    for frame in [102, 206, 318] {
+      start = (frame * rate).ceil_div(60) - lag_samples
+      line[start..start + rate.ceil_div(60)].fill(20_000)
+    }
+
+    expect simulated("{mishaps} --lag {lag}", rate) == interleaved([light, line])
+  })
+}
+
+test "simulate refuses a lag below 0 or over 12 frames" with scenarios {
+  with_tool(() => {
+    expect run_command("simulate plan.csv --rate 1200 --lag -1us")
+      == refusal("--lag has to be a length of time, such as 250ms, 30s or 1h30m (see --help)")
+    for lag in ["200001us", "200201us --refresh 59.94", "1000000h"] {
+      expect run_command("simulate plan.csv --rate 1200 --lag {lag}")
+        == refusal("--lag has to be from 0 to 12 frames")
+    }
+
+    expect not simulated("--lag 200200us --refresh 59.94").is_empty()
+  })
+}
+
 const header = "trial,picture,status,onset_sample,end_sample,onset_s,duration_s,frames,"
   + "planned_frames,dropped,dropped_before,faults"
 
@@ -722,9 +756,12 @@ Pipes is Stdout {
 fn one_trial() -> List<u8> {
   var light_sensor = Sensor.new(Timebase { rate: 480, refresh: 60 }, Conditions {})
   var recording = List<u8>()
-  display.show_session(Plan.parse("trial,frames,picture\n1,6,face\n"), Mishaps {}, 24, is_light => {
-    light_sensor.record_frame(is_light, edit recording)
-  })
+  display.show_session(
+    Plan.parse("trial,frames,picture\n1,6,face\n"),
+    Mishaps {},
+    24,
+    (is_light, _) => { light_sensor.record_frame(is_light, edit recording) },
+  )
 
   recording
 }
