@@ -3,6 +3,7 @@
 Finds when each picture really reached the screen, and whether any frames were dropped. A corner
 patch blinks each trial's number and then ticks off the picture's frames, and a light sensor records
 it. `flashmark` reads that recording as a stream, in constant memory, and compares it with the plan.
+If a trigger line was recorded too, it gives each picture's lag behind its trigger.
 
 ## Try it
 
@@ -22,9 +23,8 @@ That prints the report, and then a summary on standard error:
     2,toy,missing,,,,,,45,,,
     2 good, 1 faulty, 1 unreadable, 1 missing
 
-- `decode PLAN RECORDING` reads raw signed 16-bit little-endian samples of one channel, where more
-  light is a larger number. `-` is standard input. Give it the sensor's `--rate`, and `--refresh` if
-  the display isn't at about 60 Hz. If noise shows up as `unreadable` rows, raise `--min-step`. It
+- `decode PLAN RECORDING` reads a WAV file or raw samples. `-` is standard input. Give it `--refresh`
+  if the display isn't at about 60 Hz. If noise shows up as `unreadable` rows, raise `--min-step`. It
   exits with 0 if every row is good, 1 if not, 2 for input that it can't use and 3 for lost output.
   Start recording at least a frame before the first marker.
 - `simulate PLAN` makes a recording, with flicker, fades and noise. `--help` lists its mishaps.
@@ -33,6 +33,50 @@ That prints the report, and then a summary on standard error:
   src/code.stet describes the code.
 
 A plan lists the trials in order. Each has its own number, from 0 to 4095.
+
+## Recordings
+
+A RIFF WAV file needs 16-bit PCM samples, plain or extensible. Its header gives the rate and the
+channels, and its other chunks are skipped. A data size of 0 or 0xFFFFFFFF means that the samples run
+to the end. A file with no WAV header is read as signed 16-bit little-endian samples. Give its
+`--rate`, and `--channels` if several are interleaved.
+
+`--sensor N` picks the sensor's channel, counting from 1. Add `--invert` if more light is a smaller
+number there. Positions count one channel's samples, from 0.
+
+`decode` exits with 2 and no report for any other kind of WAV, a damaged header, a `--rate` or
+`--channels` that contradicts the header, a channel that isn't there, or one that's both sensor and
+trigger. A recording that stops before its declared samples end, or partway through a set of channels,
+gets the report for its whole sets, and then exits with 2.
+
+## Triggers
+
+`simulate --lag` adds a second channel, with a pulse of 20000 for a frame, which starts that long
+before each onset. The lag can be from 0 to 12 frames. With the plan above:
+
+    ./flashmark simulate plan.csv --rate 6000 --smudge 2 --drop 3=10 --lag 25ms > both.raw
+    ./flashmark decode plan.csv both.raw --rate 6000 --channels 2 --trigger 2
+
+The report gains three columns, and the summary a line:
+
+    trial,picture,status,onset_sample,end_sample,onset_s,duration_s,frames,planned_frames,dropped,dropped_before,faults,trigger,trigger_sample,lag_ms
+    1,face,good,10200,13200,1.700000,0.500000,30,30,0,0,,1,10050,25.000
+    ,,unreadable,19200,27500,3.200000,,,,,,,,,
+    3,house,faulty,38100,41200,6.350000,0.516667,31,30,1,0,wrong_frames dropped_frames,3,37950,25.000
+    4,ball,good,50600,51800,8.433333,0.200000,12,12,0,0,,4,50450,25.000
+    2,toy,missing,,,,,,45,,,,,,
+    2 good, 1 faulty, 1 unreadable, 1 missing
+    4 triggers, 1 unmatched, lag min 25.000 mean 25.000 max 25.000 ms
+
+A trigger is a sample at or above `--trigger-level` (10000 by default) that directly follows at least
+half a frame of recorded samples below it, so a pulse that bounces counts once. A picture's window
+runs from 12 frames before its onset to 4 after, inclusive. Here a frame is exactly the rate divided
+by `--refresh`.
+
+If that window holds just one trigger, `trigger` is its place among all the recording's triggers, from
+1, and `trigger_sample` its position. `lag_ms` is the onset minus the trigger, with halves rounded away
+from zero. Otherwise they're blank, and the picture is faulty. Unmatched triggers are those that no
+row gives, and they don't change the exit code. The summary's lags cover only good rows.
 
 ## Setting up
 
@@ -68,6 +112,8 @@ into, or failing that, the latest one that was read. With neither marker, they k
 | `unplanned` | The number isn't in the plan |
 | `repeated` | The number was seen before |
 | `out_of_order` | The plan has it earlier than the trial that was seen before it, leaving out repeats |
+| `no_trigger` | With `--trigger`, the picture's window holds no trigger |
+| `many_triggers` | It holds more than one |
 
 A flash can still give a good row a wrong time:
 
@@ -90,7 +136,7 @@ report's rows and the exit code. That they're the changes that the screen made i
 - **Good trials.** A row is marked good only if its marker spelled a planned number and that number's
   check, its frames are that trial's planned frames, and the picture was seen to end. A trial that
   meets all that, with no drop, glitch, unclear count or unclear edge, is judged good unless it's a
-  repeat or out of order.
+  repeat, is out of order or, with `--trigger`, has no single trigger.
 - **Frames and drops.** A picture's frames are the gaps between its edges, each rounded to whole
   frames, and added up. In a planned trial, a gap that's half a frame too long or more makes the row
   faulty, even if the total is right. `dropped_frames` is found then, and only then.
@@ -108,12 +154,19 @@ report's rows and the exit code. That they're the changes that the screen made i
   If the samples that are searched step cleanly across the threshold, the edge is the first sample
   after that step, counted from the start of the recording. After a burst's first edge, that threshold
   is never past the middle of the levels that are being tracked.
+- **Channels.** What's picked from whole sets is just the chosen channel's samples, in order, and is
+  turned over only if that channel is inverted.
+- **Triggers and lags.** The triggers are exactly the samples that meet the rule above, numbered in
+  order. A row has a trigger and a lag exactly when it's a picture's, and of all the triggers read so
+  far, just one is in its window. They're then that trigger's, and the lag is rounded as above. With
+  none or several, the row isn't good. That a picture's window is still kept is checked for every row.
+  That it has been read to its end by then is only tested.
 - **The report.** If `decode` exits with 0 or 1, every planned trial has a row, there's a row for each
   thing that the marker reader reported and that wasn't left out as faint, and all the text that the
   CSV writer gave was printed. The code is then 0 exactly when every row is good. A picture is never
   left out as faint.
-- **Memory.** The samples that are kept between reads have a fixed limit, and the marker reader never
-  allocates.
+- **Memory.** The sensor's samples that are kept between reads have a fixed limit, and the marker
+  reader never allocates.
 
 The claims are about calls that return. Outside src/code.stet, some indexes and sums are checked at
 run time, and would stop the program if they failed.
@@ -127,9 +180,12 @@ run time, and would stop the program if they failed.
   pixels. No real sensor has been tried. Wrong edges can, rarely, hide a dropped frame or spell
   another number. "Setting up" and NOTES.md say when.
 - **Faint blinks:** measuring their heights, and choosing which to leave out.
+- **WAV files:** the header, the chunks, and where the samples end, whole or damaged.
+- **Triggers, from end to end,** with the summary's second line, against a slow model.
 - **Reading and writing:** the plan, the options, passing each byte and sighting on unchanged, and the
   text of a row, with its seconds, its faults' names and `dropped_before`. So is telling which trials
   are repeated or out of order, and that the size of a recording's pieces changes nothing.
-- **The whole program's memory.** A test runs `decode` on 100,000 trials (154 MB) under a limit of
-  256 KB on its heap. Measured by hand, three hours at 48 kHz (1.1 GB) decode in about a second, and
-  the process takes under 2 MB, as it does for twenty seconds.
+- **The whole program's memory.** Tests run `decode` on 100,000 trials (154 MB), 200,000 triggers and
+  chunks of 8 MB, under a limit of 256 KB on its heap. Measured by hand, three hours at 48 kHz (1.1 GB)
+  decode in under a second, or under two with a trigger channel. The process takes under 2 MB, as it
+  does for twenty seconds, or for 65,535 channels.
