@@ -1,7 +1,10 @@
 # Notes
 
 ## Open questions
-None.
+- Should `--allow wrong_frames` or `--allow unplanned` make a picture good? The ticket for `--allow`
+  says that a picture whose faults are all allowed is good. But SPEC.md and rule 1 say that a good
+  trial's frame count matches the plan, and the ticket doesn't lift that. An unplanned trial has no
+  count to match. So both names are accepted, and a picture with either fault stays `faulty`.
 
 ## Rules that must always hold
 1. A trial is marked good only if its number passes the check and its frame count matches the plan.
@@ -20,13 +23,16 @@ None.
     added elsewhere never changes it.
 11. Onsets, ends and counts are those of the sensor's samples alone, whatever the header, the other
     chunks and the other channels hold.
+12. Allowing a fault never adds, removes or reorders a row, and changes no column but `status`.
+13. A picture with a fault that I didn't allow is never good.
 
 ## Other rules that a user would notice
 - The number blinks before its picture, for 30 to 70 frames, so a picture can't appear at once when
   the infant looks. There's no end marker.
 - A plan has no start times, so the time between trials is never compared with it.
 - The check has 8 bits. Two misread frames in one marker can shift the bits between them, and about
-  1 such pair in 10,000 spells another number. If that trial comes later, it's then `repeated`.
+  1 such pair in 10,000 spells another number. If that trial comes later, it's then `repeated`,
+  which `--allow` can't tell from a real repeat.
 - An onset is the first sample past halfway from dark to light. With slow pixels, that's after they
   begin to change, and flicker then moves it by some of their rise time. Light is as bright as the
   marker's last blink got, so pixels that need more than a frame are timed a little early.
@@ -79,6 +85,10 @@ None.
   picture is `cut_off` anyway.
 - `--trigger-level` does nothing without `--trigger`. The summary's words never change, so one trigger
   is `1 triggers`.
+- For rule 1, the count is the row's `frames`, even if an allowed fault such as `unclear_frames` puts
+  it in doubt. With `--allow dropped_frames`, a drop that a skip made up for is good, so only its row's
+  `dropped` and `faults` tell of it.
+- Each `--allow` takes one name, spelled exactly, and not a list.
 - `simulate --lag` rounds half a sample of lag up, and a pulse's length up to whole samples. Every
   trial gets its pulse, timed from the end of its marker, even if that's smudged or frames are
   skipped. A lag within half a sample of 12 frames can be rounded to just outside the window.
