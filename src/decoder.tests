@@ -61,7 +61,7 @@ fn pictures_in(
   var judged = Ledger.new(plan), found = List<Found>()
   for sighting in sightings_in(recording, rate, min_step) {
     :picture(seen) = sighting else continue
-    is_good = judged.judge(seen).is_good()
+    is_good = judged.judge(seen).is_good([])
     end: Int? = if seen.ending is :at(at) { at } else { none }
     found.push(Found {
       number: seen.number,

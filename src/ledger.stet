@@ -21,22 +21,36 @@ pub type Fault =
   | no_trigger
   | many_triggers
 
+// `--allow` takes the names that the report prints. As a plain choice, they'd have dashes.
+pub Fault is Shown {
+  fn text(self) -> Text { @name }
+}
+
+pub Fault is FromText {
+  misfit = "has to be one of {Fault.all.map(fault => fault.name).join(", ")}"
+  fn read(text: Str) -> Fault? { Fault.from_name(text) }
+}
+
 pub data Verdict { planned: PlannedTrial?, faults: List<Fault> }
 
-pub fn Verdict.is_good(self) -> Bool { @faults.is_empty() }
+// A good trial has to have the plan's count of frames, whatever the lab allows.
+pub fn Verdict.is_good(self, allowed: [Fault]) -> Bool {
+  @faults.all(fault => allowed.has(fault) and fault is not :unplanned | :wrong_frames)
+}
 
-// Whether the marker was that of a planned trial, whose picture then stayed for just its frames,
-// with none dropped, and was seen to end.
-pub spec fn is_as_planned(seen: Showing, plan: Plan) -> Bool {
+// Whether the marker was that of a planned trial, whose picture then stayed for just its frames.
+// Apart from what's allowed, they were clear, none was dropped, and the picture was seen to end.
+pub spec fn is_as_planned(seen: Showing, plan: Plan, allowed: [Fault]) -> Bool {
   code.spells(seen.marker, seen.number)
-    and seen.ending is :at(_)
-    and not seen.runs.has(0)
-    and not seen.is_unclear
-    and not seen.has_unclear_edge
+    and (seen.ending is not :unseen or allowed.has(:cut_off))
+    and (seen.ending is not :stuck or allowed.has(:stuck_light))
+    and (not seen.runs.has(0) or allowed.has(:glitch))
+    and (not seen.is_unclear or allowed.has(:unclear_frames))
+    and (not seen.has_unclear_edge or allowed.has(:unclear_edge))
     and any planned in plan.trials {
       planned.trial == seen.number
         and planned.frames == seen.runs.sum()
-        and not seen.has_long_run(planned.frames)
+        and (not seen.has_long_run(planned.frames) or allowed.has(:dropped_frames))
     }
 }
 
@@ -44,11 +58,13 @@ pub spec fn is_as_planned(seen: Showing, plan: Plan) -> Bool {
 pub proof fn good_picture_never_froze(
   seen: Showing,
   plan: Plan,
+  allowed: [Fault],
   burst: [Edge],
   last: Int,
   timebase: Timebase,
 ) {
-  require is_as_planned(seen, plan), bursts.is_read_from(seen, burst, last, timebase)
+  require is_as_planned(seen, plan, allowed), not allowed.has(:dropped_frames)
+  require bursts.is_read_from(seen, burst, last, timebase)
 
   claim every edge in last - seen.runs.size..last {
     is_double = burst[edge].at == seen.onset and seen.frames % 2 == 0
@@ -73,7 +89,10 @@ pub fn Ledger.new(take plan: Plan) -> Ledger {
 
 // There's no pairing if no channel has triggers.
 pub fn Ledger.judge(edit self, seen: Showing, pairing: Pairing? = none) -> Verdict {
-  claim if result.is_good() { is_as_planned(seen, @plan) }
+  claim every allowed: List<Fault> {
+    if result.is_good(allowed) { is_as_planned(seen, @plan, allowed) }
+  }
+
   claim result.faults.has(:no_trigger) == (pairing is some(:no_trigger))
   claim result.faults.has(:many_triggers) == (pairing is some(:many_triggers))
 
@@ -88,10 +107,23 @@ pub fn Ledger.judge(edit self, seen: Showing, pairing: Pairing? = none) -> Verdi
       and result.faults.has(:wrong_frames) == (seen.runs.sum() != planned.frames)
   }
 
-  // A faultless trial is good, if it's in order and not a repeat.
-  claim every at, planned in @plan.trials {
-    if planned.trial == seen.number and at >= old @previous and not (old @is_seen)[at] {
-      result.is_good() == (is_as_planned(seen, @plan) and pairing is none | some(:single(_)))
+  // A planned trial is good just if it's as planned, isn't a repeat, is in order and has a single
+  // trigger, apart from what's allowed.
+  claim every allowed: List<Fault> {
+    every at, planned in @plan.trials {
+      if planned.trial == seen.number {
+        is_in_turn = if (old @is_seen)[at] {
+          allowed.has(:repeated)
+        } else {
+          at >= old @previous or allowed.has(:out_of_order)
+        }
+
+        result.is_good(allowed)
+          == (is_as_planned(seen, @plan, allowed)
+            and is_in_turn
+            and (pairing is not some(:no_trigger) or allowed.has(:no_trigger))
+            and (pairing is not some(:many_triggers) or allowed.has(:many_triggers)))
+      }
     }
   }
 

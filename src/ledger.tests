@@ -45,10 +45,10 @@ test "an unclear edge is listed just after an unclear count" {
 
 test "order goes by the plan, and a repeat doesn't disturb it" {
   var ledger = new_ledger()
-  expect ledger.judge(shown(5)).is_good()
+  expect ledger.judge(shown(5)).is_good([])
   expect ledger.judge(shown(7)).faults == [:out_of_order]
   expect ledger.judge(shown(5)).faults == [:repeated]
-  expect ledger.judge(shown(3)).is_good()
+  expect ledger.judge(shown(3)).is_good([])
 }
 
 type FewNumbers = Int where 2 <= it <= 7

@@ -8,6 +8,7 @@ import ./code { TrialNumber }
 import ./decoder { Decoder }
 import ./display { Mishaps, RestFrames }
 import ./edges { MinStep }
+import ./ledger { Fault }
 import ./plan { Plan }
 import ./pulser { Pulser }
 import ./recording { Recording }
@@ -32,6 +33,7 @@ data Decode {
   invert: Bool,  // more light is a smaller number, on the sensor's channel
   trigger: ChannelNumber?,  // the channel that pulses when each picture is requested
   trigger_level: i16 = 10_000,  // a pulse is at or above this
+  allow: List<Fault>,  // a picture with this fault can still be good, if it has its planned frames
 } where trigger != sensor, "--sensor and --trigger have to be different channels"
 
 data Simulate {
@@ -51,7 +53,7 @@ data Simulate {
 }
 
 Command is cli.Cli
-Decode is cli.Cli
+Decode is cli.Cli { allow as "--allow FAULT" }
 
 Simulate is cli.Cli {
   drop as "--drop TRIAL=FRAME", skip as "--skip TRIAL=FRAME", smudge as "--smudge TRIAL"
@@ -120,7 +122,7 @@ fn decode_recording(take plan: Plan, file: cli.FileOrDash, options: Decode) -> B
   light = choose_channel(source, options.sensor, options.invert)
   pulses = options.trigger.map(number => choose_channel(source, number, is_inverted: false))
   var stream = Decoder.new(timing, options.min_step)
-  var rows = Report.new(plan, timing, pulses.map(_ => options.trigger_level))
+  var rows = Report.new(plan, timing, pulses.map(_ => options.trigger_level), options.allow)
   while fill(edit source) {
     invariant io.printed() == Report.take_text.calls.flat_map(call => (call.result else "").bytes)
 

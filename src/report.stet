@@ -1,7 +1,7 @@
 // The report: a CSV row for each sighting as it comes, and then one for each missing trial.
 import ./bursts { Sighting }
 import ./lags { LagTally }
-import ./ledger { Ledger, Verdict }
+import ./ledger { Fault, Ledger, Verdict }
 import ./plan { Plan, PlannedTrial }
 import ./sheet { Row, Sheet, Status }
 import ./showing { Showing }
@@ -12,13 +12,19 @@ fn planned_row(status: Status, planned: PlannedTrial) -> Row {
   Row { status, trial: planned.trial, picture: planned.picture, planned_frames: planned.frames }
 }
 
-fn picture_row(seen: Showing, pairing: Pairing?, verdict: Verdict, timebase: Timebase) -> Row {
+fn picture_row(
+  seen: Showing,
+  pairing: Pairing?,
+  verdict: Verdict,
+  allowed: [Fault],
+  timebase: Timebase,
+) -> Row {
   end: Size? = if seen.ending is :at(at) { at } else { none }
   trigger: Trigger? = if pairing is some(:single(only)) { only } else { none }
   Row {
     trial: seen.number,
     picture: verdict.planned?.picture,
-    status: if verdict.is_good() { :good } else { :faulty },
+    status: if verdict.is_good(allowed) { :good } else { :faulty },
     onset_sample: seen.onset,
     end_sample: end,
     onset_s: timebase.seconds_text(seen.onset),
@@ -38,24 +44,28 @@ fn sighting_row(
   sighting: Sighting,
   line: TriggerLine?,
   edit judged: Ledger,
+  allowed: [Fault],
   timebase: Timebase,
 ) -> Row {
   claim if result.status is :good {
-    sighting is :picture(seen) and ledger.is_as_planned(seen, judged.plan)
+    sighting is :picture(seen) and ledger.is_as_planned(seen, judged.plan, allowed)
   }
 
   // A picture's row has its verdict, so a good trial isn't reported as faulty either.
   claim if sighting is :picture(_) {
     last Ledger.judge returned verdict
-      and result.status == if verdict.is_good() { Status.good } else { Status.faulty }
+      and result.status == if verdict.is_good(allowed) { Status.good } else { Status.faulty }
   }
 
-  // A dropped frame makes its trial faulty, even if a skipped one makes up for it.
+  // A dropped frame is always counted. It makes its trial faulty unless it's allowed, even if a
+  // skipped one makes up for it.
   claim every planned in judged.plan.trials {
     if sighting is :picture(seen)
         and seen.number == planned.trial
         and seen.has_long_run(planned.frames) {
-      result.status is :faulty and result.dropped is some(dropped) and dropped > 0
+      (result.status is :faulty or allowed.has(:dropped_frames))
+        and result.dropped is some(dropped)
+        and dropped > 0
     }
   }
 
@@ -74,7 +84,6 @@ fn sighting_row(
   }
 
   // A row has a trigger and a lag just if it's a picture's, with only that trigger in its window.
-  // With none there or several, it isn't good.
   claim if sighting is :picture(seen)
       and line is some(found)
       and found.window(seen.onset) is [only] {
@@ -82,16 +91,19 @@ fn sighting_row(
       and result.trigger_sample == only.at
       and result.lag_ms == timebase.milliseconds(seen.onset - only.at)
   } else {
-    result.trigger is none
-      and result.trigger_sample is none
-      and result.lag_ms is none
-      and (line is none or result.status is not :good)
+    result.trigger is none and result.trigger_sample is none and result.lag_ms is none
+  }
+
+  // With none there or several, it isn't good unless that's allowed.
+  claim if result.status is :good and sighting is :picture(seen) and line is some(found) {
+    count = found.window(seen.onset).size
+    count == 1 or allowed.has(if count == 0 { :no_trigger } else { :many_triggers })
   }
 
   match sighting {
     :picture(seen) => {
       pairing = line.map(found => found.pair(seen.onset))
-      picture_row(seen, pairing, judged.judge(seen, pairing), timebase)
+      picture_row(seen, pairing, judged.judge(seen, pairing), allowed, timebase)
     }
     :unreadable(from, to, _) => Row {
       status: :unreadable,
@@ -113,6 +125,7 @@ spec fn lists_as_seen(rows: [Row], planned: PlannedTrial) -> Bool {
 pub type Report {
   timebase: Timebase,
   line: TriggerLine?,
+  allowed: List<Fault>,
   tally: LagTally = LagTally.new(),
   pub readonly ledger: Ledger,
   pub readonly sheet: Sheet,
@@ -129,9 +142,20 @@ pub spec fn Report.lists_all(self, plan: Plan) -> Bool {
 }
 
 // With a `trigger_level`, each picture is timed against its trigger.
-pub fn Report.new(take plan: Plan, timebase: Timebase, trigger_level: i16? = none) -> Report {
+pub fn Report.new(
+  take plan: Plan,
+  timebase: Timebase,
+  trigger_level: i16? = none,
+  take allowed: List<Fault> = [],
+) -> Report {
   line = trigger_level.map(level => TriggerLine.new(timebase, level))
-  Report { timebase, line, ledger: Ledger.new(plan), sheet: Sheet.new(trigger_level is not none) }
+  Report {
+    timebase,
+    line,
+    allowed,
+    ledger: Ledger.new(plan),
+    sheet: Sheet.new(trigger_level is not none),
+  }
 }
 
 // Takes the next samples of the trigger's channel, before the decoder gets the sensor's for the
@@ -146,7 +170,7 @@ pub fn Report.add(edit self, sighting: Sighting) {
   claim last sighting_row returned row and @sheet.rows == old @sheet.rows + [row]
   claim @ledger.plan.trials == old @ledger.plan.trials
 
-  added = sighting_row(sighting, @line, edit @ledger, @timebase)
+  added = sighting_row(sighting, @line, edit @ledger, @allowed, @timebase)
   @tally.add(added)
   @sheet.write(added)
 }
