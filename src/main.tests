@@ -681,8 +681,8 @@ fn model_ms(samples: Int, rate: Int) -> Text {
   "{sign}{micros / 1000}.{(micros % 1000).zero_pad(3)}"
 }
 
-// Works out the result with --trigger from the one without it.
-fn model_result(untimed: CommandResult, line: [Int], rate: Int) -> CommandResult {
+// Works out the result with --trigger and --allow from the one without them.
+fn model_result(untimed: CommandResult, line: [Int], rate: Int, allowed: [Text]) -> CommandResult {
   found = model_triggers(line, rate)
   var rows = List<List<Text>>(), matched = Set<Int>(), lags = List<Int>()
   for text in untimed.stdout.lines()[1..] {
@@ -693,12 +693,15 @@ fn model_result(untimed: CommandResult, line: [Int], rate: Int) -> CommandResult
         cells[12] = "{found.count(other => other <= at)}"
         (cells[13], cells[14]) = ("{at}", model_ms(onset - at, rate))
         matched.add(at)
-        if cells[2] == "good" { lags.push(onset - at) }
       } else {
         fault = if near.is_empty() { "no_trigger" } else { "many_triggers" }
         cells[11] = if cells[2] == "good" { fault } else { "{cells[11]} {fault}" }
         cells[2] = "faulty"
       }
+
+      is_excused = cells[11].split(' ').all(fault => allowed.any(name => name == fault))
+      if is_excused and cells[7] == cells[8] { cells[2] = "good" }
+      if cells[2] == "good" and near is [at] { lags.push(onset - at) }
     }
 
     rows.push(cells)
@@ -754,7 +757,7 @@ test "any triggers give the model's report, however the recording arrives" (seed
     untimed = run_command("decode plan.csv - --rate {rate}", input: interleaved([light]))
     onsets = untimed.stdout.lines().filter_map(row => (try row.split(',').get(3)).to_int())
     line = random_line(light.size, onsets, rate, edit rng)
-    (file, expected) = (wav_file(rate, [light, line]), model_result(untimed, line, rate))
+    (file, expected) = (wav_file(rate, [light, line]), model_result(untimed, line, rate, []))
     expect decoded_file(file, "--trigger 2") == expected
 
     process = start_command("decode plan.csv - --trigger 2")
@@ -910,6 +913,34 @@ test "the summary has no lags if no good row has one" with scenarios {
       [timed_header, "1,face,good,660,700,1.100000,0.066667,4,4,0,0,many_triggers,,,"],
       stderr: "1 good, 0 faulty, 0 unreadable, 0 missing\n2 triggers, 2 unmatched\n",
     )
+  })
+}
+
+test "any allowed faults give the model's report, for any order of trials" (seed: u32)
+    with scenarios {
+  with_tool(() => {
+    var rng = random.new(seed), light = readings_of(dark(24), 1200)
+    write_plan([5, 5, 5])
+    for _ in 0..6 {
+      light.extend(readings_of(marker(rng.between(1, 4)), 1200))
+      onset = light.size
+      picture = ["#.#.#", "#.#.#", "#...#", "#.#", "#.#..{"#".repeat(30)}"][rng.below(5)]
+      light.extend(readings_of(picture + dark([4, 24, 24][rng.below(3)]), 1200))
+
+      // A flash can make an edge or a count unclear, or be a glitch.
+      flash = onset + rng.between(-10, 110)
+      if rng.below(2) == 0 {
+        light[flash..flash + rng.between(4, 10)].fill(dark_reading + blink_height)
+      }
+    }
+
+    untimed = decoded(interleaved([light]))
+    onsets = untimed.stdout.lines().filter_map(row => (try row.split(',').get(3)).to_int())
+    line = random_line(light.size, onsets, 1200, edit rng)
+    allowed = List.filled_by(rng.below(30), _ => "{Fault.all[rng.below(Fault.all.size)].name}")
+    options = allowed.map(name => "--allow {name}").join(" ")
+    expect decoded(wav_file(1200, [light, line]), "--trigger 2 {options}")
+      == model_result(untimed, line, 1200, allowed)
   })
 }
 

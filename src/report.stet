@@ -114,6 +114,27 @@ fn sighting_row(
   }
 }
 
+// Allowing faults changes only a row's status, and only to good. Later rows are judged by the same
+// ledger as they would have been.
+pub fn allowing_changes_only_status(
+  sighting: Sighting,
+  line: TriggerLine?,
+  judged: Ledger,
+  allowed: [Fault],
+  timebase: Timebase,
+) -> ProofOnly<Bool> {
+  claim result
+
+  var strict = copy judged, lenient = copy judged
+  strict_row = sighting_row(sighting, line, edit strict, [], timebase)
+  row = sighting_row(sighting, line, edit lenient, allowed, timebase)
+  proof_only(
+    identical(lenient, strict)
+      and (row == strict_row
+        or (strict_row.status is :faulty and row == Row { ..strict_row, status: :good }))
+  )
+}
+
 spec fn lists_as(rows: [Row], planned: PlannedTrial, status: Status) -> Bool {
   any row in rows { row.trial == planned.trial and row.status == status }
 }
