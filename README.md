@@ -156,6 +156,10 @@ report's rows and the exit code. That they're the changes that the screen made i
   is never past the middle of the levels that are being tracked.
 - **Channels.** What's picked from whole sets is just the chosen channel's samples, in order, and is
   turned over only if that channel is inverted.
+- **Torn ends.** With any number of channels, and however the bytes arrive, a recording is found to end
+  badly exactly when it stops before its declared samples do, in the middle of a sample, or partway
+  through a set. `decode` then never exits with 0 or 1. This supposes that the file doesn't change while
+  it's read. Reading a WAV header's channels and data size, and finding its end, is only tested.
 - **Triggers and lags.** The triggers are exactly the samples that meet the rule above, numbered in
   order. A row has a trigger and a lag exactly when it's a picture's, and of all the triggers read so
   far, just one is in its window. They're then that trigger's, and the lag is rounded as above. With
@@ -180,7 +184,7 @@ run time, and would stop the program if they failed.
   pixels. No real sensor has been tried. Wrong edges can, rarely, hide a dropped frame or spell
   another number. "Setting up" and NOTES.md say when.
 - **Faint blinks:** measuring their heights, and choosing which to leave out.
-- **WAV files:** the header, the chunks, and where the samples end, whole or damaged.
+- **WAV files:** the header and the chunks, whole or damaged.
 - **Triggers, from end to end,** with the summary's second line, against a slow model.
 - **Reading and writing:** the plan, the options, passing each byte and sighting on unchanged, and the
   text of a row, with its seconds, its faults' names and `dropped_before`. So is telling which trials

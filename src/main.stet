@@ -116,7 +116,19 @@ fn decode_recording(take plan: Plan, file: cli.FileOrDash, options: Decode) -> B
       and Report.add.calls.size == Sieve.admit.calls.count(call => call.result is some(true))
   }
 
+  // A recording is found to end badly just when it does, and then there's no answer.
+  claim never uses files except [files.read]
+  claim if succeeds { open_recording returned _ and Recording.finish returned none }
+  claim every open_recording returned opened {
+    every contents: List<u8> {
+      if io.holds(opened.input.name, contents) {
+        every Recording.finish returned ending { ending == opened.bad_ending(contents.size) }
+      }
+    }
+  }
+
   var source = open_recording(file, options)
+  spec unread = source
   rate_name = if options.rate is none { "the header's rate" } else { "--rate" }
   timing = choose_timebase(source.format.rate, options.refresh, rate_name)
   light = choose_channel(source, options.sensor, options.invert)
@@ -125,6 +137,17 @@ fn decode_recording(take plan: Plan, file: cli.FileOrDash, options: Decode) -> B
   var rows = Report.new(plan, timing, pulses.map(_ => options.trigger_level), options.allow)
   while fill(edit source) {
     invariant io.printed() == Report.take_text.calls.flat_map(call => (call.result else "").bytes)
+    invariant Sieve.admit.calls.size
+      == bursts.BurstReader.push.calls.count(call => call.result is some(some(_)))
+    invariant Report.add.calls.size == Sieve.admit.calls.count(call => call.result is some(true))
+    invariant source.input.end == system.no_limit
+    invariant source.input.name == unread.input.name
+    invariant every contents: List<u8> {
+      if io.holds(source.input.name, contents) {
+        source.input.position() <= contents.size
+          and source.bad_ending(contents.size) == unread.bad_ending(contents.size)
+      }
+    }
 
     sets = source.sets()
     if pulses is some(channel) { rows.feed_triggers(channel.pick(sets), stream.awaited()) }
@@ -142,7 +165,7 @@ fn decode_recording(take plan: Plan, file: cli.FileOrDash, options: Decode) -> B
   print_rows(edit rows)
   io.print_error(rows.summary())
   if bad_ending is some(ending) {
-    fail Failure.bad_input("{file.text()}: the recording ends {ending}")
+    fail Failure.bad_input("{file.text()}: the recording ends {ending.place}")
   }
 
   rows.is_all_good()

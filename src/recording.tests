@@ -34,7 +34,7 @@ fn read_in_pieces(bytes: [u8], piece_bytes: Int) -> Text {
     text = "{source.format.channels} at {source.format.rate}: {samples.utf8_lossy()}"
     ending = source.finish()
     expect Stdin.at == bytes.size
-    if ending is some(bad) { "{text}, ends {bad}" } else { text }
+    if ending is some(bad) { "{text}, ends {bad.place}" } else { text }
   }
 }
 
@@ -113,6 +113,17 @@ test "with no data size, the samples run to the end" {
   expect outcome(concat([header, "aabbccdd"])) == both_sets
   expect outcome(concat([header, "aabbccddee"]))
     == "{both_sets}, ends partway through a set of channels"
+}
+
+test "a torn end is noticed with any number of channels" {
+  count = each(1, 2, 3, 7, 64)
+  header = riff([chunk("fmt ", plain_format(600, count)), chunk_start("data", 0)])
+  set = "ab".repeat(count)
+  place = if count == 1 { "in the middle of a sample" } else { "partway through a set of channels" }
+  expect outcome(concat([header, set])) == "{count} at 600: {set}"
+  for extra in 1..set.size {
+    expect outcome(concat([header, set, set[..extra]])) == "{count} at 600: {set}, ends {place}"
+  }
 }
 
 test "a set is never completed by the chunk after it" {

@@ -71,6 +71,16 @@ fn skip(edit input: io.Reader, size: Size) {
 
 // Reads up to the first sample. If this isn't a WAV file, returns none and takes no bytes.
 pub fn read_header(edit input: io.Reader) -> Header? {
+  claim input.name == old input.name and input.end == old input.end
+  claim if succeeds and result is none { input.position() == (old input).position() }
+
+  // The samples never begin past the end of the input.
+  claim every contents: List<u8> {
+    if succeeds and result is not none and io.holds(input.name, contents) {
+      input.position() <= contents.size
+    }
+  }
+
   if input.fill(12) < 12 or not is_wav(input.buffered()) { return none }
   if not input.buffered().starts_with("RIFF") { fail Problem.not_riff }
   input.skip(12)
