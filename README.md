@@ -75,8 +75,36 @@ by `--refresh`.
 
 If that window holds just one trigger, `trigger` is its place among all the recording's triggers, from
 1, and `trigger_sample` its position. `lag_ms` is the onset minus the trigger, with halves rounded away
-from zero. Otherwise they're blank, and the picture is faulty. Unmatched triggers are those that no
-row gives, and they don't change the exit code. The summary's lags cover only good rows.
+from zero. Otherwise they're blank, and the picture has a fault. Unmatched triggers are those that no
+row gives, and they don't change the exit code. The summary's lags cover only good rows. If none of
+those has a lag, the line ends at `unmatched`.
+
+## Shuffled and repeated trials
+
+`--allow FAULT` takes a fault's name as the report prints it, and can be given several times. A picture
+whose faults are all allowed is `good`, in its row, the summary, the lags and the exit code. Its
+`faults` column still lists them. Here the plan above is shuffled, and the face is shown again:
+
+    printf 'trial,frames,picture\n3,30,house\n1,30,face\n4,12,ball\n2,45,toy\n' > shuffled.csv
+    printf 'trial,frames,picture\n1,30,face\n' > again.csv
+    ./flashmark simulate shuffled.csv --rate 6000 --drop 1=10 > infant.raw
+    ./flashmark simulate again.csv --rate 6000 >> infant.raw
+    ./flashmark decode plan.csv infant.raw --rate 6000 --allow out_of_order --allow repeated
+
+Only the picture that dropped a frame is faulty:
+
+    trial,picture,status,onset_sample,end_sample,onset_s,duration_s,frames,planned_frames,dropped,dropped_before,faults
+    3,house,good,10600,13600,1.766667,0.500000,30,30,0,0,
+    1,face,faulty,23800,26900,3.966667,0.516667,31,30,1,0,out_of_order wrong_frames dropped_frames
+    4,ball,good,36300,37500,6.050000,0.200000,12,12,0,0,
+    2,toy,good,47300,51800,7.883333,0.750000,45,45,0,0,out_of_order
+    1,face,good,68000,71000,11.333333,0.500000,30,30,0,0,repeated
+    4 good, 1 faulty, 0 unreadable, 0 missing
+
+A good trial always has the plan's count of frames, so a picture with `wrong_frames` or `unplanned`
+stays `faulty` even if that's allowed. Take care with the other faults of timing: if you allow them, a
+good row's times or count may be wrong, or it may have no end. A name that isn't a fault's, such as
+`unreadable` or `missing`, exits with 2 and no report.
 
 ## Setting up
 
@@ -134,12 +162,16 @@ An *edge* is a change of the patch that the decoder found. The proofs go from th
 report's rows and the exit code. That they're the changes that the screen made is only tested.
 
 - **Good trials.** A row is marked good only if its marker spelled a planned number and that number's
-  check, its frames are that trial's planned frames, and the picture was seen to end. A trial that
-  meets all that, with no drop, glitch, unclear count or unclear edge, is judged good unless it's a
-  repeat, is out of order or, with `--trigger`, has no single trigger.
+  check, and its frames are that trial's planned frames, whatever is allowed. Such a trial is good
+  exactly when it has none of these, apart from those that are allowed: no end, a drop, a glitch, an
+  unclear count or edge, being a repeat or out of order and, with `--trigger`, no single trigger.
+- **Allowed faults.** Allowing faults changes nothing in a picture's or an unreadable row but its
+  status, and that only from `faulty` to `good`. It doesn't change which trials then count as repeated,
+  out of order or missing.
 - **Frames and drops.** A picture's frames are the gaps between its edges, each rounded to whole
-  frames, and added up. In a planned trial, a gap that's half a frame too long or more makes the row
-  faulty, even if the total is right. `dropped_frames` is found then, and only then.
+  frames, and added up. In a planned trial, a gap that's half a frame too long or more counts in
+  `dropped`, even if the total is right. `dropped_frames` is found then, and only then, and makes the row
+  faulty unless it's allowed.
 - **Numbers.** A marker reads as a number exactly when it spells that number, even with a dropped
   frame in each bit. One, two or three wrong bits never pass the check. A row has the number that its
   own marker spelled, or none, and is compared with the plan's row for that number.
@@ -163,8 +195,8 @@ report's rows and the exit code. That they're the changes that the screen made i
 - **Triggers and lags.** The triggers are exactly the samples that meet the rule above, numbered in
   order. A row has a trigger and a lag exactly when it's a picture's, and of all the triggers read so
   far, just one is in its window. They're then that trigger's, and the lag is rounded as above. With
-  none or several, the row isn't good. That a picture's window is still kept is checked for every row.
-  That it has been read to its end by then is only tested.
+  none or several, the row isn't good unless that's allowed. That a picture's window is still kept is
+  checked for every row. That it has been read to its end by then is only tested.
 - **The report.** If `decode` exits with 0 or 1, every planned trial has a row, there's a row for each
   thing that the marker reader reported and that wasn't left out as faint, and all the text that the
   CSV writer gave was printed. The code is then 0 exactly when every row is good. A picture is never
@@ -185,7 +217,7 @@ run time, and would stop the program if they failed.
   another number. "Setting up" and NOTES.md say when.
 - **Faint blinks:** measuring their heights, and choosing which to leave out.
 - **WAV files:** the header and the chunks, whole or damaged.
-- **Triggers, from end to end,** with the summary's second line, against a slow model.
+- **Triggers and `--allow`, from end to end,** with the rows' order and the summary, against a slow model.
 - **Reading and writing:** the plan, the options, passing each byte and sighting on unchanged, and the
   text of a row, with its seconds, its faults' names and `dropped_before`. So is telling which trials
   are repeated or out of order, and that the size of a recording's pieces changes nothing.

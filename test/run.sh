@@ -36,6 +36,14 @@ mv out expected
 dd if=faulty.raw bs=333 2> /dev/null | expect_exit 1 "$PROGRAM" decode plan.csv - --rate 6000
 diff expected out
 
+# A session that's shuffled, and then shown again, is good only if both faults are allowed.
+printf 'trial,frames,picture\n3,30,house\n1,30,face\n2,45,toy\n' > shuffled.csv
+"$PROGRAM" simulate shuffled.csv --rate 6000 | cat - clean.raw > infant.raw
+expect_exit 1 "$PROGRAM" decode plan.csv infant.raw --rate 6000 --allow repeated
+expect_text err '5 good, 1 faulty, 0 unreadable, 0 missing'
+expect_exit 0 "$PROGRAM" decode plan.csv infant.raw --rate 6000 --allow out_of_order --allow repeated
+expect_text err '6 good, 0 faulty, 0 unreadable, 0 missing'
+
 expect_exit 2 "$PROGRAM" pattern missing
 expect_text err 'no such file or folder'
 
