@@ -158,51 +158,55 @@ very heavy noise, or deep flicker whose dips are so brief that most fall between
 
 ## What's proved
 
-An *edge* is a change of the patch that the decoder found. The proofs go from those edges to the
-report's rows and the exit code. That they're the changes that the screen made is only tested.
+An *edge* is a change of the patch that the decoder found. A *marker* is the blinks that spell a trial's
+number and its check, and a *silence* is 20 frames with no edge.
 
-- **Good trials.** A row is marked good only if its marker spelled a planned number and that number's
-  check, and its frames are that trial's planned frames, whatever is allowed. Such a trial is good
-  exactly when it has none of these, apart from those that are allowed: no end, a drop, a glitch, an
-  unclear count or edge, being a repeat or out of order and, with `--trigger`, no single trigger.
-- **Allowed faults.** Allowing faults changes nothing in a picture's or an unreadable row but its
-  status, and that only from `faulty` to `good`. It doesn't change which trials then count as repeated,
-  out of order or missing.
+Every rule below has the same two gaps. It starts from the edges that were found, and it's only tested
+that those are the screen's, so a good row can still be wrong. And each step is proved by itself.
+Handing the options and the data from one step to the next, and turning a row into text, are mostly
+only tested.
+
+- **Good trials.** Whatever is allowed, a row is good only if its marker spelled a planned number and
+  passed the check, and its count of frames is the plan's. Such a row is then good exactly when it has
+  no fault, or only allowed ones. Telling that a count or an edge is unclear, or that a trial is out of
+  order, is only tested.
+- **Allowed faults.** Allowing faults can change a row's status from `faulty` to `good`, and nothing
+  else in it. It doesn't change which trials count as repeated, out of order or missing.
 - **Frames and drops.** A picture's frames are the gaps between its edges, each rounded to whole
-  frames, and added up. In a planned trial, a gap that's half a frame too long or more counts in
-  `dropped`, even if the total is right. `dropped_frames` is found then, and only then, and makes the row
-  faulty unless it's allowed.
+  frames, and added up. A planned trial has `dropped_frames` exactly when one of those gaps is at least
+  half a frame too long, even if the total is right. Its `dropped` is then above 0, and it's faulty
+  unless that's allowed. The exact number in that column is only tested.
 - **Numbers.** A marker reads as a number exactly when it spells that number, even with a dropped
   frame in each bit. One, two or three wrong bits never pass the check. A row has the number that its
   own marker spelled, or none, and is compared with the plan's row for that number.
-- **Later trials.** At each silence the marker reader forgets everything, and the thresholds forget
-  how high the blinks were. So an unreadable marker can't renumber a later trial.
+- **Later trials.** An unreadable marker can't renumber a later trial, and no edge from before a
+  silence counts after it. That the later trial's blinks are still found is only tested.
 - **Each marker begins a trial.** Whenever the latest edges spell a marker, a new picture begins there,
-  even with no silence before it. The picture before is given out with none of that marker's runs.
+  even with no silence before it. None of that marker's blinks count into the picture before.
 - **Onsets and ends.** A picture's onset is the rising edge that ended its marker, and its end is its
   last edge before the silence. It has no end if that edge was a rise, or the recording stopped first.
-  If a marker comes first, its end is the edge before that marker's lead-in, provided that's 5 frames
-  earlier or more, to the nearest frame. Otherwise it has none.
-  If the samples that are searched step cleanly across the threshold, the edge is the first sample
-  after that step, counted from the start of the recording. After a burst's first edge, that threshold
-  is never past the middle of the levels that are being tracked.
-- **Channels.** What's picked from whole sets is just the chosen channel's samples, in order, and is
-  turned over only if that channel is inverted.
+  If the next marker comes before a silence, the end is the last edge before that marker, provided
+  they're at least 5 frames apart, to the nearest frame. Otherwise there's no end.
+- **Exact samples.** If the samples that are searched cross the decoder's threshold just once, the edge
+  is the first one past it, counted from the start of the recording. That the threshold is halfway
+  between the patch's dark and light is only tested, and stray light can move it.
+- **Channels.** Picking a channel gives just its samples, in order, and inverts them only if asked.
 - **Torn ends.** With any number of channels, and however the bytes arrive, a recording is found to end
   badly exactly when it stops before its declared samples do, in the middle of a sample, or partway
-  through a set. `decode` then never exits with 0 or 1. This supposes that the file doesn't change while
-  it's read. Reading a WAV header's channels and data size, and finding its end, is only tested.
-- **Triggers and lags.** The triggers are exactly the samples that meet the rule above, numbered in
-  order. A row has a trigger and a lag exactly when it's a picture's, and of all the triggers read so
-  far, just one is in its window. They're then that trigger's, and the lag is rounded as above. With
-  none or several, the row isn't good unless that's allowed. That a picture's window is still kept is
-  checked for every row. That it has been read to its end by then is only tested.
-- **The report.** If `decode` exits with 0 or 1, every planned trial has a row, there's a row for each
-  thing that the marker reader reported and that wasn't left out as faint, and all the text that the
-  CSV writer gave was printed. The code is then 0 exactly when every row is good. A picture is never
-  left out as faint.
-- **Memory.** The sensor's samples that are kept between reads have a fixed limit, and the marker
-  reader never allocates.
+  through a set of channels. `decode` then never exits with 0 or 1. This supposes that the file doesn't
+  change while it's read. Reading a WAV header, with its channels and data size, is only tested.
+- **Triggers and lags.** The triggers are exactly the samples that meet the rule under "Triggers",
+  numbered in order. A picture's row has a trigger and a lag exactly when just one of the triggers read
+  so far is in its window. They're then that trigger's, and the lag is rounded as described there. With
+  none or several, the row isn't good unless that's allowed. That the window's triggers are still in
+  memory is checked for every row. That the whole window has been read by then is only tested.
+- **The report.** If `decode` exits with 0 or 1, every planned trial has a row, and no write of the
+  report failed. Every picture that was found has a row too, and so do any unreadable blinks that
+  weren't left out as faint. The exit code is then 0 exactly when every row is good. That the printed
+  text holds all those rows is only tested.
+- **Memory.** The sensor's samples that are kept between reads have a limit that doesn't grow with the
+  recording, and reading markers from the edges takes no more memory. The rest, including the triggers
+  that are kept, is only tested.
 
 The claims are about calls that return. Outside src/code.stet, some indexes and sums are checked at
 run time, and would stop the program if they failed.
@@ -214,7 +218,7 @@ run time, and would stop the program if they failed.
   sessions are compared with what the display showed, to the sample, at several rates and with bright
   and dim patches, through flicker, fades and noise. Other tests add damage, lamps, flashes and slow
   pixels. No real sensor has been tried. Wrong edges can, rarely, hide a dropped frame or spell
-  another number. "Setting up" and NOTES.md say when.
+  another number. "Setting up", NOTES.md and REVIEWS.md give the known cases.
 - **Faint blinks:** measuring their heights, and choosing which to leave out.
 - **WAV files:** the header and the chunks, whole or damaged.
 - **Triggers and `--allow`, from end to end,** with the rows' order and the summary, against a slow model.
