@@ -289,6 +289,58 @@ test "a flash faults only the picture whose onset or end it's beside" with scena
   })
 }
 
+// Simulates a plan of one trial, with 100 samples to a frame. Trial 1's picture begins at 10,200.
+fn lone_trial(options: Str, number: TrialNumber = 1) -> List<Int> {
+  write_file("plan.csv", "trial,frames,picture\n{number},30,face\n")
+  samples_of(simulated(options, 6000))
+}
+
+fn quartered(readings: [Int]) -> List<Int> { readings.map(reading => reading / 4) }
+
+// Adds light to the samples from `first` to `last`.
+fn lit(take readings: List<Int>, first: Size, last: Size, added: Int) -> List<Int> {
+  for at in first..=last { readings[at] += added }
+  readings
+}
+
+fn rows_of(readings: List<Int>, rate: Int = 6000) -> List<Text> {
+  result = run_command("decode plan.csv - --rate {rate}", input: interleaved([readings]))
+  result.stdout.lines()[1..].map(row => "{row}")
+}
+
+test "a flash that stops as the last frame is held doesn't hide that drop" with scenarios {
+  with_tool(() => {
+    expect rows_of(lit(lone_trial("--drop 1=29"), 12_900, 13_199, 9000))
+      == ["1,face,faulty,10200,13215,1.700000,0.502500,30,30,0,0,unclear_edge"]
+  })
+}
+
+test "a flash on the marker's last blink doesn't hide a drop of the first frame" with scenarios {
+  with_tool(() => {
+    readings = quartered(lone_trial("--drop 1=0 --response 4ms"))
+    [row] = rows_of(readings) else panic("one trial was shown")
+    expect row.starts_with("1,face,faulty,10223,") and row.ends_with("wrong_frames dropped_frames")
+    expect rows_of(lit(readings, 9660, 9709, 4000)) == [row]
+  })
+}
+
+test "a flash on the marker's last blink doesn't move the onset" with scenarios {
+  with_tool(() => {
+    expect rows_of(lit(lone_trial("", number: 2), 9200, 9299, 12_000))
+      == ["2,face,good,9800,12800,1.633333,0.500000,30,30,0,0,"]
+
+    write_file("plan.csv", "trial,frames,picture\n2,9,face\n")
+    frames = "{dark(24)}{marker(2)}#.#.#.#.#{dark(24)}"
+    readings = List.filled_by(50 * frames.size, at => {
+      (low, high) = if at % 15 < 8 { (2048, 14_336) } else { (1407, 10_035) }
+      if frames[at / 50] == '#' { high } else { low }
+    })
+
+    expect rows_of(lit(readings, 2800, 2849, 8192), 3000)
+      == ["2,face,good,3100,3550,1.033333,0.150000,9,9,0,0,"]
+  })
+}
+
 test "flicker that goes fully dark isn't taken for a flash" with scenarios {
   with_tool(() => {
     var readings = readings_of("{dark(4)}{face}{dark(24)}", 1200)
