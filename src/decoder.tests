@@ -270,6 +270,127 @@ test "with a flash near a picture that doesn't touch it, a good row is still exa
   }
 }
 
+// One trial, and what the display showed of it.
+data Lone { plan: Plan, recording: List<u8>, rate: Int, shown: Found }
+
+// The patch blinks by a little more than this, averaged over the usual flicker.
+const lone_blink = 6500
+
+// With a drop, that frame stays up for one more refresh.
+fn lone_trial(number: Int, planned: Int, drop: Int?, screen: Conditions, rate: Int) -> Lone {
+  plan = Plan.new([PlannedTrial { trial: number, frames: planned, picture: "" }])
+  var mishaps = Mishaps {}
+  if drop is some(frame) { mishaps.drops.push((number, frame)) }
+  (first, frames) = (rest + code.marker_frames(number).size, planned + mishaps.drops.size)
+  (onset, end) = (first_sample(first, rate), first_sample(first + frames, rate))
+  shown = Found { number, onset, end, frames, is_good: drop is none }
+  Lone {
+    plan,
+    recording: record(plan, mishaps, Conditions { ..screen, swing: 9000 }, rate),
+    rate,
+    shown,
+  }
+}
+
+fn any_lone_trial(edit rng: random.Rng, has_drop: Bool = false) -> Lone {
+  planned = rng.between(1, 30)
+  frames = [0, planned - 1, max(planned - 2, 0), rng.below(planned)]
+  drop: Int? = if has_drop { frames[rng.below(4)] } else { none }
+  screen = Conditions { ..usual, flicker: 30 * rng.below(2), seed: u32(rng.below(1000)) }
+  lone_trial(rng.below(4096), planned, drop, screen, rates[rng.between(1, 3)])
+}
+
+data Flash { from: Int, to: Int, height: Int }
+
+fn Lone.end(self) -> Int { @shown.end else panic("it was shown to its end") }
+
+fn Lone.pictures_with(self, flashes: [Flash]) -> List<Found> {
+  var recording = copy @recording
+  for flash in flashes {
+    for at in max(flash.from, 0)..min(flash.to, recording.size / 2) {
+      reading = Int(recording.load_le16(2 * at)) + flash.height
+      recording.store_le16(2 * at, u16(min(reading, 32_767)))
+    }
+  }
+
+  pictures_in(recording, @plan, @rate)
+}
+
+// Most are brief, and begin or stop in the frames that the onset or the end is timed from.
+fn Lone.any_flash(self, highest: Int, edit rng: random.Rng) -> Flash {
+  frame = @rate / 60
+  at = match rng.below(5) {
+    0 | 1 => @shown.onset + rng.between(-9 * frame, 2 * frame)
+    2 | 3 => @end() + rng.between(-4 * frame, frame)
+    else => rng.between(frame, @end())
+  }
+
+  width = rng.between(1, [1, 4, 4, 40][rng.below(4)] * frame)
+  from = at - width * rng.below(2)
+  Flash { from, to: from + width, height: rng.between(1, highest) }
+}
+
+test "no flash makes a picture with a dropped frame good" (seed: u32) {
+  set_time_limit(120s)
+  var rng = random.new(seed)
+  trial = any_lone_trial(edit rng, has_drop: true)
+  for _ in 0..60 {
+    flash = trial.any_flash(lone_blink * rng.between(1, 3), edit rng)
+    expect trial.pictures_with([flash]).filter(seen => seen.is_good) == []
+  }
+}
+
+test "a good picture's edge is exact unless a flash touches it, and then within half a frame" (
+  seed: u32,
+) {
+  set_time_limit(120s)
+  var rng = random.new(seed)
+  trial = any_lone_trial(edit rng)
+  for _ in 0..60 {
+    flash = trial.any_flash(lone_blink, edit rng)
+    for seen in trial.pictures_with([flash]).filter(seen => seen.is_good) {
+      for (found, shown) in [(seen.onset, trial.shown.onset), (seen.end else 0, trial.end())] {
+        most = if flash.from <= shown <= flash.to { trial.rate / 120 + 1 } else { 0 }
+        expect (found - shown).abs() <= most
+      }
+    }
+  }
+}
+
+// The marker's last blink ends 5 frames before the picture.
+test "a weaker flash within the marker's last blink leaves its picture as it was" (seed: u32) {
+  set_time_limit(120s)
+  var rng = random.new(seed)
+  trial = any_lone_trial(edit rng)
+  pause = rest + code.marker_frames(trial.shown.number).size - 5
+  start = first_sample(pause - code.marker_of(trial.shown.number)[20], trial.rate)
+  for _ in 0..20 {
+    to = rng.between(start + 1, first_sample(pause, trial.rate))
+    flash = Flash { from: rng.between(start, to - 1), to, height: rng.below(lone_blink * 9 / 10) }
+    expect trial.pictures_with([flash]).map(seen => Found { ..seen, dropped_before: 0 })
+      == [trial.shown]
+  }
+}
+
+// Their time constant is 12 samples. Trial 1's last blink has 3 frames, and trial 2's has 1.
+test "with slow pixels, a flash in the frames before an edge barely moves it, and hides no drop" {
+  set_time_limit(120s)
+  drop: Int? = each(none, 0, 7)
+  trial = lone_trial(each(1, 2), 8, drop, Conditions { response: 4ms }, 3000)
+  [clean] = trial.pictures_with([]) else panic("one picture was shown")
+  (width, height) = (each(25, 50, 150), each(1000, 2000, 4000, 8000))
+  for gap in 25..400 by 15 {
+    for to in [trial.shown.onset - gap, trial.end() - gap] {
+      if to - width - 50 <= trial.shown.onset < to + 25 { continue }  // It touches the onset.
+      found = trial.pictures_with([Flash { from: to - width, to, height }])
+      for seen in found.filter(seen => seen.is_good) {
+        expect clean.is_good and (seen.onset - clean.onset).abs() <= 6
+        expect ((seen.end else 0) - (clean.end else 0)).abs() <= 6
+      }
+    }
+  }
+}
+
 fn unclear_edges(recording: [u8], rate: Int) -> Int {
   sightings_in(recording, rate).count(found => found is :picture(seen) and seen.has_unclear_edge)
 }
