@@ -10,7 +10,7 @@
 1. A trial is marked good only if its number passes the check and its frame count matches the plan.
 2. An unreadable marker never shifts the numbers of later trials.
 3. An onset is the exact position of a sample in my recording, with no delay from the filter.
-4. If a frame of a picture was dropped, I'm told.
+4. If a frame of a picture was dropped, I'm told. README.md gives the limits.
 5. No planned trial vanishes from the report. It's listed as seen or as missing.
 6. Memory doesn't grow with the recording, its chunks or its triggers, and the way that it arrives
    doesn't change the report.
@@ -25,6 +25,7 @@
     chunks and the other channels hold.
 12. Allowing a fault never adds, removes or reorders a row, and changes no column but `status`.
 13. A picture with a fault that I didn't allow is never good.
+14. A flash never gives a good picture a wrong time. README.md gives the limits.
 
 ## Other rules that a user would notice
 - The number blinks before its picture, for 30 to 70 frames, so a picture can't appear at once when
@@ -35,11 +36,15 @@
   which `--allow` can't tell from a real repeat.
 - An onset is the first sample past halfway from dark to light. With slow pixels, that's after they
   begin to change, and flicker then moves it by some of their rise time. Light is as bright as the
-  marker's last blink got, so pixels that need more than a frame are timed a little early.
+  marker's last blink got, so pixels that need more than a frame are timed a little early. If that
+  blink is over an eighth higher than the marker's others, light is as bright as they got.
 - For `unclear_edge`, a sample is clearly dark if it's less than a quarter of the way from dark to
   light, and is below the marker's deepest dip by a quarter of that way and by twice the noise. One
   stray sample doesn't count if it's well below the dark, or if a frame has 100 samples or more.
-- Light just after an end is no fault, though a bright flash there can make the end up to a frame early.
+- An edge is also unclear if the sample just outside it is over 55% of the way up a blink, from the
+  darkest that it gets in the next dark run, beyond twice the noise. Slow pixels raise that share. For
+  an end, the next 4½ frames count too, so a lamp that goes off then, or a flash that's over half as
+  bright as the patch, can fault a sound picture. Weaker light after an end is no fault.
 - Noise that takes a sample beside an edge past halfway moves that edge.
 - The patch should blink by at least 1.5 times `--min-step`, averaged over its flicker and at the
   bottom of a fade, or markers can become unreadable, and slow pixels are timed less exactly.

@@ -133,7 +133,7 @@ into, or failing that, the latest one that was read. With neither marker, they k
 | `wrong_frames` | The count of frames isn't the plan's |
 | `dropped_frames` | The patch missed a change during the picture |
 | `unclear_frames` | A blink was too far from a whole number of frames to trust the count |
-| `unclear_edge` | The samples were clearly dark within half a frame after the onset or before the end, so that edge may be a flash's |
+| `unclear_edge` | The samples were clearly dark within half a frame after the onset or before the end, or still light just outside one of them, so that edge may be a flash's |
 | `glitch` | A blink in the picture was shorter than half a frame |
 | `stuck_light` | The patch stayed light, so the picture's end is unknown |
 | `cut_off` | The recording stopped before 20 quiet frames had followed the picture, or the next marker began before 5 had |
@@ -150,8 +150,16 @@ A flash can still give a good row a wrong time:
   as touching.
 - So can one that doesn't touch it, if the marker's own light frames have deep dips. That's where
   flicker takes them down to about a quarter of their height, or less far if the noise is heavy too.
-- If it's brighter than the patch and overlaps the picture's last frame, the end can be up to a frame
-  early. Glare that's over ten times as bright, just after the end, can make it slightly early too.
+- If flicker dims the patch by more than a third, a flash in the two frames before an edge can move
+  it by up to one flicker.
+- With slow pixels, a flash in the eight frames before an edge can move it by about half their time
+  constant, and by one flicker more. If it's brighter than the patch, that can come to half a frame.
+- Glare that's over ten times as bright as the patch, just after the end, can make it slightly early.
+
+Light that comes on or goes off, such as a lamp's, counts as a flash here. A flash can hide a dropped
+frame in two ways. With slow pixels or deep flicker, one that's beside the drop does so, very rarely.
+And if the last frame is held for four or more extra refreshes, light that goes off just when the picture
+was due to end can pass for that end.
 
 Rarely, a sound trial gets `unclear_edge`, from a deep dip that its marker never showed. That takes
 very heavy noise, or deep flicker whose dips are so brief that most fall between samples.

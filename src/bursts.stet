@@ -17,6 +17,7 @@ data Run {
   start: Size = 0,
   frames: u8 = 0,
   is_doubted: Bool = false,
+  is_mistimed: Bool = false,  // It's dark, and the blink before it wasn't timed from halfway.
   dip: Dip? = none,
   height: Int = 0,  // 0 for a dark run.
 }
@@ -74,7 +75,7 @@ pub spec fn with_event(burst: [Edge], event: Event) -> [Edge] {
       some(edge) => burst[..burst.size - 1] + [Edge { ..edge, is_doubted: true }]
       none => burst
     }
-    :dip(_) | :peak(_) => burst
+    :dip(_) | :peak(_) | :mistimed => burst
     :silence => []
   }
 }
@@ -169,6 +170,12 @@ pub fn BurstReader.push(edit self, event: Event) -> Sighting? {
       @current.height = height
       none
     }
+    :mistimed => {
+      @current.is_mistimed = true
+      is_after_onset = @held == 1
+      if is_after_onset and edit @phase is :counting(seen) { seen.has_unclear_edge = true }
+      none
+    }
     :silence => {
       (last, is_light) = (@current, @is_light)
       var sighting = @finish()
@@ -231,6 +238,7 @@ fn count_run(edit seen: Showing, run: Run) {
 
 fn end_picture(edit seen: Showing, rest: Run) {
   seen.ending = :at(rest.start)
+  if rest.is_mistimed { seen.has_unclear_edge = true }
   if rest.dip is some(dip) { seen.check_edge(dip) }
 }
 

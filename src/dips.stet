@@ -41,8 +41,8 @@ fn second_lowest(window: [u8]) -> i16 {
   second
 }
 
-pub inline fn Baseline.measure_noise(edit self, window: [u8]) {
-  @noise = max(@dark - lowest_sample(window, @dark - @height / 4), 0)
+pub inline fn Baseline.noise_in(self, window: [u8]) -> Size {
+  max(@dark - lowest_sample(window, @dark - @height / 4), 0)
 }
 
 // One stray sample is left out, if it's too brief or too low to be the patch's own dark.

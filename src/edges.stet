@@ -5,6 +5,7 @@
 import ./code
 import ./dips { Baseline, Dip }
 import ./filter { Filter, sample_at }
+import ./gauge { Gauge }
 import ./slicer { Slicer }
 import ./timebase { Timebase }
 
@@ -15,7 +16,8 @@ pub type MinStep = Int where 1 <= it <= 65_535
 // `doubt` comes just before an edge, if the run that it ends may be miscounted.
 // `dip` comes after each edge, and is about the half frame on its light side.
 // `peak` comes before whatever ends a light run, with its height in the filter's units.
-pub type Event = rise(Size) | fall(Size) | doubt | dip(Dip) | peak(Int) | silence
+// `mistimed` comes in a dark run, if the blink before it wasn't timed from halfway.
+pub type Event = rise(Size) | fall(Size) | doubt | dip(Dip) | peak(Int) | mistimed | silence
 
 const any_reach: u16 = 65_535
 
@@ -23,12 +25,23 @@ const any_reach: u16 = 65_535
 // for this many of the filter's spans back.
 const dim_spans = 3
 
+// The levels on the dark side of the latest blink's edges.
+data Sides {
+  before_rise: Int? = none,  // The sample before its rise, if that ended a pause.
+
+  // The sample at its fall, or any later level that's brighter: a flash can lift the threshold so
+  // far that the patch's next blink isn't found at all.
+  after_fall: Int = 0,
+  darkest: Int = Int.max_value(),  // Since the fall.
+}
+
 pub type EdgeFinder {
   timebase: Timebase,
   filter: Filter,
   min_step: Size,
   silence_samples: Int,
-  half_frame: Size,  // The fewest samples that count as a frame.
+  pause_samples: Int,  // The fewest in a marker's pause, or in the rest after a picture.
+  half_frame: Size,    // The fewest samples that count as a frame.
   slicer: Slicer,
   filtered: Size = 0,  // How many samples have been through the filter.
   last_edge: Size = 0,
@@ -36,6 +49,10 @@ pub type EdgeFinder {
   early_height: Int = 0,   // How high the current run was, halfway to a silence.
   reach: u16 = any_reach,  // How far the samples around that edge were from its threshold.
   baseline: Baseline = Baseline {},
+  gauge: Gauge = Gauge.new(),
+  sides: Sides = Sides {},
+  has_paused: Bool = false,  // The current run is dark, and has lasted for `pause_samples`.
+  pause_noise: Size = 0,     // How far the samples went below the dark, in the latest pause.
   is_dip_due: Bool = false,  // The last edge was a rise, and its dip hasn't been reported.
 
   // The samples that an edge or its dip may yet be found in, and then the start of a block.
@@ -56,6 +73,7 @@ pub fn EdgeFinder.new(timebase: Timebase, min_step: MinStep) -> EdgeFinder {
     filter: low_pass,
     min_step: min_step * low_pass.gain(),
     silence_samples: timebase.samples_in(code.silence_frames),
+    pause_samples: timebase.samples_in(2 * code.short_rest_frames - 1) / 2,
     half_frame: timebase.half_frame(),
     slicer: Slicer.new(min_step * low_pass.gain(), 0),
   }
@@ -169,14 +187,17 @@ fn EdgeFinder.doubts_run(self, start: Size) -> Bool {
     or (frames > 1 and five_runs <= @timebase.samples_in(5 * frames - 2))
 }
 
+inline fn EdgeFinder.latest_spans(self) -> [u8] {
+  @kept[2 * (@filtered - dim_spans * @filter.span() - @kept_from)..2 * (@filtered - @kept_from)]
+}
+
 // Sets the baseline for the blink that has just crossed this threshold.
 inline fn EdgeFinder.begin_blink(edit self, threshold: Int, dark_since: Size?) {
   dark = @slicer.previous_extreme
   @baseline.dark = i32(dark.floor_div(@filter.gain()))
   @baseline.height = i32((2 * (threshold - dark)).ceil_div(@filter.gain()))
-  from = @filtered - dim_spans * @filter.span()
-  if dark_since is some(start) and start <= from {
-    @baseline.measure_noise(@kept[2 * (from - @kept_from)..2 * (@filtered - @kept_from)])
+  if dark_since is some(start) and start <= @filtered - dim_spans * @filter.span() {
+    @baseline.noise = @baseline.noise_in(@latest_spans())
   }
 
   @is_dip_due = true
@@ -190,6 +211,51 @@ inline fn EdgeFinder.dip_in(self, from: Int, to: Int) -> Event {
 inline fn EdgeFinder.dip_after_rise(edit self) -> Event {
   @is_dip_due = false
   @dip_in(@last_edge, min(@last_edge + @half_frame, @filtered))
+}
+
+inline fn EdgeFinder.level_at(self, at: Size) -> Int {
+  sample_at(@kept, at - @kept_from) * @filter.gain()
+}
+
+inline fn EdgeFinder.note_edge(edit self) {
+  if @slicer.is_light {
+    @sides = Sides { before_rise: if @has_paused { @level_at(@last_edge - 1) } else { none } }
+  } else {
+    @sides.after_fall = @level_at(@last_edge)
+  }
+
+  @has_paused = false
+}
+
+// Whether the patch was light at this level, beyond what noise could make of the dark.
+inline fn EdgeFinder.was_light_at(self, level: Int) -> Bool {
+  @gauge.is_light(level - @sides.darkest - 2 * @pause_noise * @filter.gain())
+}
+
+// A flash lifts the threshold, so an edge can be found where the patch is light on both sides. That
+// only shows beside the dark that follows, since the flash may have lit the dark before.
+inline fn EdgeFinder.is_rise_mistimed(self) -> Bool {
+  @sides.before_rise is some(level) and @was_light_at(level)
+}
+
+// Follows a dark run until it's a pause. Then returns whether the blink before it was mistimed.
+inline fn EdgeFinder.watch_dark(edit self, level: Int) -> Bool {
+  age = @filtered - @last_edge
+  @sides.darkest = min(@sides.darkest, level)
+  if age >= @filter.span() { @sides.after_fall = max(@sides.after_fall, level) }
+  if age < @pause_samples { return false }
+
+  pause = Baseline { ..@baseline, dark: @sides.darkest.floor_div(@filter.gain()) }
+  @pause_noise = pause.noise_in(@latest_spans())
+  is_mistimed = @is_rise_mistimed() or @was_light_at(@sides.after_fall)
+  (@has_paused, @sides) = (true, Sides {})
+  @gauge.pause()
+  is_mistimed
+}
+
+// The most of the current swing that's taken to be the patch's.
+inline fn EdgeFinder.patch_swing(self) -> Int {
+  if @has_paused { @gauge.swing_after_pause(-@slicer.height()) } else { Int.max_value() }
 }
 
 // Stray light can begin a run that a lead-in then joins, with no edge of its own. So a run that
@@ -206,6 +272,7 @@ inline fn EdgeFinder.has_gone_silent(edit self) -> Bool {
 fn EdgeFinder.rest(edit self, level: Int) {
   @slicer = Slicer.new(@min_step, level)
   @reach = any_reach
+  (@gauge, @sides, @has_paused) = (Gauge.new(), Sides {}, false)
 }
 
 spec fn EdgeFinder.kept_limit(self) -> Int {
@@ -245,10 +312,16 @@ pub simd fn EdgeFinder.feed(edit self, bytes: [u8], edit events: List<Event>) {
     at += block_bytes
     @filtered += @filter.block_samples
     was_resting = @slicer.is_resting
+    if not (was_resting or @slicer.is_light or @has_paused) and @watch_dark(level) {
+      events.push(:mistimed)
+    }
+
     if @filtered <= span {
       @rest(level)  // The filter is still filling.
-    } else if @slicer.push(level) is some(threshold) {
+    } else if @slicer.push(level, @patch_swing()) is some(threshold) {
       if @is_dip_due { events.push(@dip_after_rise()) }
+      if @slicer.is_light and @is_rise_mistimed() { events.push(:mistimed) }
+      if not was_resting { @gauge.add(@slicer.last_swing) }
       run_start: Size? = if was_resting { none } else { @last_edge }
       edge = @locate_edge(threshold)
       if run_start is some(start) and @doubts_run(start) { events.push(:doubt) }
@@ -260,6 +333,8 @@ pub simd fn EdgeFinder.feed(edit self, bytes: [u8], edit events: List<Event>) {
       } else {
         events.push(@dip_in(max(@last_edge - @half_frame, 0), @last_edge))
       }
+
+      @note_edge()
     } else if @is_dip_due {
       if @filtered - @last_edge >= @half_frame { events.push(@dip_after_rise()) }
     } else if not was_resting and @has_gone_silent() {

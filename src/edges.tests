@@ -16,7 +16,7 @@ fn all_events_of(timebase: Timebase, bytes: [u8]) -> List<Event> {
 
 // Leaves out the events that measure the light.
 fn events_of(timebase: Timebase, bytes: [u8]) -> List<Event> {
-  all_events_of(timebase, bytes).filter(event => event is not (:dip(_) | :peak(_)))
+  all_events_of(timebase, bytes).filter(event => event is not (:dip(_) | :peak(_) | :mistimed))
 }
 
 // A run that isn't a whole number of frames may be doubted, which doesn't move its edges.

@@ -318,9 +318,10 @@ test "a flash that stops as the last frame is held doesn't hide that drop" with 
 test "a flash on the marker's last blink doesn't hide a drop of the first frame" with scenarios {
   with_tool(() => {
     readings = quartered(lone_trial("--drop 1=0 --response 4ms"))
-    [row] = rows_of(readings) else panic("one trial was shown")
-    expect row.starts_with("1,face,faulty,10223,") and row.ends_with("wrong_frames dropped_frames")
-    expect rows_of(lit(readings, 9660, 9709, 4000)) == [row]
+    counts = "31,30,1,0,wrong_frames dropped_frames"
+    expect rows_of(readings) == ["1,face,faulty,10223,13310,1.703833,0.514500,{counts}"]
+    expect rows_of(lit(readings, 9660, 9709, 4000))
+      == ["1,face,faulty,10225,13310,1.704167,0.514167,{counts}"]
   })
 }
 

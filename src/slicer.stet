@@ -17,6 +17,7 @@ pub type Slicer {
   pub readonly is_dim: Bool = false,  // The latest change was noticed only past its threshold.
   extreme: Int,  // The darkest level of this run if it's dark, or else the brightest.
   pub readonly previous_extreme: Int,  // The same for the run before.
+  pub readonly last_swing: Int = 0,  // How far that run was from the one before it.
   pub readonly peak: Int = 0,  // The most that `height` came to in the latest light run.
 }
   claim not (@is_resting and @is_light)
@@ -35,8 +36,9 @@ pub fn Slicer.next_dark(self, level: Int) -> Int {
   if @is_dim and not @is_light and level - @extreme <= @min_step { @extreme } else { level }
 }
 
-// Takes the next level. If the patch has changed, returns the threshold that was crossed.
-pub inline fn Slicer.push(edit self, level: Int) -> Int? {
+// Takes the next level. If the patch has changed, returns the threshold that was crossed. Any of
+// the swing that's beyond `patch_swing` is taken for stray light.
+pub inline fn Slicer.push(edit self, level: Int, patch_swing: Int = Int.max_value()) -> Int? {
   // No earlier light, however bright, can hide the first blink of a burst.
   claim if old @is_resting {
     (result is not none) == (level > old @extreme + @min_step)
@@ -51,13 +53,14 @@ pub inline fn Slicer.push(edit self, level: Int) -> Int? {
 
   toward_other = if @is_light { -1 } else { 1 }
   moved = (level - @extreme) * toward_other
-  swing = if @is_resting { 0 } else { (@previous_extreme - @extreme) * toward_other }
+  whole_swing = if @is_resting { 0 } else { (@previous_extreme - @extreme) * toward_other }
+  swing = min(whole_swing, patch_swing)
   if moved > max(@min_step, swing >> 1) {
     // A dim patch has to go past halfway to count as a blink, but it's still timed from there.
     step = if @is_resting { @min_step } else { max(swing, @min_step) >> 1 }
     @is_dim = step < @min_step
     threshold = @extreme + step * toward_other
-    (@previous_extreme, @extreme) = (@extreme, level)
+    (@previous_extreme, @extreme, @last_swing) = (@extreme, level, whole_swing)
     (@is_light, @is_resting) = (not @is_light, false)
     if @is_light { @peak = moved }
     return threshold
