@@ -161,6 +161,15 @@ test "a dropped frame that deep flicker hides from the count still faults its tr
   })
 }
 
+test "a dropped frame isn't hidden by flicker that's nearly at the sample rate" with scenarios {
+  with_tool(() => {
+    write_file("plan.csv", "trial,frames,picture\n964,12,face\n")
+    screen = "--flicker 40 --flicker-hz 1000 --response 4ms --rest 114"
+    expect rows_of(samples_of(simulated("{screen} --drop 964=0", rate: 1024)), 1024)
+      == ["964,face,faulty,2740,2954,2.675781,0.208984,12,12,0,1,unclear_frames"]
+  })
+}
+
 test "an unreadable marker leaves the later trials as they were" with scenarios {
   with_tool(() => {
     expect decoded(simulated("--smudge 2")) == printed(
