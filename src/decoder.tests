@@ -646,6 +646,28 @@ test "whatever the flicker and the pixels, no picture with a wrong count is good
   expect found.filter(seen => seen.is_good) == []
 }
 
+// Flicker that's near the sample rate looks like flicker of the difference, which the filter
+// passes.
+test "with flicker of up to 40% that's as slow as the blinks, no picture with a drop is good" {
+  set_time_limit(120s)
+  plan = Plan.new(List.filled_by(400, index => PlannedTrial {
+    trial: index * 977 % 4096,
+    frames: 1 + index % 6,
+    picture: "",
+  }))
+
+  drops = plan.trials.map(planned => (planned.trial, Size(planned.trial % min(planned.frames, 3))))
+  conditions = Conditions {
+    ..usual,
+    flicker: each(30, 40),
+    flicker_hz: u16(each(24, 45, 980, 998, 1000, 1002, 1020, 1048)),
+    response: each(0ms, 4ms),
+  }
+
+  found = pictures_in(record(plan, Mishaps { drops }, conditions, 1024), plan, 1024)
+  expect found.size > 100 and found.filter(seen => seen.is_good) == []
+}
+
 test "random bytes hold no trial" (seed: u32) {
   var rng = random.new(seed)
   expect pictures_in(rng.bytes(20_000), three_trials()) == []
