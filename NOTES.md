@@ -52,7 +52,7 @@
   under the sample rate, or markers become unreadable.
 - Each run of a picture is timed twice, by its edges and by the filter. If the filter's time is 2/5 of
   a frame or more from the count, the trial has `unclear_frames`, even if nothing was dropped. A run
-  of one frame may be shorter.
+  of one frame may be shorter. The same goes for a longer run whose edges are that much too far apart.
 - A trial ends when the patch hasn't changed for 20 frames. So a freeze that long on a dark frame
   reads as a picture that ended early (`wrong_frames`), and the rest of it as `unreadable`. Light
   that doubles in the last 10 of those frames gets 10 more, since a marker may have begun.

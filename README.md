@@ -109,12 +109,22 @@ good row's times or count may be wrong, or it may have no end. A name that isn't
 ## Setting up
 
 Run the display at full backlight, since many dim it by flickering, and record at least 1,000 samples
-a second. As few as 8 samples a frame are allowed, so an EEG input at 500 Hz works at 60 Hz. But:
+a second. As few as 8 samples a frame are allowed, so an EEG input at 500 Hz works at 60 Hz.
+
+The figures here and under "The report" are for a display at 60 Hz. For a faster one, scale them by its
+refresh rate: at 120 Hz, double each rate and halve each time. Pixels are *slow* if they take more than
+a sample to change. The limits are:
 
 - If the backlight's flicker dims it by more than about half, a good picture's onset can be late, and
   its end early, by up to one flicker.
 - With 70% flicker or more at 700 samples a second or fewer, many markers are unreadable, sound
-  trials can get `unclear_frames`, and now and then a dropped or skipped frame passes as good.
+  trials can get `unclear_frames`, and now and then a dropped or skipped frame passes as good. With
+  more samples, that's very rare.
+- Flicker that's slower than 120 Hz, or within 120 Hz of a multiple of the sample rate, can't always be
+  told from a blink. It can fault sound trials, make markers unreadable and move a good edge by up to
+  half a frame. If it dims the patch by more than 40%, a dropped frame can pass as good.
+- If the pixels' time constant is over 4 ms, sound trials can be faulty or unreadable, and that slow
+  flicker can hide a drop from about 30%.
 
 ## The report
 

@@ -179,12 +179,14 @@ fn EdgeFinder.locate_edge(edit self, threshold: Int) -> Event {
 
 // Deep flicker and slow pixels can move a run's edges by enough to hide a dropped or skipped frame.
 // So the filter times the run too, and has to come within 2/5 of a frame of its count. A run of one
-// frame may be shorter, since it couldn't have had fewer.
+// frame may be shorter, since it couldn't have had fewer. Slow flicker misleads the filter too, so
+// a longer run's edges mustn't be that much too far apart either.
 fn EdgeFinder.doubts_run(self, start: Size) -> Bool {
   frames = @timebase.frames_in(u32(@last_edge - start))
-  five_runs = 5 * (@filtered - @noticed)
-  five_runs >= @timebase.samples_in(5 * frames + 2)
-    or (frames > 1 and five_runs <= @timebase.samples_in(5 * frames - 2))
+  (by_filter, by_edges) = (5 * (@filtered - @noticed), 5 * (@last_edge - start))
+  too_long = @timebase.samples_in(5 * frames + 2)
+  by_filter >= too_long
+    or (frames > 1 and (by_edges >= too_long or by_filter <= @timebase.samples_in(5 * frames - 2)))
 }
 
 inline fn EdgeFinder.latest_spans(self) -> [u8] {
