@@ -351,6 +351,27 @@ test "a flash on the marker's last blink doesn't move the onset" with scenarios 
   })
 }
 
+test "a flash in the marker doesn't excuse a second one beside the onset or the end"
+    with scenarios {
+  with_tool(() => {
+    flashed = lit(lone_trial("--flicker 0"), 6565, 6589, 14_000)
+    expect rows_of(flashed) == ["1,face,good,10200,13200,1.700000,0.500000,30,30,0,0,"]
+    expect rows_of(lit(flashed, 10_165, 10_189, 14_000))
+      == ["1,face,faulty,10165,13200,1.694167,0.505833,30,30,0,0,unclear_edge"]
+    expect rows_of(lit(flashed, 13_210, 13_234, 14_000))
+      == ["1,face,faulty,10200,13235,1.700000,0.505833,30,30,0,0,unclear_edge"]
+
+    write_plan([9])
+    clean = readings_of("{dark(24)}{marker(1)}#.#.#.#.#{dark(24)}", 3000)
+    once = lit(clean, 1483, 1494, 10_240)
+    expect rows_of(once, 3000) == ["1,face,good,3300,3750,1.100000,0.150000,9,9,0,0,"]
+    expect rows_of(lit(once, 3283, 3294, 10_240), 3000)
+      == ["1,face,faulty,3283,3750,1.094333,0.155667,9,9,0,0,unclear_edge"]
+    expect rows_of(lit(once, 3755, 3766, 10_240), 3000)
+      == ["1,face,faulty,3300,3767,1.100000,0.155667,9,9,0,0,unclear_edge"]
+  })
+}
+
 test "flicker that goes fully dark isn't taken for a flash" with scenarios {
   with_tool(() => {
     var readings = readings_of("{dark(4)}{face}{dark(24)}", 1200)
