@@ -372,6 +372,37 @@ test "a weaker flash within the marker's last blink leaves its picture as it was
   }
 }
 
+// It's on the dark side of this edge, with a little dark between them.
+fn Lone.flash_beside(self, edge: Int, is_rise: Bool, edit rng: random.Rng) -> Flash {
+  frame = @rate / 60
+  (gap, width) = (rng.between(1, frame / 6), rng.between(1, frame / 3))
+  from = if is_rise { edge - gap - width } else { edge + gap }
+  Flash { from, to: from + width, height: rng.between(lone_blink / 2, lone_blink) }
+}
+
+test "with a flash or two in its marker, one beside a picture still gives it no wrong time" (
+  seed: u32,
+) {
+  set_time_limit(120s)
+  var rng = random.new(seed)
+  trial = any_lone_trial(edit rng)
+  marker = code.marker_of(trial.shown.number)
+  for _ in 0..40 {
+    is_at_onset = rng.below(2) == 0
+    edge = if is_at_onset { trial.shown.onset } else { trial.end() }
+    var flashes: List<Flash> = [trial.flash_beside(edge, is_at_onset, edit rng)]
+    for _ in 0..rng.between(1, 2) {
+      run = rng.below(code.marker_runs)
+      start = first_sample(rest + marker[..run].sum(frames => Int(frames)), trial.rate)
+      flashes.push(trial.flash_beside(start, run % 2 == 0, edit rng))
+    }
+
+    for seen in trial.pictures_with(flashes).filter(seen => seen.is_good) {
+      expect Found { ..seen, dropped_before: 0 } == trial.shown
+    }
+  }
+}
+
 // Their time constant is 12 samples. Trial 1's last blink has 3 frames, and trial 2's has 1.
 test "with slow pixels, a flash in the frames before an edge barely moves it, and hides no drop" {
   set_time_limit(120s)
