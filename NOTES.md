@@ -39,7 +39,7 @@
   marker's last blink got, so pixels that need more than a frame are timed a little early. If that
   blink is over an eighth higher than the marker's others, light is as bright as they got.
 - For `unclear_edge`, a sample is clearly dark if it's less than a quarter of the way from dark to
-  light, and is below the marker's deepest dip by a quarter of that way and by twice the noise. One
+  light, and is below the marker's third deepest dip by a quarter of that way and by twice the noise. One
   stray sample doesn't count if it's well below the dark, or if a frame has 100 samples or more.
 - An edge is also unclear if the sample just outside it is over 55% of the way up a blink, from the
   darkest that it gets in the next dark run, beyond twice the noise. Slow pixels raise that share. For

@@ -160,6 +160,7 @@ A flash can still give a good row a wrong time:
   as touching.
 - So can one that doesn't touch it, if the marker's own light frames have deep dips. That's where
   flicker takes them down to about a quarter of their height, or less far if the noise is heavy too.
+  Three or more flashes in one marker can have the same effect.
 - If flicker dims the patch by more than a third, a flash in the two frames before an edge can move
   it by up to one flicker.
 - With slow pixels, a flash in the eight frames before an edge can move it by about half their time
@@ -171,7 +172,7 @@ frame in two ways. With slow pixels or deep flicker, one that's beside the drop 
 And if the last frame is held for four or more extra refreshes, light that goes off just when the picture
 was due to end can pass for that end.
 
-Rarely, a sound trial gets `unclear_edge`, from a deep dip that its marker never showed. That takes
+Rarely, a sound trial gets `unclear_edge`, from a deep dip that its marker seldom showed. That takes
 very heavy noise, or deep flicker whose dips are so brief that most fall between samples.
 
 ## What's proved

@@ -259,14 +259,18 @@ fn marker_in(runs: [Run; latest_runs]) -> Marker {
 // Half of a marker's runs are light.
 fn mean_height(marker: [Run]) -> Int { marker.sum(run => run.height) / (marker_runs / 2) }
 
+// A flash beside an edge makes one deep dip, and flicker makes many, so this is the third deepest.
 // The lead-in's two dips are left out, since no blink of the patch came before to give a baseline.
-fn deepest_dip(marker: [Run]) -> Int {
-  var level = 100
+fn marker_dip(marker: [Run]) -> Int {
+  var deepest = 100, second = 100, third = 100
   for run in marker[2..] {
-    if run.dip is some(dip) { level = min(level, dip.level) }
+    level: Int = run.dip?.level else continue
+    third = min(third, max(second, level))
+    second = min(second, max(deepest, level))
+    deepest = min(deepest, level)
   }
 
-  level
+  third
 }
 
 fn BurstReader.add_edge(edit self, at: Size, is_light: Bool) -> Sighting? {
@@ -313,7 +317,7 @@ fn BurstReader.add_edge(edit self, at: Size, is_light: Bool) -> Sighting? {
   }
 
   var next = try Showing.begin(marker, at)
-  (next.marker_height, next.marker_dip) = (mean_height(@latest[1..]), deepest_dip(@latest[1..]))
+  (next.marker_height, next.marker_dip) = (mean_height(@latest[1..]), marker_dip(@latest[1..]))
   @held = 0
   match replace(edit @phase, :counting(next)) {
     :searching(began, highest) if began < lead_in.start =>

@@ -53,8 +53,8 @@ pub inline fn Baseline.dip_in(self, window: [u8]) -> Dip {
   Dip { level: i32(100 * level / @height), noise: i32(100 * @noise / @height) }
 }
 
-// `marker_dip` is the level of the marker's deepest dip. A clearly dark one leaves less than a
-// quarter of the blink, which the marker's never did. It's also deeper than the marker's by a
+// `marker_dip` is the level of the marker's deep dips. A clearly dark one leaves less than a
+// quarter of the blink, which the marker's didn't. It's also deeper than the marker's by a
 // quarter of the blink, and by twice the noise.
 pub fn Dip.is_clearly_dark(self, marker_dip: Int) -> Bool {
   @level < 25 <= marker_dip and @level + max(25, 2 * Int(@noise)) < marker_dip

@@ -12,7 +12,7 @@ pub type Showing {
   pub readonly marker: Marker,
   pub readonly number: TrialNumber,
   pub marker_height: Int = 0,  // The mean of its blinks', so that a glint on one matters little.
-  pub marker_dip: Int = 100,   // The level of its deepest dip.
+  pub marker_dip: Int = 100,   // The level of its deep dips, apart from any flash's.
   pub readonly onset: Size,
   pub ending: Ending = :unseen,
   pub readonly frames: Size = 0,
