@@ -1060,23 +1060,41 @@ test "a recording that can't be used is refused" with scenarios {
   })
 }
 
-test "readings that happen to spell WAVE aren't taken for a header" with scenarios {
+const unknown_header = "this isn't a RIFF WAV file, or its header is damaged"
+
+test "a header with a damaged tag, or a Wave64 file's, is refused even with --rate" with scenarios {
   with_tool(() => {
-    var recording = simulated("")
-    recording.store_le16(8, 16_727)
-    recording.store_le16(10, 17_750)
-    expect decoded(recording) == decoded(simulated(""))
+    samples = simulated("", 1800)
+    file = riff([chunk("fmt ", plain_format(1800, 1)), chunk_start("data", 0), samples])
+    wave64 = concat(["riff.", List.filled(19, u8(0)), "wave", List.filled(76, u8(0)), samples])
+    expect decoded_file(file, "--rate 1800").exit_code == 0
+    for bytes in [concat(["RIFG", file[4..]]), concat([file[..8], "WAVF", file[12..]]), wave64] {
+      expect decoded_file(bytes, "--rate 1800") == refusal("session: {unknown_header}")
+    }
   })
 }
 
-test "each kind of WAV header is refused, and neither of its tags is by itself" with scenarios {
-  container = each("RIFF", "RIFX", "RF64", "BW64")
+test "readings that happen to spell WAVE are raw, unless that's where a header has it"
+    with scenarios {
+  at = each(0..=12)
+  with_tool(() => {
+    var recording = simulated("")
+    recording[at..at + 4].copy_from("WAVE")
+    expect decoded(recording)
+      == if at == 8 { refusal("-: {unknown_header}") } else { decoded(simulated("")) }
+  })
+}
+
+test "each kind of WAV header is refused, and so is either of its tags by itself" with scenarios {
+  container = each("RIFF", "RIFX", "RF64", "BW64", "riff")
   with_tool(() => {
     tagged = "{container}....WAVE"
     expect decoded(tagged).exit_code == 2
     for at in [0, 1, 2, 3, 8, 9, 10, 11] {
       var recording = copy tagged.bytes
       recording[at] = 0
+      expect decoded(recording) == refusal("-: {unknown_header}")
+      recording[if at < 4 { at + 8 } else { at - 8 }] = 0
       expect decoded(recording) == decoded([])
     }
   })
