@@ -138,3 +138,33 @@ test "a file with any damage reads the same however it arrives" (changes: List<(
     _ = outcome(file)
   }
 }
+
+// With no --rate, this is how a recording that's taken for raw is answered.
+const taken_for_raw = "it has no WAV header, so it needs --rate"
+
+test "a file is raw just if it has neither of a header's tags, and else is a WAV file or refused" (
+  size_field: u32,
+) {
+  containers = ["RIFF", "RIFX", "RF64", "BW64", "riff"]
+  container = each("RIFF", "RIFX", "RF64", "BW64", "riff", "RIFG", "Riff", "rf64", ".RIF", "WAVE")
+  form = each("WAVE", "WAVF", "wave", "AVI ", "RIFF")
+  file = concat([container, size_field.le_bytes(), form, stereo(), two_sets()])
+  for size in [0, 3, 4, 5, 11, 12, 13, file.size] {
+    found = outcome(file[..size])
+    if not (size >= 4 and containers.has(container)) and not (size >= 12 and form == "WAVE") {
+      expect found == taken_for_raw
+    } else if container == "RIFF" and form == "WAVE" and size == file.size {
+      expect found == both_sets
+    } else {
+      expect wav.Problem.all.any(problem => problem.message == found)
+    }
+  }
+}
+
+test "no one wrong byte makes a header's bytes count as samples" {
+  var file = riff([stereo(), two_sets()])
+  at = each(0..file.size - 12)
+  file[at] ^= u8(each(1, 0x20, 0xff))
+  found = outcome(file)
+  expect found == both_sets or wav.Problem.all.any(problem => problem.message == found)
+}
