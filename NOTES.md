@@ -26,6 +26,7 @@
 12. Allowing a fault never adds, removes or reorders a row, and changes no column but `status`.
 13. A picture with a fault that I didn't allow is never good.
 14. A flash never gives a good picture a wrong time. README.md gives the limits.
+15. A header's bytes are never counted as samples. README.md says which recordings have one.
 
 ## Other rules that a user would notice
 - The number blinks before its picture, for 30 to 70 frames, so a picture can't appear at once when
@@ -77,8 +78,9 @@
 - Seconds come from sample positions and the rate, and never from `--refresh`. A display that's a
   tenth faster than `--refresh` can be unreadable. One that's a sixth slower adds to `dropped_before`,
   and its trials can still be good.
-- A recording is a WAV file if its first 12 bytes say so, whatever its name. RIFX, RF64 and BW64 are
-  other kinds of WAV. An extensible file may say that fewer than 16 of a sample's 16 bits are valid.
+- A recording's name doesn't say whether it has a header. Raw samples that happen to spell one of a
+  header's tags, in its place, are refused. An extensible file may say that fewer than 16 of a
+  sample's 16 bits are valid.
 - A header is damaged if it ends early, has no format before its samples, has two formats that
   disagree, has no channels or no rate, or gives bytes per set or per second that don't follow from
   those. Its rate has the same limits as `--rate`.

@@ -38,7 +38,10 @@ A plan lists the trials in order. Each has its own number, from 0 to 4095.
 
 A RIFF WAV file needs 16-bit PCM samples, plain or extensible. Its header gives the rate and the
 channels, and its other chunks are skipped. A data size of 0 or 0xFFFFFFFF means that the samples run
-to the end. A file with no WAV header is read as signed 16-bit little-endian samples. Give its
+to the end.
+
+A recording has a header if it begins with `RIFF`, `RIFX`, `RF64`, `BW64` or `riff`, or if its bytes 8
+to 11, counting from 0, are `WAVE`. Any other is read as signed 16-bit little-endian samples. Give its
 `--rate`, and `--channels` if several are interleaved.
 
 `--sensor N` picks the sensor's channel, counting from 1. Add `--invert` if more light is a smaller

@@ -11,6 +11,7 @@ pub data Header { format: Format, sample_bytes: Size? }
 
 pub table Problem | message: Str {
   not_riff        | "only RIFF WAV files can be read, and not RIFX, RF64 or BW64"
+  bad_tags        | "this isn't a RIFF WAV file, or its header is damaged"
   not_pcm         | "this WAV file's samples aren't 16-bit PCM"
   bad_rate        | "the WAV header's rate has to be from 1 to 10,000,000"
   cut_short       | "the WAV header is damaged: it ends before the samples begin"
@@ -53,11 +54,18 @@ fn parse_format(body: [u8]) -> Format {
   Format { rate, channels: count }
 }
 
+// Returns whether these first bytes are a RIFF WAV file's, or false if they have neither of a
+// header's tags. One tag is enough to show that they aren't samples. Wave64 begins with `riff`.
 fn is_wav(start: [u8]) -> Bool {
-  require start.size >= 12
+  claim if succeeds and result { start.size >= 12 }
 
-  ["RIFF", "RIFX", "RF64", "BW64"].any(tag => start.starts_with(tag))
-    and start[8..12] == "WAVE".bytes
+  is_riff = start.starts_with("RIFF")
+  is_other_kind = ["RIFX", "RF64", "BW64"].any(tag => start.starts_with(tag))
+  is_wave = start.size >= 12 and start[8..12] == "WAVE".bytes
+  if is_riff and is_wave { return true }
+  if is_other_kind and is_wave { fail Problem.not_riff }
+  if is_riff or is_other_kind or is_wave or start.starts_with("riff") { fail Problem.bad_tags }
+  false
 }
 
 fn peek(edit input: io.Reader, size: Size) -> List<u8> {
@@ -69,7 +77,7 @@ fn skip(edit input: io.Reader, size: Size) {
   if not input.seek(input.position() + size) { fail Problem.cut_short }
 }
 
-// Reads up to the first sample. If this isn't a WAV file, returns none and takes no bytes.
+// Reads up to the first sample. If there's no header, returns none and takes no bytes.
 pub fn read_header(edit input: io.Reader) -> Header? {
   claim input.name == old input.name and input.end == old input.end
   claim if succeeds and result is none { input.position() == (old input).position() }
@@ -81,8 +89,8 @@ pub fn read_header(edit input: io.Reader) -> Header? {
     }
   }
 
-  if input.fill(12) < 12 or not is_wav(input.buffered()) { return none }
-  if not input.buffered().starts_with("RIFF") { fail Problem.not_riff }
+  _ = input.fill(12)
+  if not is_wav(input.buffered()) { return none }
   input.skip(12)
 
   var format: Format? = none
