@@ -1,4 +1,5 @@
 // These tests run the real main on a simulated machine.
+import math { pi }
 import random
 import system { Stdin, Stdout }
 import tasks
@@ -369,6 +370,39 @@ test "a flash in the marker doesn't excuse a second one beside the onset or the 
       == ["1,face,faulty,3283,3750,1.094333,0.155667,9,9,0,0,unclear_edge"]
     expect rows_of(lit(once, 3755, 3766, 10_240), 3000)
       == ["1,face,faulty,3300,3767,1.100000,0.155667,9,9,0,0,unclear_edge"]
+  })
+}
+
+// Adds light that rises as half a cosine wave over these samples, and then stays.
+fn faded_up(readings: [Int], from: Int, samples: Int, added: Int) -> List<Int> {
+  List.filled_by(readings.size, at => {
+    share = (1.0 - (pi * F64((at - from).clamp(0, samples)) / F64(samples)).cos()) / 2.0
+    readings[at] + (share * F64(added)).round().to_int_clamped(0, added)
+  })
+}
+
+test "room light that rises gently, or comes on before a marker, doesn't lose its trial"
+    with scenarios {
+  with_tool(() => {
+    clean = lone_trial("")
+    for readings in [
+      faded_up(clean, 2100, 6000, 4000),
+      lit(quartered(clean), 4500, clean.size - 1, 3800),
+    ] {
+      expect rows_of(readings).filter(row => not row.starts_with(",,unreadable,"))
+        == ["1,face,good,10200,13200,1.700000,0.500000,30,30,0,0,"]
+    }
+  })
+}
+
+test "faint room light that rises before a marker gets no row" with scenarios {
+  with_tool(() => {
+    write_plan([9, 10])
+    frames = "{dark(60)}{marker(1)}#.#.#.#.#{dark(60)}{marker(2)}##.#.#.#.#{dark(60)}"
+    expect rows_of(faded_up(readings_of(frames, 600, 20_480), 1330, 600, 4096), 600) == [
+      "1,face,good,1020,1110,1.700000,0.150000,9,9,0,0,",
+      "2,toy,good,2090,2190,3.483333,0.166667,10,10,0,0,",
+    ]
   })
 }
 
