@@ -1,4 +1,5 @@
 // Whole simulated sessions, compared with what the display really showed.
+import math { pi }
 import random
 import ./display { Mishaps }
 import ./ledger { Ledger }
@@ -550,6 +551,43 @@ test "weaker light at any time in a rest leaves every trial as it was" (
   clean = pictures_in(record(plan, Mishaps {}, usual, rate, long_rest), plan, rate)
   expect clean.size == 3 and clean.all(found => found.is_good)
   expect pictures_in(disturbed_rest(disturbance, rate, edit rng), plan, rate) == clean
+}
+
+test "room light up to the patch's own, that rises before or through a marker, loses no trial" (
+  seed: u32,
+) {
+  set_time_limit(120s)
+  var rng = random.new(seed)
+  (rate, first_rest) = (rates[rng.below(rates.size)], 90)
+  plan = Plan.new([PlannedTrial { trial: rng.below(4096), frames: 5, picture: "" }])
+  screen = Conditions {
+    ..usual,
+    swing: u16([14_000, 3000][rng.below(2)]),
+    fade: 0,
+    noise: 20,
+    seed,
+  }
+
+  steady = record(plan, Mishaps {}, screen, rate, first_rest)
+  (clean, marker) = (pictures_in(steady, plan, rate), first_sample(first_rest, rate))
+  expect clean.size == 1 and clean[0].is_good
+
+  blink = Int(screen.swing) * (200 - screen.flicker) / 200
+  for _ in 0..30 {
+    // Light that takes less than a second to rise is on before the marker.
+    samples = [1, rng.between(1, rate / 2), rng.between(rate, 2 * rate)][rng.below(3)]
+    early = rng.below(first_sample([2, 35, 50][rng.below(3)], rate))
+    from = if samples < rate { marker - samples - early } else { marker - rng.below(marker) }
+    added = [blink, rng.below(blink)][rng.below(2)]
+    var recording = copy steady
+    for at in from..recording.size / 2 {
+      angle = pi * F64(min(at + 1 - from, samples)) / F64(samples)
+      light = (F64(added) * (1.0 - angle.cos()) / 2.0).to_int_clamped(0, added)
+      recording.store_le16(2 * at, recording.load_le16(2 * at) + u16(light))
+    }
+
+    expect pictures_in(recording, plan, rate) == clean
+  }
 }
 
 // Each part is some frames, and how high their blinks are.
