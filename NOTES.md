@@ -15,7 +15,8 @@
 6. Memory doesn't grow with the recording, its chunks or its triggers, and the way that it arrives
    doesn't change the report.
 7. A trial whose marker is clearly seen gets its own row, and none of its blinks count into the
-   picture before it.
+   picture before it. Room light that rises gently, or comes on before a marker, and adds no more
+   than the patch's blink, doesn't lose that trial.
 8. In a faultless session with no stray light, flicker, noise and slow pixels don't make an edge
    unclear. README.md gives the limits.
 9. Leaving out faint blinks never changes or removes a trial's row.
@@ -56,13 +57,13 @@
   of one frame may be shorter. The same goes for a longer run whose edges are that much too far apart.
 - A trial ends when the patch hasn't changed for 20 frames. So a freeze that long on a dark frame
   reads as a picture that ended early (`wrong_frames`), and the rest of it as `unreadable`. Light
-  that doubles in the last 10 of those frames gets 10 more, since a marker may have begun.
+  that steps up by half gets 8 frames from that step, since a marker may have begun.
 - A marker that passes its check ends the trial before it too. That picture is judged as if a silence
   had followed its last fall before the lead-in, so a glint in the rest faults it. Unless that fall is
   5 frames or more before the lead-in, to the nearest frame, the picture has no end and is `cut_off`.
   Its frames are still counted up to that fall.
-- With no silence before it, a damaged marker is counted into the picture before. Light that's much
-  stronger than the patch hides a marker that follows within 20 frames. So, rarely, does a glint that
+- With no silence before it, a damaged marker is counted into the picture before. Light that's
+  stronger than the patch can hide a marker that follows within 20 frames. So, rarely, does a glint that
   barely passes `--min-step`, if the patch is under about twice that. Each such trial is `missing`.
 - A blink's height is how far the filtered light rose, as for `--min-step`. A marker's is the mean of
   its blinks'. One blink that isn't faint keeps the row for all those in its burst.

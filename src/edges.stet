@@ -2,6 +2,7 @@
 //
 // The filtered level says reliably that the patch has changed, but says it late and only to the
 // nearest block. So each change is then located in the raw samples that led up to it.
+import ./climb { Climb }
 import ./code
 import ./dips { Baseline, Dip }
 import ./filter { Filter, sample_at }
@@ -43,10 +44,10 @@ pub type EdgeFinder {
   pause_samples: Int,  // The fewest in a marker's pause, or in the rest after a picture.
   half_frame: Size,    // The fewest samples that count as a frame.
   slicer: Slicer,
+  climb: Climb,
   filtered: Size = 0,  // How many samples have been through the filter.
   last_edge: Size = 0,
   noticed: Size = 0,       // What `filtered` was when that edge was found.
-  early_height: Int = 0,   // How high the current run was, halfway to a silence.
   reach: u16 = any_reach,  // How far the samples around that edge were from its threshold.
   baseline: Baseline = Baseline {},
   gauge: Gauge = Gauge.new(),
@@ -76,6 +77,7 @@ pub fn EdgeFinder.new(timebase: Timebase, min_step: MinStep) -> EdgeFinder {
     pause_samples: timebase.samples_in(2 * code.short_rest_frames - 1) / 2,
     half_frame: timebase.half_frame(),
     slicer: Slicer.new(min_step * low_pass.gain(), 0),
+    climb: Climb.new(timebase),
   }
 }
 
@@ -227,6 +229,7 @@ inline fn EdgeFinder.note_edge(edit self) {
   }
 
   @has_paused = false
+  @climb.begin_run(@filtered)
 }
 
 // Whether the patch was light at this level, beyond what noise could make of the dark.
@@ -255,18 +258,15 @@ inline fn EdgeFinder.watch_dark(edit self, level: Int) -> Bool {
   is_mistimed
 }
 
-// The most of the current swing that's taken to be the patch's.
+// The most of the current swing that's taken to be the patch's. A lead-in on top of light as strong
+// as itself falls by only half of its run's height, so a fall of 2/5 has to do.
 inline fn EdgeFinder.patch_swing(self) -> Int {
-  if @has_paused { @gauge.swing_after_pause(-@slicer.height()) } else { Int.max_value() }
+  if @has_paused { return @gauge.swing_after_pause(-@slicer.height()) }
+  if @climb.is_raised_lead_in(@filtered) { @slicer.height() * 4 / 5 } else { Int.max_value() }
 }
 
-// Stray light can begin a run that a lead-in then joins, with no edge of its own. So a run that
-// doubles its height late gets half as long again, for that lead-in to end.
-inline fn EdgeFinder.has_gone_silent(edit self) -> Bool {
-  age = @filtered - @last_edge
-  if 2 * age < @silence_samples { @early_height = @slicer.height() }
-  if age < @silence_samples { return false }
-  @slicer.height() <= 2 * max(@early_height, @min_step) or 2 * age >= 3 * @silence_samples
+inline fn EdgeFinder.has_gone_silent(self) -> Bool {
+  @filtered - @last_edge >= @silence_samples and not @climb.awaits_lead_in(@filtered)
 }
 
 // Waits for a new burst. Light that stays on is the room's and not the patch's, so this level
@@ -274,6 +274,7 @@ inline fn EdgeFinder.has_gone_silent(edit self) -> Bool {
 fn EdgeFinder.rest(edit self, level: Int) {
   @slicer = Slicer.new(@min_step, level)
   @reach = any_reach
+  @climb.begin_run(@filtered)
   (@gauge, @sides, @has_paused) = (Gauge.new(), Sides {}, false)
 }
 
@@ -337,12 +338,15 @@ pub simd fn EdgeFinder.feed(edit self, bytes: [u8], edit events: List<Event>) {
       }
 
       @note_edge()
-    } else if @is_dip_due {
-      if @filtered - @last_edge >= @half_frame { events.push(@dip_after_rise()) }
-    } else if not was_resting and @has_gone_silent() {
-      if @slicer.is_light { events.push(:peak(@slicer.peak)) }
-      @rest(@slicer.next_dark(level))
-      events.push(:silence)
+    } else if not was_resting {
+      if @slicer.is_light { @climb.follow(@slicer.height(), @min_step, @filtered) }
+      if @is_dip_due {
+        if @filtered - @last_edge >= @half_frame { events.push(@dip_after_rise()) }
+      } else if @has_gone_silent() {
+        if @slicer.is_light { events.push(:peak(@slicer.peak)) }
+        @rest(@slicer.next_dark(level))
+        events.push(:silence)
+      }
     }
   }
 

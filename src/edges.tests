@@ -84,9 +84,25 @@ fn is_waited_for(reading: Int, frames: Int) -> Bool {
   not events_of_runs([(0, 300), (1000, 1700), (reading, 100 * frames), (0, 100)]).has(:silence)
 }
 
-test "a light run gets 20 frames, or 30 if a lead-in may have joined it" {
-  expect is_waited_for(1900, 2) and not is_waited_for(1900, 3)
-  expect is_waited_for(2100, 12) and not is_waited_for(2100, 13)
+test "a light run gets 20 frames, and 8 from any step that may be a lead-in" {
+  expect is_waited_for(1400, 2) and not is_waited_for(1400, 3)
+  reading = each(1600, 1900, 2100)
+  expect is_waited_for(reading, 7) and not is_waited_for(reading, 9)
+}
+
+test "light that keeps stepping up, from the least to the most, makes a run of under 255 frames" {
+  var samples = List.filled(300, -32_768) + List.filled(1900, -32_766), height = 2
+  while height < 65_535 {
+    height = min(height * 8 / 5 + 1, 65_535)
+    samples.grow_by(750, height - 32_768)
+  }
+
+  samples.truncate(samples.size - 700)
+  samples.grow_by(300, -32_768)
+  var finder = EdgeFinder.new(lab, 1), events = List<Event>()
+  finder.feed(bytes_of(samples), edit events)
+  expect not events.has(:silence)
+  expect events.any(event => event is :fall(at) and 15_000 < at - 300 < 25_500)
 }
 
 fn is_doubted(samples: Int) -> Bool {
@@ -142,7 +158,10 @@ test "whatever the light does, edges alternate and no run outlasts a silence" (s
   for event in edges_and_silences(timebase, samples) {
     expect match (previous, event) {
       (:silence, _) => event is :rise(_)
-      (:rise(from), :fall(to)) => 0 < to - from < 31 * frame
+      (:rise(from), :fall(to)) => {
+        has_stepped_up = not samples[max(to - 10 * frame, 0)..to].reversed().is_sorted()
+        0 < to - from and (to - from < 21 * frame or has_stepped_up)
+      }
       (:fall(from), :rise(to)) => 0 < to - from < 21 * frame
       else => event is :silence
     }

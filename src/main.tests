@@ -399,7 +399,8 @@ test "faint room light that rises before a marker gets no row" with scenarios {
   with_tool(() => {
     write_plan([9, 10])
     frames = "{dark(60)}{marker(1)}#.#.#.#.#{dark(60)}{marker(2)}##.#.#.#.#{dark(60)}"
-    expect rows_of(faded_up(readings_of(frames, 600, 20_480), 1330, 600, 4096), 600) == [
+    clean = readings_of(frames, 600, 20_480).map(reading => reading - dark_reading + 2048)
+    expect rows_of(faded_up(clean, 1330, 600, 4096), 600) == [
       "1,face,good,1020,1110,1.700000,0.150000,9,9,0,0,",
       "2,toy,good,2090,2190,3.483333,0.166667,10,10,0,0,",
     ]
