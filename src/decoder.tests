@@ -447,6 +447,15 @@ test "flicker, noise, fades and slow pixels make no edge unclear" {
   expect unclear_edges(record(plan, Mishaps {}, conditions, rate), rate) == 0
 }
 
+// The fade is at its bottom after 600 frames, and these markers have few long runs.
+test "with slow pixels, a trial at the bottom of a deep fade is good" {
+  set_time_limit(120s)
+  plan = Plan.new([PlannedTrial { trial: each(2, 3, 36), frames: each(2, 5, 12), picture: "" }])
+  screen = Conditions { fade: 90, response: 4ms }
+  recording = record(plan, Mishaps {}, screen, 2048, rest_frames: each(565..590))
+  expect pictures_in(recording, plan, 2048).map(seen => seen.is_good) == [true]
+}
+
 // A frame has 20 samples, and the picture goes from 1320 to 1340.
 test "dark makes an edge unclear just if it's in the picture's first or last half frame" {
   lights = List.filled(rest, false) + code.marker_frames(1) + [true] + List.filled(rest, false)

@@ -37,7 +37,8 @@ pub fn Gauge.add(edit self, swing: Int) {
 
 // The full height is the highest swing that isn't a flash's. Slow pixels and fades spread out all
 // the swings, so one is a flash's only if it stands out by more than their spread. The lead-in's
-// may stand out by twice that, since it can be the only one that very slow pixels finish.
+// may stand out by four times that, since it can be the only one that slow pixels finish, and the
+// only one from before a fade's bottom.
 pub fn Gauge.pause(edit self) {
   (swings, lead_in) = (@ranked(), @swings[@count % window])
   (high, spread) = (swings[window - 4], swings[window - 4] - swings[low_rank])
@@ -46,7 +47,7 @@ pub fn Gauge.pause(edit self) {
     if swing <= high + spread { @full = swing }
   }
 
-  if lead_in <= high + 2 * spread { @full = max(@full, lead_in) }
+  if lead_in <= high + 4 * spread { @full = max(@full, lead_in) }
 }
 
 // Returns the swing that the rise after a pause is timed by, given the one that began that pause.
