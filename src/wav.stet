@@ -57,8 +57,6 @@ fn parse_format(body: [u8]) -> Format {
 // Returns whether these first bytes are a RIFF WAV file's, or false if they have neither of a
 // header's tags. One tag is enough to show that they aren't samples. Wave64 begins with `riff`.
 fn is_wav(start: [u8]) -> Bool {
-  claim if succeeds and result { start.size >= 12 }
-
   is_riff = start.starts_with("RIFF")
   is_other_kind = ["RIFX", "RF64", "BW64"].any(tag => start.starts_with(tag))
   is_wave = start.size >= 12 and start[8..12] == "WAVE".bytes
