@@ -1,10 +1,7 @@
 # Notes
 
 ## Open questions
-- Should `--allow wrong_frames` or `--allow unplanned` make a picture good? The ticket for `--allow`
-  says that a picture whose faults are all allowed is good. But SPEC.md and rule 1 say that a good
-  trial's frame count matches the plan, and the ticket doesn't lift that. An unplanned trial has no
-  count to match. So both names are accepted, and a picture with either fault stays `faulty`.
+None.
 
 ## Rules that must always hold
 1. A trial is marked good only if its number passes the check and its frame count matches the plan.
@@ -41,8 +38,8 @@
   marker's last blink got, so pixels that need more than a frame are timed a little early. If that
   blink is over an eighth higher than the marker's others, light is as bright as they got.
 - For `unclear_edge`, a sample is clearly dark if it's less than a quarter of the way from dark to
-  light, and is below the marker's third deepest dip by a quarter of that way and by twice the noise. One
-  stray sample doesn't count if it's well below the dark, or if a frame has 100 samples or more.
+  light, and is below the marker's third deepest dip by a quarter of that way and by twice the noise.
+  One stray sample doesn't count if it's well below the dark, or if a frame has 100 samples or more.
 - An edge is also unclear if the sample just outside it is over 55% of the way up a blink, from the
   darkest that it gets in the next dark run, beyond twice the noise. Slow pixels raise that share. For
   an end, the next 4½ frames count too, so a lamp that goes off then, or a flash that's over half as

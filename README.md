@@ -124,8 +124,8 @@ a sample to change. The limits are:
   trials can get `unclear_frames`, and now and then a dropped or skipped frame passes as good. With
   more samples, that's very rare.
 - Flicker that's slower than 120 Hz, or within 120 Hz of a multiple of the sample rate, can't always be
-  told from a blink. It can fault sound trials, make markers unreadable and move a good edge by up to
-  half a frame. If it dims the patch by more than 40%, a dropped frame can pass as good.
+  told from a blink. It can fault sound trials, make markers unreadable and move a good edge by half a
+  frame or more. If it dims the patch by more than 40%, a dropped frame can pass as good.
 - If the pixels' time constant is over 4 ms, sound trials can be faulty or unreadable, and that slow
   flicker can hide a drop from about 30%.
 
@@ -146,7 +146,7 @@ into, or failing that, the latest one that was read. With neither marker, they k
 | `wrong_frames` | The count of frames isn't the plan's |
 | `dropped_frames` | The patch missed a change during the picture |
 | `unclear_frames` | A blink was too far from a whole number of frames to trust the count |
-| `unclear_edge` | The samples were clearly dark within half a frame after the onset or before the end, or still light just outside one of them, so that edge may be a flash's |
+| `unclear_edge` | The samples were clearly dark within half a frame after the onset or before the end, or still light just outside either, so that edge may be a flash's |
 | `glitch` | A blink in the picture was shorter than half a frame |
 | `stuck_light` | The patch stayed light, so the picture's end is unknown |
 | `cut_off` | The recording stopped before 20 quiet frames had followed the picture, or the next marker began before 5 had |
@@ -156,6 +156,10 @@ into, or failing that, the latest one that was read. With neither marker, they k
 | `no_trigger` | With `--trigger`, the picture's window holds no trigger |
 | `many_triggers` | It holds more than one |
 
+Room light that rises gently, or comes on before a marker, doesn't lose that trial if it adds no more
+than the patch's blink. It may get an `unreadable` row of its own. With slow pixels, a patch that's only
+a few times `--min-step` can still be lost, rarely, to light that's as strong as itself.
+
 A flash can still give a good row a wrong time:
 
 - If it touches the edge, it can move it by about half a frame. Slow pixels widen the edge, since they
@@ -163,7 +167,9 @@ A flash can still give a good row a wrong time:
   as touching.
 - So can one that doesn't touch it, if the marker's own light frames have deep dips. That's where
   flicker takes them down to about a quarter of their height, or less far if the noise is heavy too.
-  Three or more flashes in one marker can have the same effect.
+- A marker only shows what's flicker, and how high the patch blinks, if most of it is undisturbed. With
+  three flashes in it, or rarely with weak light on its lead-in, another flash near an edge can move
+  that edge by up to half a frame.
 - If flicker dims the patch by more than a third, a flash in the two frames before an edge can move
   it by up to one flicker.
 - With slow pixels, a flash in the eight frames before an edge can move it by about half their time
@@ -173,15 +179,17 @@ A flash can still give a good row a wrong time:
 Light that comes on or goes off, such as a lamp's, counts as a flash here. A flash can hide a dropped
 frame in two ways. With slow pixels or deep flicker, one that's beside the drop does so, very rarely.
 And if the last frame is held for four or more extra refreshes, light that goes off just when the picture
-was due to end can pass for that end.
+was due to end can pass for that end. When it's held for less, the picture gets `unclear_edge`, and
+so can a sound one if a lamp goes off just after it.
 
-Rarely, a sound trial gets `unclear_edge`, from a deep dip that its marker seldom showed. That takes
-very heavy noise, or deep flicker whose dips are so brief that most fall between samples.
+Rarely, a sound trial gets `unclear_edge` with no stray light, from a deep dip that its marker seldom
+showed. That takes very heavy noise, or deep flicker whose dips are so brief that most fall between
+samples.
 
 ## What's proved
 
 An *edge* is a change of the patch that the decoder found. A *marker* is the blinks that spell a trial's
-number and its check, and a *silence* is 20 frames with no edge.
+number and its check, and a *silence* is 20 frames or more with no edge.
 
 Every rule below has the same two gaps. It starts from the edges that were found, and it's only tested
 that those are the screen's, so a good row can still be wrong. And each step is proved by itself.
@@ -235,14 +243,14 @@ run time, and would stop the program if they failed.
 
 ## What's only tested
 
-- **Finding the edges:** the filter, the levels of the thresholds, which samples are searched, when a
+- **Finding the edges:** the filter, the levels of the thresholds, the patch's height, which samples are searched, when a
   silence is declared or a count or an edge is unclear, and edges that aren't clean. Simulated
   sessions are compared with what the display showed, to the sample, at several rates and with bright
   and dim patches, through flicker, fades and noise. Other tests add damage, lamps, flashes and slow
   pixels. No real sensor has been tried. Wrong edges can, rarely, hide a dropped frame or spell
-  another number. "Setting up", NOTES.md and REVIEWS.md give the known cases.
+  another number. "Setting up", "The report", NOTES.md and REVIEWS.md give the known cases.
 - **Faint blinks:** measuring their heights, and choosing which to leave out.
-- **WAV files:** the header and the chunks, whole or damaged.
+- **WAV files:** telling them from raw samples, and the header and the chunks, whole or damaged.
 - **Triggers and `--allow`, from end to end,** with the rows' order and the summary, against a slow model.
 - **Reading and writing:** the plan, the options, passing each byte and sighting on unchanged, and the
   text of a row, with its seconds, its faults' names and `dropped_before`. So is telling which trials

@@ -1,5 +1,9 @@
 # Reviews
 
+The bugs below have since been fixed, within the limits that README.md gives, apart from the second
+review's bug 3, where noise is read as a trial. Unrecognized headers are now refused, and "Setting up"
+says which refresh rates it covers. `--allow wrong_frames` and `--allow unplanned` stay as they are.
+
 ## 2027-01-08, at 78eb5d2
 
 Three bugs were found. The examples use this helper, which adds light to a raw recording:
