@@ -31,6 +31,34 @@ test "pattern prints each trial's frames" with scenarios {
   })
 }
 
+test "pattern reads a spreadsheet's plan, with the lowest and the highest numbers" with scenarios {
+  with_tool(() => {
+    rows = [
+      "picture,trial,frames,age",
+      `"face, upright",4095,1,6`,
+      "toy,0,2,6",
+      "house,964,6,6",
+      "",
+    ]
+    write_file("plan.csv", rows.join("\r\n"))
+    expect run_command("pattern plan.csv") == printed([
+      "trial,marker,picture",
+      "4095,#####...###...###...###...###...###...###...#.###...#...#.....,#",
+      "0,#####.#.#.#.#.#.#...#.###...###.#.....,##",
+      "964,#####.#...###...###.#.###.#.#...###.#.###.....,##.#.#",
+    ])
+  })
+}
+
+test "decode gives no report for a plan that has a trial twice" with scenarios {
+  with_tool(() => {
+    write_file("plan.csv", "trial,frames,picture\n1,3,face\n1,4,toy\n")
+    readings = readings_of("{dark(4)}{face}{dark(24)}", 600)
+    expect decoded_file(interleaved([readings]), "--rate 600")
+      == refusal("plan.csv: trial 1 is planned twice")
+  })
+}
+
 test "a plan that can't be used is refused, with the reason" with scenarios {
   with_tool(() => {
     expect run_command("pattern none.csv") == refusal("none.csv: no such file or folder")
@@ -168,6 +196,19 @@ test "a dropped frame isn't hidden by flicker that's nearly at the sample rate" 
     screen = "--flicker 40 --flicker-hz 1000 --response 4ms --rest 114"
     expect rows_of(samples_of(simulated("{screen} --drop 964=0", rate: 1024)), 1024)
       == ["964,face,faulty,2740,2954,2.675781,0.208984,12,12,0,1,unclear_frames"]
+  })
+}
+
+test "frames that are dropped in a marker, after its lead-in, are counted and are no fault"
+    with scenarios {
+  with_tool(() => {
+    write_file("plan.csv", "trial,frames,picture\n7,6,\"toy, red\"\n")
+    stretched = "######.#..#.#.#.###...###.###.###.#.###......."
+    readings = readings_of("{dark(4)}{stretched}##.#.#{dark(24)}", 600)
+    expect decoded_file(interleaved([readings]), "--rate 1200 --refresh 120") == printed(
+      [header, `7,"toy, red",good,500,560,0.416667,0.050000,6,6,0,3,`],
+      stderr: "1 good, 0 faulty, 0 unreadable, 0 missing\n",
+    )
   })
 }
 
@@ -474,6 +515,52 @@ test "a picture is cut off by a marker within 5 frames, and runs on through a da
   })
 }
 
+test "a picture has its end after a rest of 5 frames, unless the recording stops there"
+    with scenarios {
+  with_tool(() => {
+    readings = readings_of("{dark(4)}{face}{dark(4)}{toy}{dark(5)}{house}{dark(10)}", 600)
+    expect decoded_readings(readings, 600, trials: 3) == printed(
+      [
+        header,
+        "1,face,faulty,460,,0.766667,,3,3,0,0,cut_off",
+        "2,toy,good,910,950,1.516667,0.066667,4,4,0,0,",
+        "3,house,faulty,1460,,2.433333,,5,5,0,0,cut_off",
+      ],
+      1,
+      "1 good, 2 faulty, 0 unreadable, 0 missing\n",
+    )
+  })
+}
+
+test "a patch that stays light leaves its picture with no end, and spares the next trial"
+    with scenarios {
+  with_tool(() => {
+    readings = readings_of("{dark(4)}{face}{"#".repeat(40)}{dark(24)}{toy}{dark(24)}", 600)
+    expect decoded_readings(readings, 600, trials: 2) == printed(
+      [
+        header,
+        "1,face,faulty,460,,0.766667,,2,3,0,0,wrong_frames stuck_light",
+        "2,toy,good,1510,1550,2.516667,0.066667,4,4,0,0,",
+      ],
+      1,
+      "1 good, 1 faulty, 0 unreadable, 0 missing\n",
+    )
+  })
+}
+
+test "a trial that blinks by less than --min-step is missing" with scenarios {
+  with_tool(() => {
+    write_plan([3, 4])
+    readings =
+      readings_of("{dark(4)}{face}{dark(24)}", 600, 1028) + readings_of("{toy}{dark(24)}", 600)
+    expect decoded_file(interleaved([readings]), "--rate 600 --min-step 2000") == printed(
+      [header, "2,toy,good,1110,1150,1.850000,0.066667,4,4,0,0,", "1,face,missing,,,,,,3,,,"],
+      1,
+      "1 good, 0 faulty, 0 unreadable, 1 missing\n",
+    )
+  })
+}
+
 test "faint hum doesn't fail a faultless session" with scenarios {
   with_tool(() => {
     var readings = readings_of("{dark(30)}{face}{dark(40)}{toy}{dark(40)}", 600)
@@ -527,6 +614,19 @@ test "a recording that stops early still gets its report" with scenarios {
     torn = decoded(recording[..recording.size - 1])
     expect torn.exit_code == 2 and torn.stdout == decoded(recording).stdout
     expect torn.stderr.ends_with("flashmark: -: the recording ends in the middle of a sample\n")
+  })
+}
+
+test "half a sample after a good session still exits with 2" with scenarios {
+  with_tool(() => {
+    write_plan([3])
+    whole = interleaved([readings_of("{dark(4)}{face}{dark(24)}", 600)])
+    expect decoded_file(concat([whole, "."]), "--rate 600") == printed(
+      [header, "1,face,good,460,490,0.766667,0.050000,3,3,0,0,"],
+      2,
+      "1 good, 0 faulty, 0 unreadable, 0 missing\n"
+        + "flashmark: session: the recording ends in the middle of a sample\n",
+    )
   })
 }
 
