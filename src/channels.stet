@@ -1,5 +1,5 @@
 // Picks one channel out of a recording. A *set* has a sample of each channel, all taken at once.
-import ./filter { sample_at }
+import ./samples { sample_at }
 
 pub type ChannelCount = Int where 1 <= it <= 65_535
 pub type ChannelNumber = Int where 1 <= it <= 65_535

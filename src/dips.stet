@@ -3,7 +3,7 @@
 // The filter blurs such a flash into the blink, so the edge is found at the flash. The raw samples
 // still show the dark between the two. But flicker, noise and slow pixels make dips too, so what's
 // clearly dark depends on how deep the marker's own dips went.
-import ./filter { sample_at }
+import ./samples { sample_at }
 
 // With this many samples in half a frame, a single dark one is too brief to be more than noise.
 const fine_half_frame = 50

@@ -5,8 +5,9 @@
 import ./climb { Climb }
 import ./code
 import ./dips { Baseline, Dip }
-import ./filter { Filter, sample_at }
+import ./filter { Filter }
 import ./gauge { Gauge }
+import ./samples { sample_at }
 import ./slicer { Slicer }
 import ./timebase { Timebase }
 

@@ -4,6 +4,7 @@
 // with each sample. Two moving sums then run over the blocks, of half a frame and a third of one.
 // At 60 Hz they cancel each multiple of 120 Hz and of 180 Hz, and leave little of what's between.
 // Together they're shorter than a frame, so a blink of one frame still reaches its full height.
+import ./samples { sample_at }
 import ./timebase { Timebase }
 
 const blocks_per_frame = 12
@@ -48,14 +49,6 @@ pub fn Filter.gain(self) -> Int { @block_samples * @half.width * @third.width }
 
 // How many of the latest samples a level depends on.
 pub fn Filter.span(self) -> Int { @block_samples * (@half.width + @third.width - 1) }
-
-// Samples are signed 16-bit little-endian numbers.
-pub inline fn sample_at(bytes: [u8], index: Size) -> i16 {
-  require 2 * index + 2 <= bytes.size
-  claim Int(result).floor_mod(65_536) == bytes[2 * index] + 256 * bytes[2 * index + 1]
-
-  i16.wrap(bytes.load_le16(2 * index))
-}
 
 // Takes the bytes of the next block of samples, and returns the level of light at its end.
 pub inline fn Filter.push(edit self, block: [u8]) -> Int {

@@ -2,7 +2,7 @@
 //
 // A picture's row comes long after its onset, and any number of triggers can come in between. So
 // what's kept is the window of the picture that's up, and what the next one's could reach back to.
-import ./filter { sample_at }
+import ./samples { sample_at }
 import ./timebase { Timebase }
 
 // A picture's window, around its onset.

@@ -54,16 +54,17 @@ fn parse_format(body: [u8]) -> Format {
   Format { rate, channels: count }
 }
 
-// Returns whether these first bytes are a RIFF WAV file's, or false if they have neither of a
-// header's tags. One tag is enough to show that they aren't samples. Wave64 begins with `riff`.
-fn is_wav(start: [u8]) -> Bool {
+type Container = raw | riff_wav | other_wav | unknown
+
+// Returns what a recording is, by its first bytes. One of a header's two tags is enough to show
+// that they aren't raw samples. Wave64 begins with `riff`.
+fn container_of(start: [u8]) -> Container {
   is_riff = start.starts_with("RIFF")
   is_other_kind = ["RIFX", "RF64", "BW64"].any(tag => start.starts_with(tag))
   is_wave = start.size >= 12 and start[8..12] == "WAVE".bytes
-  if is_riff and is_wave { return true }
-  if is_other_kind and is_wave { fail Problem.not_riff }
-  if is_riff or is_other_kind or is_wave or start.starts_with("riff") { fail Problem.bad_tags }
-  false
+  if is_riff and is_wave { return :riff_wav }
+  if is_other_kind and is_wave { return :other_wav }
+  if is_riff or is_other_kind or is_wave or start.starts_with("riff") { :unknown } else { :raw }
 }
 
 fn peek(edit input: io.Reader, size: Size) -> List<u8> {
@@ -88,8 +89,12 @@ pub fn read_header(edit input: io.Reader) -> Header? {
   }
 
   _ = input.fill(12)
-  if not is_wav(input.buffered()) { return none }
-  input.skip(12)
+  match container_of(input.buffered()) {
+    :raw => return none
+    :riff_wav => input.skip(12)
+    :other_wav => fail Problem.not_riff
+    :unknown => fail Problem.bad_tags
+  }
 
   var format: Format? = none
   loop {
