@@ -5,12 +5,13 @@
 import ./code { Marker, marker_runs }
 import ./dips { Dip }
 import ./edges { Event }
+import ./filter { Level }
 import ./showing { Ending, Showing }
 import ./timebase { Timebase }
 
 pub type Sighting =
   | picture(Showing)
-  | unreadable(from: Size, to: Size, highest: Int)  // Blinks that held no marker.
+  | unreadable(from: Size, to: Size, highest: Level)  // Blinks that held no marker.
 
 // A run has no frames until it has ended. Its dip is the one beside the edge that began it.
 data Run {
@@ -19,7 +20,7 @@ data Run {
   is_doubted: Bool = false,
   is_mistimed: Bool = false,  // It's dark, and the blink before it wasn't timed from halfway.
   dip: Dip? = none,
-  height: Int = 0,  // 0 for a dark run.
+  height: Level = 0,  // 0 for a dark run.
 }
 
 // Enough for a marker, and the rest before it.
@@ -27,7 +28,7 @@ const latest_runs = marker_runs + 1
 
 type Phase =
   | resting
-  | searching(began: Size, highest: Int)  // The burst has had no marker yet.
+  | searching(began: Size, highest: Level)  // The burst has had no marker yet.
   | counting(Showing)
 
 pub type BurstReader {
@@ -189,7 +190,7 @@ pub fn BurstReader.push(edit self, event: Event) -> Sighting? {
 }
 
 // Returns the height of the latest marker in the current burst.
-pub fn BurstReader.marker_height(self) -> Int? {
+pub fn BurstReader.marker_height(self) -> Level? {
   if @phase is :counting(seen) { seen.marker_height } else { none }
 }
 
@@ -257,17 +258,17 @@ fn marker_in(runs: [Run; latest_runs]) -> Marker {
 }
 
 // Half of a marker's runs are light.
-fn mean_height(marker: [Run]) -> Int { marker.sum(run => run.height) / (marker_runs / 2) }
+fn mean_height(marker: [Run]) -> Level { marker.sum(run => run.height) / (marker_runs / 2) }
 
 // A flash beside an edge makes one deep dip, and flicker makes many, so this is the third deepest.
 // The lead-in's two dips are left out, since no blink of the patch came before to give a baseline.
 fn marker_dip(marker: [Run]) -> Int {
   var deepest = 100, second = 100, third = 100
   for run in marker[2..] {
-    level: Int = run.dip?.level else continue
-    third = min(third, max(second, level))
-    second = min(second, max(deepest, level))
-    deepest = min(deepest, level)
+    percent: Int = run.dip?.percent else continue
+    third = min(third, max(second, percent))
+    second = min(second, max(deepest, percent))
+    deepest = min(deepest, percent)
   }
 
   third

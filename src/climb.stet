@@ -3,6 +3,7 @@
 // The room's light can begin a run that a lead-in then joins, with no edge of its own. If that
 // light is no stronger than the patch, the lead-in at least doubles the run's height, so it shows
 // as a step.
+import ./filter { Level }
 import ./timebase { Timebase }
 
 // The log of a time constant in blocks, which comes to about 5 frames.
@@ -16,7 +17,7 @@ const over_lead_in = 21
 
 pub type Climb {
   five_frames: Int,  // In samples.
-  height: Int = 0,  // The run's height at its latest step, and any gentle rise since.
+  height: Level = 0,  // The run's height at its latest step, and any gentle rise since.
   stepped: Int = 0,  // When that step was.
   raised_from: Int = Int.max_value(),  // When `is_raised_lead_in` becomes true.
 }
@@ -29,7 +30,7 @@ pub inline fn Climb.begin_run(edit self, now: Size) {
   (@height, @stepped, @raised_from) = (0, now, Int.max_value())
 }
 
-pub inline fn Climb.follow(edit self, height: Int, min_step: Int, now: Size) {
+pub inline fn Climb.follow(edit self, height: Level, min_step: Level, now: Size) {
   if 2 * height > 3 * max(@height, min_step) {
     lit_too_long = @after_step(over_lead_in)
     (@height, @stepped) = (height, now)

@@ -5,21 +5,21 @@
 import ./climb { Climb }
 import ./code
 import ./dips { Baseline, Dip }
-import ./filter { Filter }
+import ./filter { Filter, Level, max_level }
 import ./gauge { Gauge }
-import ./samples { sample_at }
+import ./samples { Reading, sample_at }
 import ./slicer { Slicer }
 import ./timebase { Timebase }
 
-pub type MinStep = Int where 1 <= it <= 65_535
+pub type MinStep = Reading where 1 <= it <= 65_535
 
 // An edge has the position of the first sample at the new level, counting from 0. Each burst of
 // blinks begins with a rise, alternates, and ends with `silence` once a run has been too long.
 // `doubt` comes just before an edge, if the run that it ends may be miscounted.
 // `dip` comes after each edge, and is about the half frame on its light side.
-// `peak` comes before whatever ends a light run, with its height in the filter's units.
+// `peak` comes before whatever ends a light run, with its height.
 // `mistimed` comes in a dark run, if the blink before it wasn't timed from halfway.
-pub type Event = rise(Size) | fall(Size) | doubt | dip(Dip) | peak(Int) | mistimed | silence
+pub type Event = rise(Size) | fall(Size) | doubt | dip(Dip) | peak(Level) | mistimed | silence
 
 const any_reach: u16 = 65_535
 
@@ -29,18 +29,18 @@ const dim_spans = 3
 
 // The levels on the dark side of the latest blink's edges.
 data Sides {
-  before_rise: Int? = none,  // The sample before its rise, if that ended a pause.
+  before_rise: Level? = none,  // The sample before its rise, if that ended a pause.
 
   // The sample at its fall, or any later level that's brighter: a flash can lift the threshold so
   // far that the patch's next blink isn't found at all.
-  after_fall: Int = 0,
-  darkest: Int = Int.max_value(),  // Since the fall.
+  after_fall: Level = 0,
+  darkest: Level = max_level,  // Since the fall.
 }
 
 pub type EdgeFinder {
   timebase: Timebase,
   filter: Filter,
-  min_step: Size,
+  min_step: slicer.Step,
   silence_samples: Int,
   pause_samples: Int,  // The fewest in a marker's pause, or in the rest after a picture.
   half_frame: Size,    // The fewest samples that count as a frame.
@@ -54,7 +54,7 @@ pub type EdgeFinder {
   gauge: Gauge = Gauge.new(),
   sides: Sides = Sides {},
   has_paused: Bool = false,  // The current run is dark, and has lasted for `pause_samples`.
-  pause_noise: Size = 0,     // How far the samples went below the dark, in the latest pause.
+  pause_noise: Reading = 0,  // How far the samples went below the dark, in the latest pause.
   is_dip_due: Bool = false,  // The last edge was a rise, and its dip hasn't been reported.
 
   // The samples that an edge or its dip may yet be found in, and then the start of a block.
@@ -73,11 +73,11 @@ pub fn EdgeFinder.new(timebase: Timebase, min_step: MinStep) -> EdgeFinder {
   EdgeFinder {
     timebase,
     filter: low_pass,
-    min_step: min_step * low_pass.gain(),
+    min_step: low_pass.level_of(min_step),
     silence_samples: timebase.samples_in(code.silence_frames),
     pause_samples: timebase.samples_in(2 * code.short_rest_frames - 1) / 2,
     half_frame: timebase.half_frame(),
-    slicer: Slicer.new(min_step * low_pass.gain(), 0),
+    slicer: Slicer.new(low_pass.level_of(min_step), 0),
     climb: Climb.new(timebase),
   }
 }
@@ -139,7 +139,7 @@ fn EdgeFinder.lookback(self) -> Int {
   @filter.span() * if @slicer.is_dim { dim_spans } else { 1 }
 }
 
-fn EdgeFinder.locate_edge(edit self, threshold: Int) -> Event {
+fn EdgeFinder.locate_edge(edit self, threshold: Level) -> Event {
   proved require not @slicer.is_resting
 
   // If the samples that are searched step cleanly, the edge is that step's position in the whole
@@ -150,7 +150,7 @@ fn EdgeFinder.locate_edge(edit self, threshold: Int) -> Event {
     every at in first..@filtered {
       if is_clean_step(
         behind,
-        i16(threshold.floor_div(@filter.gain())),
+        i16(@filter.floor_reading(threshold)),
         @slicer.is_light,
         at - first,
       ) {
@@ -166,7 +166,7 @@ fn EdgeFinder.locate_edge(edit self, threshold: Int) -> Event {
 
   from = max(@filtered - @lookback(), @last_edge + 1)
   window = @kept[2 * (from - @kept_from)..2 * (@filtered - @kept_from)]
-  reading = i16(threshold.floor_div(@filter.gain()))
+  reading = i16(@filter.floor_reading(threshold))
   limit = replace(edit @reach, reach_of(window, reading))
 
   // Strays are rare, and the search is faster when it has no limit to apply.
@@ -197,10 +197,10 @@ inline fn EdgeFinder.latest_spans(self) -> [u8] {
 }
 
 // Sets the baseline for the blink that has just crossed this threshold.
-inline fn EdgeFinder.begin_blink(edit self, threshold: Int, dark_since: Size?) {
+inline fn EdgeFinder.begin_blink(edit self, threshold: Level, dark_since: Size?) {
   dark = @slicer.previous_extreme
-  @baseline.dark = i32(dark.floor_div(@filter.gain()))
-  @baseline.height = i32((2 * (threshold - dark)).ceil_div(@filter.gain()))
+  @baseline.dark = i32(@filter.floor_reading(dark))
+  @baseline.height = i32(@filter.ceil_reading(2 * (threshold - dark)))
   if dark_since is some(start) and start <= @filtered - dim_spans * @filter.span() {
     @baseline.noise = @baseline.noise_in(@latest_spans())
   }
@@ -218,8 +218,8 @@ inline fn EdgeFinder.dip_after_rise(edit self) -> Event {
   @dip_in(@last_edge, min(@last_edge + @half_frame, @filtered))
 }
 
-inline fn EdgeFinder.level_at(self, at: Size) -> Int {
-  sample_at(@kept, at - @kept_from) * @filter.gain()
+inline fn EdgeFinder.level_at(self, at: Size) -> Level {
+  @filter.level_of(sample_at(@kept, at - @kept_from))
 }
 
 inline fn EdgeFinder.note_edge(edit self) {
@@ -234,8 +234,8 @@ inline fn EdgeFinder.note_edge(edit self) {
 }
 
 // Whether the patch was light at this level, beyond what noise could make of the dark.
-inline fn EdgeFinder.was_light_at(self, level: Int) -> Bool {
-  @gauge.is_light(level - @sides.darkest - 2 * @pause_noise * @filter.gain())
+inline fn EdgeFinder.was_light_at(self, level: Level) -> Bool {
+  @gauge.is_light(level - @sides.darkest - @filter.level_of(2 * @pause_noise))
 }
 
 // A flash lifts the threshold, so an edge can be found where the patch is light on both sides. That
@@ -245,13 +245,13 @@ inline fn EdgeFinder.is_rise_mistimed(self) -> Bool {
 }
 
 // Follows a dark run until it's a pause. Then returns whether the blink before it was mistimed.
-inline fn EdgeFinder.watch_dark(edit self, level: Int) -> Bool {
+inline fn EdgeFinder.watch_dark(edit self, level: Level) -> Bool {
   age = @filtered - @last_edge
   @sides.darkest = min(@sides.darkest, level)
   if age >= @filter.span() { @sides.after_fall = max(@sides.after_fall, level) }
   if age < @pause_samples { return false }
 
-  pause = Baseline { ..@baseline, dark: @sides.darkest.floor_div(@filter.gain()) }
+  pause = Baseline { ..@baseline, dark: @filter.floor_reading(@sides.darkest) }
   @pause_noise = pause.noise_in(@latest_spans())
   is_mistimed = @is_rise_mistimed() or @was_light_at(@sides.after_fall)
   (@has_paused, @sides) = (true, Sides {})
@@ -261,9 +261,9 @@ inline fn EdgeFinder.watch_dark(edit self, level: Int) -> Bool {
 
 // The most of the current swing that's taken to be the patch's. A lead-in on top of light as strong
 // as itself falls by only half of its run's height, so a fall of 2/5 has to do.
-inline fn EdgeFinder.patch_swing(self) -> Int {
+inline fn EdgeFinder.patch_swing(self) -> Level {
   if @has_paused { return @gauge.swing_after_pause(-@slicer.height()) }
-  if @climb.is_raised_lead_in(@filtered) { @slicer.height() * 4 / 5 } else { Int.max_value() }
+  if @climb.is_raised_lead_in(@filtered) { @slicer.height() * 4 / 5 } else { max_level }
 }
 
 inline fn EdgeFinder.has_gone_silent(self) -> Bool {
@@ -272,7 +272,7 @@ inline fn EdgeFinder.has_gone_silent(self) -> Bool {
 
 // Waits for a new burst. Light that stays on is the room's and not the patch's, so this level
 // becomes the new dark.
-fn EdgeFinder.rest(edit self, level: Int) {
+fn EdgeFinder.rest(edit self, level: Level) {
   @slicer = Slicer.new(@min_step, level)
   @reach = any_reach
   @climb.begin_run(@filtered)
@@ -357,6 +357,6 @@ pub simd fn EdgeFinder.feed(edit self, bytes: [u8], edit events: List<Event>) {
 }
 
 // Returns the height of a light run that hasn't ended yet, or 0 in the dark.
-pub fn EdgeFinder.unfinished_peak(self) -> Int {
+pub fn EdgeFinder.unfinished_peak(self) -> Level {
   if @slicer.is_light { @slicer.peak } else { 0 }
 }

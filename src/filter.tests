@@ -3,7 +3,7 @@ import random
 fn levels(timebase: Timebase, samples: [Int]) -> List<Int> {
   var filter = Filter.new(timebase), bytes = List<u8>(), found = List<Int>()
   for sample in samples { bytes.put_le16(u16.wrap(sample)) }
-  for block in bytes.chunks(2 * filter.block_samples) { found.push(filter.push(block)) }
+  for block in bytes.chunks(2 * filter.block_samples) { found.push(Int(filter.push(block))) }
   found
 }
 

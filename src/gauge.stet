@@ -3,6 +3,7 @@
 // A *swing* is the difference between a run's level and that of the run before. A flash spoils two
 // swings at most, so the gauge goes by their ranks. Slow pixels don't finish a one-frame run, so
 // the patch's full height only shows in a marker, and is measured at the pause that ends it.
+import ./filter { Level }
 
 const window = 20  // A marker's swings, up to its last blink.
 const low_rank = 2
@@ -11,25 +12,25 @@ const low_rank = 2
 const ticks_due = 10
 
 pub type Gauge {
-  swings: [Int; window] = [0; window],
-  newest: Int = 0,  // It waits outside the window, since it's the one that's judged.
+  swings: [Level; window] = [0; window],
+  newest: Level = 0,  // It waits outside the window, since it's the one that's judged.
   count: Size = 0,
   paused_at: Size = 0,  // What `count` was at the latest pause.
-  full: Int = 0,        // The patch's full height then.
-  low: Int = 0,         // A low swing of that time, to follow a fade by.
+  full: Level = 0,      // The patch's full height then.
+  low: Level = 0,       // A low swing of that time, to follow a fade by.
 }
 
 pub fn Gauge.new() -> Gauge { Gauge {} }
 
-fn Gauge.ranked(self) -> [Int; window] {
+fn Gauge.ranked(self) -> [Level; window] {
   var swings = @swings
   swings.sort()
   swings
 }
 
-fn Gauge.low_swing(self) -> Int { @ranked()[low_rank] }
+fn Gauge.low_swing(self) -> Level { @ranked()[low_rank] }
 
-pub fn Gauge.add(edit self, swing: Int) {
+pub fn Gauge.add(edit self, swing: Level) {
   @swings[@count % window] = replace(edit @newest, swing)
   @count += 1
   if @count == @paused_at + ticks_due { @low = min(@low, @low_swing()) }
@@ -51,14 +52,14 @@ pub fn Gauge.pause(edit self) {
 }
 
 // Returns the swing that the rise after a pause is timed by, given the one that began that pause.
-pub fn Gauge.swing_after_pause(self, swing: Int) -> Int {
+pub fn Gauge.swing_after_pause(self, swing: Level) -> Level {
   if @full > 0 and swing > @full + @full / 8 { @full } else { swing }
 }
 
 // Whether light that's this far above the dark is clearly past halfway: within 45% of a low swing
 // of the patch's full height. With fast pixels, that's 55% of the way.
-pub fn Gauge.is_light(self, above_dark: Int) -> Bool {
+pub fn Gauge.is_light(self, above_dark: Level) -> Bool {
   now = @low_swing()
   then = if @count < @paused_at + ticks_due { min(@low, now) } else { @low }
-  100 * i128(above_dark) * then > i128(100 * @full - 45 * then) * now
+  100 * i128(above_dark) * Int(then) > i128(100 * @full - 45 * then) * Int(now)
 }

@@ -2,6 +2,7 @@
 // check.
 import ./code { Marker, PictureFrames, TrialNumber }
 import ./dips { Dip }
+import ./filter { Level }
 
 pub type Ending =
   | unseen    // The recording has gone no further, or the next marker came too soon.
@@ -11,8 +12,8 @@ pub type Ending =
 pub type Showing {
   pub readonly marker: Marker,
   pub readonly number: TrialNumber,
-  pub marker_height: Int = 0,  // The mean of its blinks', so that a glint on one matters little.
-  pub marker_dip: Int = 100,   // The level of its deep dips, apart from any flash's.
+  pub marker_height: Level = 0,  // The mean of its blinks', so that a glint on one matters little.
+  pub marker_dip: Int = 100,     // The `percent` of its deep dips, apart from any flash's.
   pub readonly onset: Size,
   pub ending: Ending = :unseen,
   pub readonly frames: Size = 0,

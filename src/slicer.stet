@@ -6,39 +6,42 @@
 //
 // A slicer serves for one burst of blinks. If it were kept for the next, a glint would leave its
 // threshold above a dim patch, and hide the trials that follow.
+import ./filter { Level, max_level }
 
 // The log of a time constant in blocks, which comes to about 5 frames.
 const follow_shift = 6
 
+pub type Step = Level where it >= 0
+
 pub type Slicer {
-  pub readonly min_step: Size,
+  pub readonly min_step: Step,
   pub readonly is_light: Bool = false,
   pub readonly is_resting: Bool = true,
   pub readonly is_dim: Bool = false,  // The latest change was noticed only past its threshold.
-  extreme: Int,  // The darkest level of this run if it's dark, or else the brightest.
-  pub readonly previous_extreme: Int,  // The same for the run before.
-  pub readonly last_swing: Int = 0,  // How far that run was from the one before it.
-  pub readonly peak: Int = 0,  // The most that `height` came to in the latest light run.
+  extreme: Level,  // The darkest level of this run if it's dark, or else the brightest.
+  pub readonly previous_extreme: Level,  // The same for the run before.
+  pub readonly last_swing: Level = 0,  // How far that run was from the one before it.
+  pub readonly peak: Level = 0,  // The most that `height` came to in the latest light run.
 }
   claim not (@is_resting and @is_light)
 
 // Starts at rest in the dark. A change of `min_step` or less is never taken for a blink.
-pub fn Slicer.new(min_step: Size, level: Int) -> Slicer {
+pub fn Slicer.new(min_step: Step, level: Level) -> Slicer {
   Slicer { min_step, extreme: level, previous_extreme: level }
 }
 
 // How much brighter this run is than the one before.
-pub fn Slicer.height(self) -> Int { @extreme - @previous_extreme }
+pub fn Slicer.height(self) -> Level { @extreme - @previous_extreme }
 
 // Returns the dark for the next burst to start from, if this one ends at this level. A dim blink
 // may have begun unnoticed, and what's left of it would be too little, so its dark is kept.
-pub fn Slicer.next_dark(self, level: Int) -> Int {
+pub fn Slicer.next_dark(self, level: Level) -> Level {
   if @is_dim and not @is_light and level - @extreme <= @min_step { @extreme } else { level }
 }
 
 // Takes the next level. If the patch has changed, returns the threshold that was crossed. Any of
 // the swing that's beyond `patch_swing` is taken for stray light.
-pub inline fn Slicer.push(edit self, level: Int, patch_swing: Int = Int.max_value()) -> Int? {
+pub inline fn Slicer.push(edit self, level: Level, patch_swing: Level = max_level) -> Level? {
   // No earlier light, however bright, can hide the first blink of a burst.
   claim if old @is_resting {
     (result is not none) == (level > old @extreme + @min_step)
@@ -47,8 +50,8 @@ pub inline fn Slicer.push(edit self, level: Int, patch_swing: Int = Int.max_valu
 
   // Once a burst has begun, no edge is timed from past the middle of the levels that were seen.
   claim if result is some(crossed) and not old @is_resting {
-    2 * (crossed - old @extreme).abs()
-      <= max((level - old @extreme).abs(), (old @previous_extreme - old @extreme).abs())
+    2 * Int(crossed - old @extreme).abs()
+      <= max(Int(level - old @extreme).abs(), Int(old @previous_extreme - old @extreme).abs())
   }
 
   toward_other = if @is_light { -1 } else { 1 }

@@ -1,6 +1,6 @@
 // Returns the thresholds that the levels cross.
-fn Slicer.crossings(edit self, levels: [Int]) -> List<Int> {
-  var found = List<Int>()
+fn Slicer.crossings(edit self, levels: [Level]) -> List<Level> {
+  var found = List<Level>()
   for level in levels {
     if @push(level) is some(threshold) { found.push(threshold) }
   }
@@ -25,13 +25,13 @@ test "a level that wavers at the threshold crosses it once" {
 
 test "blinks are followed as they fade to a twentieth" {
   var slicer = Slicer.new(100, 0)
-  levels = List.filled_by(192, at => if at % 2 == 0 { 20_000 - 100 * at } else { 0 })
+  levels = List.filled_by(192, at => Level(if at % 2 == 0 { 20_000 - 100 * at } else { 0 }))
   expect slicer.crossings(levels).size == levels.size
 }
 
 test "a slow change of the room's light isn't a blink" {
   var slicer = Slicer.new(1000, 0)
-  expect slicer.crossings(List.filled_by(10_000, at => 10 * min(at, 10_000 - at))) == []
+  expect slicer.crossings(List.filled_by(10_000, at => Level(10 * min(at, 10_000 - at)))) == []
 }
 
 test "a dim blink is seen just after a lamp has gone off" {
