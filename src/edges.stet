@@ -29,7 +29,7 @@ const dim_spans = 3
 
 // The levels on the dark side of the latest blink's edges.
 data Sides {
-  before_rise: Level? = none,  // The sample before its rise, if that ended a pause.
+  before_rise: Level? = none,  // The sample before its rise, if that ended a lull.
 
   // The sample at its fall, or any later level that's brighter: a flash can lift the threshold so
   // far that the patch's next blink isn't found at all.
@@ -42,8 +42,8 @@ pub type EdgeFinder {
   filter: Filter,
   min_step: slicer.Step,
   silence_samples: Int,
-  pause_samples: Int,  // The fewest in a marker's pause, or in the rest after a picture.
-  half_frame: Size,    // The fewest samples that count as a frame.
+  lull_samples: Int,  // The fewest in a marker's pause, or in the rest after a picture.
+  half_frame: Size,   // The fewest samples that count as a frame.
   slicer: Slicer,
   climb: Climb,
   filtered: Size = 0,  // How many samples have been through the filter.
@@ -53,8 +53,8 @@ pub type EdgeFinder {
   baseline: Baseline = Baseline {},
   gauge: Gauge = Gauge.new(),
   sides: Sides = Sides {},
-  has_paused: Bool = false,  // The current run is dark, and has lasted for `pause_samples`.
-  pause_noise: Reading = 0,  // How far the samples went below the dark, in the latest pause.
+  is_in_lull: Bool = false,  // The current run is dark, and has lasted for `lull_samples`.
+  lull_noise: Reading = 0,   // How far the samples went below the dark, in the latest lull.
   is_dip_due: Bool = false,  // The last edge was a rise, and its dip hasn't been reported.
 
   // The samples that an edge or its dip may yet be found in, and then the start of a block.
@@ -75,7 +75,7 @@ pub fn EdgeFinder.new(timebase: Timebase, min_step: MinStep) -> EdgeFinder {
     filter: low_pass,
     min_step: low_pass.level_of(min_step),
     silence_samples: timebase.samples_in(code.silence_frames),
-    pause_samples: timebase.samples_in(2 * code.short_rest_frames - 1) / 2,
+    lull_samples: timebase.samples_in(2 * code.short_rest_frames - 1) / 2,
     half_frame: timebase.half_frame(),
     slicer: Slicer.new(low_pass.level_of(min_step), 0),
     climb: Climb.new(timebase),
@@ -224,18 +224,18 @@ inline fn EdgeFinder.level_at(self, at: Size) -> Level {
 
 inline fn EdgeFinder.note_edge(edit self) {
   if @slicer.is_light {
-    @sides = Sides { before_rise: if @has_paused { @level_at(@last_edge - 1) } else { none } }
+    @sides = Sides { before_rise: if @is_in_lull { @level_at(@last_edge - 1) } else { none } }
   } else {
     @sides.after_fall = @level_at(@last_edge)
   }
 
-  @has_paused = false
+  @is_in_lull = false
   @climb.begin_run(@filtered)
 }
 
 // Whether the patch was light at this level, beyond what noise could make of the dark.
 inline fn EdgeFinder.was_light_at(self, level: Level) -> Bool {
-  @gauge.is_light(level - @sides.darkest - @filter.level_of(2 * @pause_noise))
+  @gauge.is_light(level - @sides.darkest - @filter.level_of(2 * @lull_noise))
 }
 
 // A flash lifts the threshold, so an edge can be found where the patch is light on both sides. That
@@ -244,25 +244,25 @@ inline fn EdgeFinder.is_rise_mistimed(self) -> Bool {
   @sides.before_rise is some(level) and @was_light_at(level)
 }
 
-// Follows a dark run until it's a pause. Then returns whether the blink before it was mistimed.
+// Follows a dark run until it's a lull. Then returns whether the blink before it was mistimed.
 inline fn EdgeFinder.watch_dark(edit self, level: Level) -> Bool {
   age = @filtered - @last_edge
   @sides.darkest = min(@sides.darkest, level)
   if age >= @filter.span() { @sides.after_fall = max(@sides.after_fall, level) }
-  if age < @pause_samples { return false }
+  if age < @lull_samples { return false }
 
-  pause = Baseline { ..@baseline, dark: @filter.floor_reading(@sides.darkest) }
-  @pause_noise = pause.noise_in(@latest_spans())
+  lull = Baseline { ..@baseline, dark: @filter.floor_reading(@sides.darkest) }
+  @lull_noise = lull.noise_in(@latest_spans())
   is_mistimed = @is_rise_mistimed() or @was_light_at(@sides.after_fall)
-  (@has_paused, @sides) = (true, Sides {})
-  @gauge.pause()
+  (@is_in_lull, @sides) = (true, Sides {})
+  @gauge.measure_at_lull()
   is_mistimed
 }
 
 // The most of the current swing that's taken to be the patch's. A lead-in on top of light as strong
 // as itself falls by only half of its run's height, so a fall of 2/5 has to do.
 inline fn EdgeFinder.patch_swing(self) -> Level {
-  if @has_paused { return @gauge.swing_after_pause(-@slicer.height()) }
+  if @is_in_lull { return @gauge.swing_for_rise(-@slicer.height()) }
   if @climb.is_raised_lead_in(@filtered) { @slicer.height() * 4 / 5 } else { max_level }
 }
 
@@ -276,7 +276,7 @@ fn EdgeFinder.rest(edit self, level: Level) {
   @slicer = Slicer.new(@min_step, level)
   @reach = any_reach
   @climb.begin_run(@filtered)
-  (@gauge, @sides, @has_paused) = (Gauge.new(), Sides {}, false)
+  (@gauge, @sides, @is_in_lull) = (Gauge.new(), Sides {}, false)
 }
 
 spec fn EdgeFinder.kept_limit(self) -> Int {
@@ -316,7 +316,7 @@ pub simd fn EdgeFinder.feed(edit self, bytes: [u8], edit events: List<Event>) {
     at += block_bytes
     @filtered += @filter.block_samples
     was_resting = @slicer.is_resting
-    if not (was_resting or @slicer.is_light or @has_paused) and @watch_dark(level) {
+    if not (was_resting or @slicer.is_light or @is_in_lull) and @watch_dark(level) {
       events.push(:mistimed)
     }
 
