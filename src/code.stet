@@ -21,7 +21,7 @@ pub const marker_runs = word_bits + 2
 // the same.
 const zero_frames = 1
 const one_frames = 3
-const fence_frames = 5  // The lead-in and the pause.
+pub const fence_frames = 5  // The lead-in and the pause.
 
 // A run this long ends a trial. The rest between trials is a little longer, to leave a margin.
 pub const silence_frames = 20

@@ -259,11 +259,10 @@ inline fn EdgeFinder.watch_dark(edit self, level: Level) -> Bool {
   is_mistimed
 }
 
-// The most of the current swing that's taken to be the patch's. A lead-in on top of light as strong
-// as itself falls by only half of its run's height, so a fall of 2/5 has to do.
+// The most of the current swing that's taken to be the patch's.
 inline fn EdgeFinder.patch_swing(self) -> Level {
   if @is_in_lull { return @gauge.swing_for_rise(-@slicer.height()) }
-  if @climb.is_raised_lead_in(@filtered) { @slicer.height() * 4 / 5 } else { max_level }
+  if @slicer.is_light { @climb.swing_for_fall(@slicer.height(), @filtered) } else { max_level }
 }
 
 inline fn EdgeFinder.has_gone_silent(self) -> Bool {

@@ -8,8 +8,9 @@
 // threshold above a dim patch, and hide the trials that follow.
 import ./filter { Level, max_level }
 
-// The log of a time constant in blocks, which comes to about 5 frames.
-const follow_shift = 6
+// Returns how much of a gap is closed in one block, by something that only follows slow changes.
+// The time constant is 64 blocks, which comes to about 5 frames.
+pub inline fn drift(gap: Level) -> Level { gap >> 6 }
 
 pub type Step = Level where it >= 0
 
@@ -69,7 +70,7 @@ pub inline fn Slicer.push(edit self, level: Level, patch_swing: Level = max_leve
     return threshold
   }
 
-  @extreme += if moved < 0 { level - @extreme } else { (level - @extreme) >> follow_shift }
+  @extreme += if moved < 0 { level - @extreme } else { drift(level - @extreme) }
   if @is_light { @peak = max(@peak, @height()) }
   none
 }
