@@ -3,24 +3,23 @@
 // A number comes only from its marker's own runs, and nothing is carried over a silence. That's why
 // a damaged burst can't affect a later one.
 import ./code { Marker, marker_runs }
-import ./dips { Dip }
 import ./edges { Event }
 import ./filter { Level }
-import ./showing { Ending, Showing }
+import ./measures { Evidence, Measures }
+import ./showing { MarkerLight, Showing }
 import ./timebase { Timebase }
 
 pub type Sighting =
   | picture(Showing)
   | unreadable(from: Size, to: Size, highest: Level)  // Blinks that held no marker.
 
-// A run has no frames until it has ended. Its dip is the one beside the edge that began it.
 data Run {
   start: Size = 0,
   frames: u8 = 0,
-  is_doubted: Bool = false,
-  is_mistimed: Bool = false,  // It's dark, and the blink before it wasn't timed from halfway.
-  dip: Dip? = none,
-  height: Level = 0,  // 0 for a dark run.
+  // This only matters in a picture, since a marker has its check.
+  has_unclear_frames: Bool = false,
+  height: Level = 0,                 // 0 for a dark run.
+  evidence: Evidence = Evidence {},  // About the edge that began it.
 }
 
 // Enough for a marker, and the rest before it.
@@ -34,7 +33,7 @@ type Phase =
 pub type BurstReader {
   pub readonly timebase: Timebase,
   phase: Phase = :resting,
-  current: Run = Run {},
+  last_edge: Size = 0,  // It began the current run.
   is_light: Bool = false,
 
   // The runs before the current one, oldest first. Any of them may turn out to be the next
@@ -45,9 +44,7 @@ pub type BurstReader {
   // Every edge since the last silence.
   pub readonly burst: ProofOnly<List<Edge>> = proof_only([]),
 }
-  claim if @burst.last() is some(edge) {
-    edge == Edge { at: @current.start, is_light: @is_light, is_doubted: @current.is_doubted }
-  }
+  claim if @burst.last() is some(edge) { edge.at == @last_edge and edge.is_light == @is_light }
   claim (@phase is :resting) == @burst.is_empty()
   claim @held <= latest_runs and are_latest_runs(@latest, @burst, @timebase)
   claim if @phase is :counting(seen) {
@@ -57,26 +54,24 @@ pub type BurstReader {
   }
 
   // No marker is passed over, whatever came before it.
-  claim every runs: Marker, number: code.TrialNumber {
-    if @is_light
-        and has_marker(@burst, @burst.size - 1, runs, @timebase)
-        and code.spells(runs, number) {
-      @phase is :counting(seen) and seen.number == number and seen.onset == @current.start
+  claim every pub method {
+    every runs: Marker, number: code.TrialNumber {
+      if @is_light
+          and has_marker(@burst, @burst.size - 1, runs, @timebase)
+          and code.spells(runs, number) {
+        @phase is :counting(seen) and seen.number == number and seen.onset == @last_edge
+      }
     }
   }
 
-// A doubt is about the run that the edge begins.
-pub data Edge { at: Size, is_light: Bool, is_doubted: Bool = false }
+// `has_unclear_frames` is about the run that the edge ends.
+pub data Edge { at: Size, is_light: Bool, has_unclear_frames: Bool }
 
 pub spec fn with_event(burst: [Edge], event: Event) -> [Edge] {
-  match event {
-    :rise(at) => burst + [Edge { at, is_light: true }]
-    :fall(at) => burst + [Edge { at, is_light: false }]
-    :doubt => match burst.last() {
-      some(edge) => burst[..burst.size - 1] + [Edge { ..edge, is_doubted: true }]
-      none => burst
-    }
-    :dip(_) | :peak(_) | :mistimed => burst
+  has_unclear_frames = event.ended.has_unclear_frames
+  match event.change {
+    :rise(at) => burst + [Edge { at, is_light: true, has_unclear_frames }]
+    :fall(at) => burst + [Edge { at, is_light: false, has_unclear_frames }]
     :silence => []
   }
 }
@@ -95,7 +90,7 @@ spec fn are_latest_runs(runs: [Run; latest_runs], burst: [Edge], timebase: Timeb
     } else {
       has_run(burst, first + at, runs[at].frames, timebase)
         and runs[at].start == burst[first + at].at
-        and runs[at].is_doubted == burst[first + at].is_doubted
+        and runs[at].has_unclear_frames == burst[first + at + 1].has_unclear_frames
     }
   }
 }
@@ -108,7 +103,7 @@ spec fn has_marker(burst: [Edge], edge: Int, marker: Marker, timebase: Timebase)
 }
 
 // Whether the onset is a rising edge of the burst, the marker is the runs just before that edge,
-// and the picture is all the runs from there to the edge `last`, with any doubt about them.
+// and the picture is all the runs from there to the edge `last`, and is unclear if one of them is.
 pub spec fn is_read_from(seen: Showing, burst: [Edge], last: Int, timebase: Timebase) -> Bool {
   onset = last - seen.runs.size
   marker_runs <= onset <= last < burst.size
@@ -116,7 +111,8 @@ pub spec fn is_read_from(seen: Showing, burst: [Edge], last: Int, timebase: Time
     and burst[onset].is_light
     and has_marker(burst, onset, seen.marker, timebase)
     and (every run, frames in seen.runs { has_run(burst, onset + run, frames, timebase) })
-    and seen.is_unclear == any edge in onset..last { burst[edge].is_doubted }
+    and seen.has_unclear_frames
+      == any edge in onset + 1..last + 1 { burst[edge].has_unclear_frames }
 }
 
 pub fn BurstReader.new(timebase: Timebase) -> BurstReader { BurstReader { timebase } }
@@ -124,16 +120,17 @@ pub fn BurstReader.new(timebase: Timebase) -> BurstReader { BurstReader { timeba
 // Takes the next event, and returns the sighting that it completes.
 pub fn BurstReader.push(edit self, event: Event) -> Sighting? {
   claim never allocates
-  claim if event is :silence { self == BurstReader.new(old @timebase) }
+  claim if event.change is :silence { self == BurstReader.new(old @timebase) }
   claim @timebase == old @timebase
   claim @burst == with_event(old @burst, event)
 
   // A picture is given out at the silence or the marker after it.
   claim (result is some(:picture(_)))
-    == (old @phase is :counting(_) and (event is :silence or (event is :rise(_) and @held == 0)))
+    == (old @phase is :counting(_)
+      and (event.change is :silence or (event.change is :rise(_) and @held == 0)))
 
   // At a silence, its end is its last edge, if that was a fall.
-  claim if result is some(:picture(seen)) and event is :silence {
+  claim if result is some(:picture(seen)) and event.change is :silence {
     is_read_from(seen, old @burst, (old @burst).size - 1, @timebase)
       and (old @burst).last() is some(last)
       and seen.ending == if last.is_light { :stuck } else { :at(last.at) }
@@ -141,7 +138,7 @@ pub fn BurstReader.push(edit self, event: Event) -> Sighting? {
 
   // At a marker, it stops at the edge before the lead-in, which is its end if that's 5 frames
   // earlier, to the nearest frame. If the lead-in began at its onset, it has no runs and no end.
-  claim if result is some(:picture(seen)) and event is :rise(_) {
+  claim if result is some(:picture(seen)) and event.change is :rise(_) {
     last = @burst.size - 1 - marker_runs - 1
     if old @held < marker_runs {
       seen.runs.is_empty()
@@ -154,34 +151,20 @@ pub fn BurstReader.push(edit self, event: Event) -> Sighting? {
     }
   }
 
-  match event {
-    :rise(at) => @add_edge(at, true)
-    :fall(at) => @add_edge(at, false)
-    :doubt => {
-      @current.is_doubted = true
-      @burst = proof_only(with_event(@burst, event))
-      none
+  match event.change {
+    :rise(at) => {
+      @add_edge(at, true, event.ended)
+      @look_for_marker()
     }
-    :dip(dip) => {
-      @current.dip = dip
-      if @held == 0 and edit @phase is :counting(seen) { seen.check_edge(dip) }  // The onset's.
-      none
-    }
-    :peak(height) => {
-      @current.height = height
-      none
-    }
-    :mistimed => {
-      @current.is_mistimed = true
-      is_after_onset = @held == 1
-      if is_after_onset and edit @phase is :counting(seen) { seen.has_unclear_edge = true }
+    :fall(at) => {
+      @add_edge(at, false, event.ended)
       none
     }
     :silence => {
-      (last, is_light) = (@current, @is_light)
-      var sighting = @finish()
+      (last_edge, is_light) = (@last_edge, @is_light)
+      var sighting = @finish(event.ended)
       if edit sighting is some(:picture(seen)) {
-        if is_light { seen.ending = :stuck } else { end_picture(edit seen, last) }
+        if is_light { seen.ending = :stuck } else { seen.end_at(last_edge, event.ended.fall) }
       }
 
       sighting
@@ -191,7 +174,7 @@ pub fn BurstReader.push(edit self, event: Event) -> Sighting? {
 
 // Returns the height of the latest marker in the current burst.
 pub fn BurstReader.marker_height(self) -> Level? {
-  if @phase is :counting(seen) { seen.marker_height } else { none }
+  if @phase is :counting(seen) { seen.marker_light.height } else { none }
 }
 
 // Returns the onset of the picture that's being counted.
@@ -199,8 +182,9 @@ pub fn BurstReader.onset(self) -> Size? {
   if @phase is :counting(seen) { seen.onset } else { none }
 }
 
-// Returns what there is of the current burst, and forgets it.
-pub fn BurstReader.finish(edit self) -> Sighting? {
+// Takes the measures of the current run, and then returns what there is of its burst, and forgets
+// it.
+pub fn BurstReader.finish(edit self, current: Measures) -> Sighting? {
   claim self == BurstReader.new(old @timebase)
   claim (result is none) == (old @burst).is_empty()
   claim (result is some(:picture(_))) == (old @phase is :counting(_))
@@ -208,19 +192,20 @@ pub fn BurstReader.finish(edit self) -> Sighting? {
     is_read_from(seen, old @burst, (old @burst).size - 1, @timebase) and seen.ending is :unseen
   }
 
+  @check_onset(current.rise)
   sighting: Sighting? = match @phase {
     :resting => none
     :searching(began, earlier) => {
-      var highest = max(earlier, @current.height)
+      var highest = max(earlier, current.height)
       for run in @latest { highest = max(highest, run.height) }
-      :unreadable(began, @current.start, highest)
+      :unreadable(began, @last_edge, highest)
     }
     :counting(counted) => {
       var seen = counted
       for at in latest_runs - @held..latest_runs {
         invariant is_read_from(seen, @burst, @burst.size - 1 - latest_runs + at, @timebase)
 
-        count_run(edit seen, @latest[at])
+        seen.add_run(@latest[at].frames, @latest[at].has_unclear_frames)
       }
 
       :picture(seen)
@@ -231,16 +216,10 @@ pub fn BurstReader.finish(edit self) -> Sighting? {
   sighting
 }
 
-// A doubt only matters in a picture, since a marker has its own check.
-fn count_run(edit seen: Showing, run: Run) {
-  seen.add_run(run.frames)
-  if run.is_doubted { seen.is_unclear = true }
-}
-
-fn end_picture(edit seen: Showing, rest: Run) {
-  seen.ending = :at(rest.start)
-  if rest.is_mistimed { seen.has_unclear_edge = true }
-  if rest.dip is some(dip) { seen.check_edge(dip) }
+// Takes evidence about the latest rise, which only matters if that was a picture's onset.
+inline fn BurstReader.check_onset(edit self, evidence: Evidence) {
+  latest_rise = if @is_light { @last_edge } else { @latest[latest_runs - 1].start }
+  if edit @phase is :counting(seen) and seen.onset == latest_rise { seen.check_edge(evidence) }
 }
 
 fn shift_in(edit runs: [Run; latest_runs], newest: Run) {
@@ -249,6 +228,36 @@ fn shift_in(edit runs: [Run; latest_runs], newest: Run) {
 
   for at in 1..latest_runs { runs[at - 1] = runs[at] }
   runs[latest_runs - 1] = newest
+}
+
+// Ends the current run, and holds it back. The oldest run that was held is then counted.
+fn BurstReader.add_edge(edit self, at: Size, is_light: Bool, ended: Measures) {
+  @check_onset(ended.rise)
+  Measures { height, has_unclear_frames, .. } = ended
+  (start, evidence) = (@last_edge, if @is_light { ended.rise } else { ended.fall })
+  (@last_edge, @is_light) = (at, is_light)
+  @burst = proof_only(@burst + [Edge { at, is_light, has_unclear_frames }])
+  if @phase is :resting {
+    @phase = :searching(at, 0)
+    return
+  }
+
+  if @held < latest_runs {
+    @held += 1
+  } else if edit @phase is :counting(seen) {
+    seen.add_run(@latest[0].frames, @latest[0].has_unclear_frames)
+  }
+
+  prove if @phase is :counting(seen) {
+    is_read_from(seen, @burst, @burst.size - 1 - @held, @timebase)
+  }
+
+  // A run too long for these types would have been a silence.
+  frames = u8(@timebase.frames_in(u32(at - start)))
+  shift_in(edit @latest, Run { start, frames, has_unclear_frames, height, evidence })
+  prove are_latest_runs(@latest, @burst, @timebase)
+
+  if edit @phase is :searching(_, highest) { highest = max(highest, @latest[0].height) }
 }
 
 fn marker_in(runs: [Run; latest_runs]) -> Marker {
@@ -265,7 +274,7 @@ fn mean_height(marker: [Run]) -> Level { marker.sum(run => run.height) / (marker
 fn marker_dip(marker: [Run]) -> Int {
   var deepest = 100, second = 100, third = 100
   for run in marker[2..] {
-    percent: Int = run.dip?.percent else continue
+    percent: Int = run.evidence.dip?.percent else continue
     third = min(third, max(second, percent))
     second = min(second, max(deepest, percent))
     deepest = min(deepest, percent)
@@ -274,41 +283,13 @@ fn marker_dip(marker: [Run]) -> Int {
   third
 }
 
-fn BurstReader.add_edge(edit self, at: Size, is_light: Bool) -> Sighting? {
-  ended = replace(edit @current, Run { start: at })
-  @is_light = is_light
-  @burst = proof_only(@burst + [Edge { at, is_light }])
-  if @phase is :resting {
-    @phase = :searching(at, 0)
-    return none
+// Returns the picture that begins at the last edge, if the runs before that are a marker.
+fn BurstReader.picture_after_marker(self) -> Showing? {
+  claim every runs: Marker, number: code.TrialNumber {
+    if has_marker(@burst, @burst.size - 1, runs, @timebase) and code.spells(runs, number) {
+      result is some(seen) and seen.number == number
+    }
   }
-
-  if @held < latest_runs {
-    @held += 1
-  } else if edit @phase is :counting(seen) {
-    count_run(edit seen, @latest[0])
-  }
-
-  prove if @phase is :counting(seen) {
-    is_read_from(seen, @burst, @burst.size - 1 - @held, @timebase)
-  }
-
-  // A run too long for these types would have been a silence.
-  frames = u8(@timebase.frames_in(u32(at - ended.start)))
-  shift_in(edit @latest, Run { ..ended, frames })
-  prove are_latest_runs(@latest, @burst, @timebase)
-
-  // These are their roles if this edge ends a marker.
-  (rest, lead_in) = (@latest[0], @latest[1])
-  has_rested = @held == latest_runs and rest.frames >= code.short_rest_frames
-  prove if @held == latest_runs and @phase is :counting(_) {
-    has_rested == @timebase.lasts_half_frames(lead_in.start - rest.start, 2 * 5 - 1)
-  } by {
-    prove @timebase.rounds_to(lead_in.start - rest.start, rest.frames)
-  }
-
-  if edit @phase is :searching(_, highest) { highest = max(highest, rest.height) }
-  if not is_light { return none }
 
   marker = marker_in(@latest)
   prove every runs: Marker {
@@ -317,8 +298,24 @@ fn BurstReader.add_edge(edit self, at: Size, is_light: Bool) -> Sighting? {
     prove every run in 0..marker_runs { runs[run] == marker[run] }
   }
 
-  var next = try Showing.begin(marker, at)
-  (next.marker_height, next.marker_dip) = (mean_height(@latest[1..]), marker_dip(@latest[1..]))
+  if code.read_marker(marker) is none { return none }  // Most runs aren't worth measuring.
+  light = MarkerLight { height: mean_height(@latest[1..]), dip: marker_dip(@latest[1..]) }
+  Showing.begin(marker, @last_edge, light)
+}
+
+// If the last edge ended a marker, starts to count its picture, and returns what came before it.
+fn BurstReader.look_for_marker(edit self) -> Sighting? {
+  proved require @is_light
+
+  next = try @picture_after_marker()
+  (rest, lead_in) = (@latest[0], @latest[1])
+  has_rested = @held == latest_runs and rest.frames >= code.short_rest_frames
+  prove if @held == latest_runs and @phase is :counting(_) {
+    has_rested == @timebase.lasts_half_frames(lead_in.start - rest.start, 2 * 5 - 1)
+  } by {
+    prove @timebase.rounds_to(lead_in.start - rest.start, rest.frames)
+  }
+
   @held = 0
   match replace(edit @phase, :counting(next)) {
     :searching(began, highest) if began < lead_in.start =>
@@ -326,7 +323,7 @@ fn BurstReader.add_edge(edit self, at: Size, is_light: Bool) -> Sighting? {
     :searching(_, _) | :resting => none
     :counting(counted) => {
       var seen = counted
-      if has_rested { end_picture(edit seen, rest) }
+      if has_rested { seen.end_at(rest.start, rest.evidence) }
       :picture(seen)
     }
   }

@@ -1,17 +1,19 @@
 import ./code { TrialNumber }
+import ./dips
+import ./edges { Change }
 
 // A hundred samples to a frame.
 const lab = Timebase { rate: 6000, refresh: 60 }
 
 // Returns the edges of these runs, of which the first is light.
-fn edges_of(from: Size, runs: [u8]) -> List<Event> {
-  var events: List<Event> = [:rise(from)], at = from
+fn edges_of(from: Size, runs: [u8]) -> List<Change> {
+  var changes: List<Change> = [:rise(from)], at = from
   for index, frames in runs {
     at += 100 * Int(frames)
-    events.push(if index % 2 == 0 { :fall(at) } else { :rise(at) })
+    changes.push(if index % 2 == 0 { :fall(at) } else { :rise(at) })
   }
 
-  events
+  changes
 }
 
 fn trial_runs(number: TrialNumber, picture: [u8]) -> List<u8> {
@@ -27,13 +29,13 @@ fn describe(sighting: Sighting) -> Text {
   }
 }
 
-fn read_all(events: [Event]) -> List<Text> {
+fn read_all(changes: [Change]) -> List<Text> {
   var reader = BurstReader.new(lab), found = List<Text>()
-  for event in events {
-    if reader.push(event) is some(sighting) { found.push(describe(sighting)) }
+  for change in changes {
+    if reader.push(Event { change }) is some(sighting) { found.push(describe(sighting)) }
   }
 
-  if reader.finish() is some(sighting) { found.push(describe(sighting)) }
+  if reader.finish(Measures {}) is some(sighting) { found.push(describe(sighting)) }
   found
 }
 
@@ -95,4 +97,30 @@ test "with no silence before a marker, each trial reads as it would alone" (
   }
 
   expect read_all(edges + next + [:silence]) == alone + read_all(next + [:silence])
+}
+
+// Trial 2's picture is runs 22 to 26, and its rest is run 27. A silence or a marker ends that.
+fn picture_with(run: Int, measures: Measures) -> Showing {
+  runs = trial_runs(2, [1, 1, 1, 1, 1])
+  var reader = BurstReader.new(lab)
+  for index, change in edges_of(0, each(runs, runs + [5] + trial_runs(3, [1]))) + [:silence] {
+    ended = if index == run + 1 { measures } else { Measures {} }
+    if reader.push(Event { change, ended }) is some(:picture(seen)) { return seen }
+  }
+
+  panic("that's a picture")
+}
+
+test "evidence only counts against a picture's onset or end" {
+  run = each(0..30)
+  dark = dips.Dip { percent: 0, noise_percent: 0 }
+  evidence = each(Evidence { is_mistimed: true }, Evidence { dip: dark })
+  expect picture_with(run, Measures { rise: evidence }).has_unclear_edge == (run is 22 | 23)
+  expect picture_with(run, Measures { fall: evidence }).has_unclear_edge == (run == 27)
+}
+
+test "only a picture's own runs make its count unclear" {
+  run = each(0..30)
+  seen = picture_with(run, Measures { has_unclear_frames: true })
+  expect seen.has_unclear_frames == (22 <= run <= 26)
 }

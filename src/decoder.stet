@@ -44,14 +44,11 @@ pub fn Decoder.awaited(self) -> Awaited {
   Awaited { current: @reader.onset(), earliest_new: @finder.kept_from }
 }
 
-// Returns the sighting that the end of the recording cut off.
-pub fn Decoder.cut_off(edit self) -> Sighting? {
-  _ = @reader.push(:peak(@finder.unfinished_peak()))
-  @reader.finish()
-}
+// Returns the sighting of any burst that was still going on when the recording ended.
+pub fn Decoder.take_unfinished(edit self) -> Sighting? { @reader.finish(@finder.current_run()) }
 
 // Returns that sighting, unless it's of faint blinks.
 pub fn Decoder.finish(edit self) -> Sighting? {
-  sighting = try @cut_off()
+  sighting = try @take_unfinished()
   if @sieve.admit(sighting, none) { sighting } else { none }
 }

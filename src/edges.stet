@@ -7,6 +7,7 @@ import ./code
 import ./dips { Baseline, Dip }
 import ./filter { Filter, Level, max_level }
 import ./gauge { Gauge }
+import ./measures { Measures }
 import ./samples { Reading, sample_at }
 import ./slicer { Slicer }
 import ./timebase { Timebase }
@@ -15,11 +16,10 @@ pub type MinStep = Reading where 1 <= it <= 65_535
 
 // An edge has the position of the first sample at the new level, counting from 0. Each burst of
 // blinks begins with a rise, alternates, and ends with `silence` once a run has been too long.
-// `doubt` comes just before an edge, if the run that it ends may be miscounted.
-// `dip` comes after each edge, and is about the half frame on its light side.
-// `peak` comes before whatever ends a light run, with its height.
-// `mistimed` comes in a dark run, if the blink before it wasn't timed from halfway.
-pub type Event = rise(Size) | fall(Size) | doubt | dip(Dip) | peak(Level) | mistimed | silence
+pub type Change = rise(Size) | fall(Size) | silence
+
+// `ended` is about the run that the change ends. It's blank for a burst's first rise.
+pub data Event { change: Change, ended: Measures = Measures {} }
 
 const any_reach: u16 = 65_535
 
@@ -53,6 +53,7 @@ pub type EdgeFinder {
   baseline: Baseline = Baseline {},
   gauge: Gauge = Gauge.new(),
   sides: Sides = Sides {},
+  measures: Measures = Measures {},
   is_in_lull: Bool = false,  // The current run is dark, and has lasted for `lull_samples`.
   lull_noise: Reading = 0,   // How far the samples went below the dark, in the latest lull.
   is_dip_due: Bool = false,  // The last edge was a rise, and its dip hasn't been reported.
@@ -139,7 +140,7 @@ fn EdgeFinder.lookback(self) -> Int {
   @filter.span() * if @slicer.is_dim { dim_spans } else { 1 }
 }
 
-fn EdgeFinder.locate_edge(edit self, threshold: Level) -> Event {
+fn EdgeFinder.locate_edge(edit self, threshold: Level) -> Change {
   proved require not @slicer.is_resting
 
   // If the samples that are searched step cleanly, the edge is that step's position in the whole
@@ -184,7 +185,7 @@ fn EdgeFinder.locate_edge(edit self, threshold: Level) -> Event {
 // So the filter times the run too, and has to come within 2/5 of a frame of its count. A run of one
 // frame may be shorter, since it couldn't have had fewer. Slow flicker misleads the filter too, so
 // a longer run's edges mustn't be that much too far apart either.
-fn EdgeFinder.doubts_run(self, start: Size) -> Bool {
+fn EdgeFinder.has_unclear_frames(self, start: Size) -> Bool {
   frames = @timebase.frames_in(u32(@last_edge - start))
   (by_filter, by_edges) = (5 * (@filtered - @noticed), 5 * (@last_edge - start))
   too_long = @timebase.samples_in(5 * frames + 2)
@@ -208,12 +209,12 @@ inline fn EdgeFinder.begin_blink(edit self, threshold: Level, dark_since: Size?)
   @is_dip_due = true
 }
 
-inline fn EdgeFinder.dip_in(self, from: Int, to: Int) -> Event {
-  :dip(@baseline.dip_in(@kept[2 * (from - @kept_from)..2 * (to - @kept_from)]))
+inline fn EdgeFinder.dip_in(self, from: Int, to: Int) -> Dip {
+  @baseline.dip_in(@kept[2 * (from - @kept_from)..2 * (to - @kept_from)])
 }
 
 // This is due when half a frame has passed, or at the fall if that's noticed sooner.
-inline fn EdgeFinder.dip_after_rise(edit self) -> Event {
+inline fn EdgeFinder.dip_after_rise(edit self) -> Dip {
   @is_dip_due = false
   @dip_in(@last_edge, min(@last_edge + @half_frame, @filtered))
 }
@@ -273,7 +274,7 @@ inline fn EdgeFinder.has_gone_silent(self) -> Bool {
 // becomes the new dark.
 fn EdgeFinder.rest(edit self, level: Level) {
   @slicer = Slicer.new(@min_step, level)
-  @reach = any_reach
+  (@reach, @measures) = (any_reach, Measures {})
   @climb.begin_run(@filtered)
   (@gauge, @sides, @is_in_lull) = (Gauge.new(), Sides {}, false)
 }
@@ -288,12 +289,12 @@ pub simd fn EdgeFinder.feed(edit self, bytes: [u8], edit events: List<Event>) {
   claim @kept_from + @kept.size / 2 - @filtered < @filter.block_samples  // No whole block is left.
 
   // Every edge that's located is passed on as it is, and no other.
-  claim events.filter(event => event is :rise(_) | :fall(_))
-    == (old events).filter(event => event is :rise(_) | :fall(_))
+  claim events.map(event => event.change).filter(change => change is not :silence)
+    == (old events).map(event => event.change).filter(change => change is not :silence)
       + EdgeFinder.locate_edge.calls.filter_map(call => call.result)
 
   // The thresholds start again at a silence.
-  claim if events.size > (old events).size and events.last() is some(:silence) {
+  claim if events.size > (old events).size and events.last()?.change is some(:silence) {
     @slicer.is_resting
   }
 
@@ -307,8 +308,8 @@ pub simd fn EdgeFinder.feed(edit self, bytes: [u8], edit events: List<Event>) {
   var at = 2 * (@filtered - @kept_from)
   while at + block_bytes <= @kept.size {
     invariant at == 2 * (@filtered - @kept_from)
-    invariant events.filter(event => event is :rise(_) | :fall(_))
-      == (old events).filter(event => event is :rise(_) | :fall(_))
+    invariant events.map(event => event.change).filter(change => change is not :silence)
+      == (old events).map(event => event.change).filter(change => change is not :silence)
         + EdgeFinder.locate_edge.calls.filter_map(call => call.result)
 
     level = @filter.push(@kept[at..at + block_bytes])
@@ -316,36 +317,43 @@ pub simd fn EdgeFinder.feed(edit self, bytes: [u8], edit events: List<Event>) {
     @filtered += @filter.block_samples
     was_resting = @slicer.is_resting
     if not (was_resting or @slicer.is_light or @is_in_lull) and @watch_dark(level) {
-      events.push(:mistimed)
+      (@measures.rise.is_mistimed, @measures.fall.is_mistimed) = (true, true)
     }
 
     if @filtered <= span {
       @rest(level)  // The filter is still filling.
     } else if @slicer.push(level, @patch_swing()) is some(threshold) {
-      if @is_dip_due { events.push(@dip_after_rise()) }
-      if @slicer.is_light and @is_rise_mistimed() { events.push(:mistimed) }
+      if @is_dip_due { @measures.rise.dip = @dip_after_rise() }
+      if @slicer.is_light and @is_rise_mistimed() {
+        (@measures.rise.is_mistimed, @measures.fall.is_mistimed) = (true, true)
+      }
+
       if not was_resting { @gauge.add(@slicer.last_swing) }
       run_start: Size? = if was_resting { none } else { @last_edge }
       edge = @locate_edge(threshold)
-      if run_start is some(start) and @doubts_run(start) { events.push(:doubt) }
-      if not @slicer.is_light { events.push(:peak(@slicer.peak)) }
-      events.push(edge)
+      has_unclear_frames = run_start is some(start) and @has_unclear_frames(start)
+      height: Level = if @slicer.is_light { 0 } else { @slicer.peak }
+      events.push(Event {
+        change: edge,
+        ended: Measures { ..@measures, height, has_unclear_frames },
+      })
+
       @noticed = @filtered
       if @slicer.is_light {
+        @measures = Measures {}
         @begin_blink(threshold, run_start)
       } else {
-        events.push(@dip_in(max(@last_edge - @half_frame, 0), @last_edge))
+        @measures.fall.dip = @dip_in(max(@last_edge - @half_frame, 0), @last_edge)
       }
 
       @note_edge()
     } else if not was_resting {
       if @slicer.is_light { @climb.follow(@slicer.height(), @min_step, @filtered) }
       if @is_dip_due {
-        if @filtered - @last_edge >= @half_frame { events.push(@dip_after_rise()) }
+        if @filtered - @last_edge >= @half_frame { @measures.rise.dip = @dip_after_rise() }
       } else if @has_gone_silent() {
-        if @slicer.is_light { events.push(:peak(@slicer.peak)) }
+        events.push(Event { change: :silence, ended: @current_run() })
         @rest(@slicer.next_dark(level))
-        events.push(:silence)
       }
     }
   }
@@ -355,7 +363,7 @@ pub simd fn EdgeFinder.feed(edit self, bytes: [u8], edit events: List<Event>) {
   @kept_from = keep_from
 }
 
-// Returns the height of a light run that hasn't ended yet, or 0 in the dark.
-pub fn EdgeFinder.unfinished_peak(self) -> Level {
-  if @slicer.is_light { @slicer.peak } else { 0 }
+// Returns what's been measured of the run that hasn't ended yet.
+pub fn EdgeFinder.current_run(self) -> Measures {
+  Measures { ..@measures, height: if @slicer.is_light { @slicer.peak } else { 0 } }
 }

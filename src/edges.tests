@@ -8,20 +8,14 @@ fn bytes_of(samples: [Int]) -> List<u8> {
   bytes
 }
 
-fn all_events_of(timebase: Timebase, bytes: [u8]) -> List<Event> {
+fn events_of(timebase: Timebase, bytes: [u8]) -> List<Event> {
   var finder = EdgeFinder.new(timebase, 200), events = List<Event>()
   finder.feed(bytes, edit events)
   events
 }
 
-// Leaves out the events that measure the light.
-fn events_of(timebase: Timebase, bytes: [u8]) -> List<Event> {
-  all_events_of(timebase, bytes).filter(event => event is not (:dip(_) | :peak(_) | :mistimed))
-}
-
-// A run that isn't a whole number of frames may be doubted, which doesn't move its edges.
-fn edges_and_silences(timebase: Timebase, samples: [Int]) -> List<Event> {
-  events_of(timebase, bytes_of(samples)).filter(event => event is not :doubt)
+fn changes_of(timebase: Timebase, samples: [Int]) -> List<Change> {
+  events_of(timebase, bytes_of(samples)).map(event => event.change)
 }
 
 test "a stray sample doesn't move a step" {
@@ -36,24 +30,24 @@ test "clean edges are found at their exact samples, at any rate and levels" (see
   dark = rng.between(-32_768, 32_000)
   light = rng.between(dark + 250, each(dark + 400, 32_767))
   frame = timebase.samples_in(1)
-  var samples = List.filled(2 * frame + rng.below(frame), dark), expected = List<Event>()
+  var samples = List.filled(2 * frame + rng.below(frame), dark), expected = List<Change>()
   for run in 0..12 {
     expected.push(if run % 2 == 0 { :rise(samples.size) } else { :fall(samples.size) })
     samples.grow_by(frame + rng.below(4 * frame), if run % 2 == 0 { light } else { dark })
   }
 
   samples.grow_by(21 * frame, dark)
-  expect edges_and_silences(timebase, samples) == expected + [:silence]
+  expect changes_of(timebase, samples) == expected + [:silence]
 }
 
 test "the widest swing doesn't overflow" {
   samples = [-32_768, 32_767, -32_768, 32_767].flat_map(sample => List.filled(300, sample))
-  expect events_of(lab, bytes_of(samples)) == [:rise(300), :fall(600), :rise(900)]
+  expect changes_of(lab, samples) == [:rise(300), :fall(600), :rise(900)]
 }
 
 test "a recording that starts in the light has no edge there" {
   samples = [9000, 0, 9000].flat_map(sample => List.filled(300, sample))
-  expect events_of(lab, bytes_of(samples)) == [:rise(600)]
+  expect changes_of(lab, samples) == [:rise(600)]
 }
 
 // Each run is a reading and the number of samples that have it.
@@ -61,27 +55,31 @@ fn events_of_runs(runs: [(Int, Int)]) -> List<Event> {
   events_of(lab, bytes_of(runs.flat_map(((reading, samples)) => List.filled(samples, reading))))
 }
 
+fn changes_of_runs(runs: [(Int, Int)]) -> List<Change> {
+  events_of_runs(runs).map(event => event.change)
+}
+
 test "after a silence, a dim blink is seen however bright the last one was" {
-  expect events_of_runs([(0, 300), (32_767, 300), (0, 2100), (300, 300), (0, 300)])
+  expect changes_of_runs([(0, 300), (32_767, 300), (0, 2100), (300, 300), (0, 300)])
     == [:rise(300), :fall(600), :silence, :rise(2700), :fall(3000)]
 }
 
 test "a run of 19 frames goes on with its burst, and one of 20 ends it" {
-  expect events_of_runs([(0, 300), (9000, 100), (0, 1900), (9000, 100)])
+  expect changes_of_runs([(0, 300), (9000, 100), (0, 1900), (9000, 100)])
     == [:rise(300), :fall(400), :rise(2300)]
-  expect events_of_runs([(0, 300), (9000, 100), (0, 2000), (9000, 100)])
+  expect changes_of_runs([(0, 300), (9000, 100), (0, 2000), (9000, 100)])
     == [:rise(300), :fall(400), :silence, :rise(2400)]
 }
 
 test "a blink as high as the last is found, however it falls around the silence" {
   (height, gap) = (each(250, 300, 390, 410, 450, 9000), each(1880..2020))
-  events = events_of_runs([(0, 300), (height, 100), (0, gap), (height, 500), (0, 300)])
-  expect events.count(event => event is :rise(_)) == 2 and events.last() is some(:fall(_))
+  changes = changes_of_runs([(0, 300), (height, 100), (0, gap), (height, 500), (0, 300)])
+  expect changes.count(change => change is :rise(_)) == 2 and changes.last() is some(:fall(_))
 }
 
 // The light goes from 1000 to this reading after 17 frames, and then off after these many more.
 fn is_waited_for(reading: Int, frames: Int) -> Bool {
-  not events_of_runs([(0, 300), (1000, 1700), (reading, 100 * frames), (0, 100)]).has(:silence)
+  not changes_of_runs([(0, 300), (1000, 1700), (reading, 100 * frames), (0, 100)]).has(:silence)
 }
 
 test "a light run gets 20 frames, and 8 from any step that may be a lead-in" {
@@ -101,17 +99,17 @@ test "light that keeps stepping up, from the least to the most, makes a run of u
   samples.grow_by(300, -32_768)
   var finder = EdgeFinder.new(lab, 1), events = List<Event>()
   finder.feed(bytes_of(samples), edit events)
-  expect not events.has(:silence)
-  expect events.any(event => event is :fall(at) and 15_000 < at - 300 < 25_500)
+  expect not events.any(event => event.change is :silence)
+  expect events.any(event => event.change is :fall(at) and 15_000 < at - 300 < 25_500)
 }
 
-fn is_doubted(samples: Int) -> Bool {
+fn has_unclear_frames(samples: Int) -> Bool {
   events = events_of_runs([(0, 300), (9000, 500), (0, samples), (9000, 100)])
-  events[events.size - 2] is :doubt
+  events[events.size - 1].ended.has_unclear_frames
 }
 
 // A frame has 100 samples.
-test is_doubted {
+test has_unclear_frames {
   70  => false
   100 => false
   130 => false
@@ -123,7 +121,7 @@ test is_doubted {
 }
 
 test "light that stays on becomes the new dark" {
-  expect events_of_runs([(0, 300), (5000, 2100), (9000, 300), (5000, 300)])
+  expect changes_of_runs([(0, 300), (5000, 2100), (9000, 300), (5000, 300)])
     == [:rise(300), :silence, :rise(2400), :fall(2700)]
 }
 
@@ -139,7 +137,7 @@ test "any bytes give the same events however they arrive, and few of them are ke
     at = end
   }
 
-  expect events.size > 0 and events == all_events_of(lab, bytes)
+  expect events.size > 0 and events == events_of(lab, bytes)
 }
 
 // Random bytes are never quiet. These runs go from one sample to longer than a silence, at readings
@@ -154,19 +152,19 @@ test "whatever the light does, edges alternate and no run outlasts a silence" (s
   }
 
   samples.grow_by(43 * frame, 0)
-  var previous = Event.silence
-  for event in edges_and_silences(timebase, samples) {
-    expect match (previous, event) {
-      (:silence, _) => event is :rise(_)
+  var previous = Change.silence
+  for change in changes_of(timebase, samples) {
+    expect match (previous, change) {
+      (:silence, _) => change is :rise(_)
       (:rise(from), :fall(to)) => {
         has_stepped_up = not samples[max(to - 10 * frame, 0)..to].reversed().is_sorted()
         0 < to - from and (to - from < 21 * frame or has_stepped_up)
       }
       (:fall(from), :rise(to)) => 0 < to - from < 21 * frame
-      else => event is :silence
+      else => change is :silence
     }
 
-    previous = event
+    previous = change
   }
 
   expect previous is :silence

@@ -45,7 +45,7 @@ pub spec fn is_as_planned(seen: Showing, plan: Plan, allowed: [Fault]) -> Bool {
     and (seen.ending is not :unseen or allowed.has(:cut_off))
     and (seen.ending is not :stuck or allowed.has(:stuck_light))
     and (not seen.runs.has(0) or allowed.has(:glitch))
-    and (not seen.is_unclear or allowed.has(:unclear_frames))
+    and (not seen.has_unclear_frames or allowed.has(:unclear_frames))
     and (not seen.has_unclear_edge or allowed.has(:unclear_edge))
     and any planned in plan.trials {
       planned.trial == seen.number
@@ -150,7 +150,7 @@ pub fn Ledger.judge(edit self, seen: Showing, pairing: Pairing? = none) -> Verdi
     faults.push(:unplanned)
   }
 
-  if seen.is_unclear { faults.push(:unclear_frames) }
+  if seen.has_unclear_frames { faults.push(:unclear_frames) }
   if seen.has_unclear_edge { faults.push(:unclear_edge) }
   if seen.has_glitch { faults.push(:glitch) }
   match seen.ending {

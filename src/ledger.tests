@@ -1,4 +1,5 @@
 import ./code { TrialNumber }
+import ./measures { Evidence }
 import ./showing { Ending }
 
 // Trials 7, 3 and 5, in that order, of three frames each.
@@ -32,14 +33,15 @@ test faults_alone {
 }
 
 test "a count that matches the plan isn't enough if it's unclear" {
-  var seen = shown(7)
-  seen.is_unclear = true
+  var seen = shown(7, [1, 1])
+  seen.add_run(1, has_unclear_frames: true)
   expect faults_alone(seen) == [:unclear_frames]
 }
 
 test "an unclear edge is listed just after an unclear count" {
-  var seen = shown(7, [1, 1, 0, 0, 1])
-  (seen.is_unclear, seen.has_unclear_edge) = (true, true)
+  var seen = shown(7, [1, 1, 0, 0])
+  seen.add_run(1, has_unclear_frames: true)
+  seen.check_edge(Evidence { is_mistimed: true })
   expect faults_alone(seen) == [:unclear_frames, :unclear_edge, :glitch]
 }
 

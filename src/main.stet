@@ -109,10 +109,10 @@ fn decode_recording(take plan: Plan, file: cli.FileOrDash, options: Decode) -> B
 
   // Every sighting but faint blinks gets a row, even one that the end of the recording cut off.
   claim if succeeds {
-    Decoder.cut_off.calls.size == 1
+    Decoder.take_unfinished.calls.size == 1
       and Sieve.admit.calls.size
         == bursts.BurstReader.push.calls.count(call => call.result is some(some(_)))
-          + Decoder.cut_off.calls.count(call => call.result is some(some(_)))
+          + Decoder.take_unfinished.calls.count(call => call.result is some(some(_)))
       and Report.add.calls.size == Sieve.admit.calls.count(call => call.result is some(true))
   }
 

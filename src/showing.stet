@@ -1,25 +1,30 @@
 // What the sensor saw of one picture. There's no way to make one without a marker that passed its
 // check.
 import ./code { Marker, PictureFrames, TrialNumber }
-import ./dips { Dip }
 import ./filter { Level }
+import ./measures { Evidence }
 
 pub type Ending =
   | unseen    // The recording has gone no further, or the next marker came too soon.
   | stuck     // The patch stayed light.
   | at(Size)  // The first sample after the picture.
 
+// How a marker's blinks looked, which is what other light is judged by.
+pub data MarkerLight {
+  height: Level = 0,  // The mean of its blinks', so that a glint on one matters little.
+  dip: Int = 100,     // The `percent` of its deep dips, apart from any flash's.
+}
+
 pub type Showing {
   pub readonly marker: Marker,
   pub readonly number: TrialNumber,
-  pub marker_height: Level = 0,  // The mean of its blinks', so that a glint on one matters little.
-  pub marker_dip: Int = 100,     // The `percent` of its deep dips, apart from any flash's.
+  pub readonly marker_light: MarkerLight,
   pub readonly onset: Size,
   pub ending: Ending = :unseen,
   pub readonly frames: Size = 0,
-  pub readonly has_glitch: Bool = false,  // A run was shorter than half a frame.
-  pub is_unclear: Bool = false,           // A run may be miscounted.
-  pub has_unclear_edge: Bool = false,     // The onset or the end may be a flash's.
+  pub readonly has_glitch: Bool = false,          // A run was shorter than half a frame.
+  pub readonly has_unclear_frames: Bool = false,  // A run may be miscounted.
+  pub readonly has_unclear_edge: Bool = false,    // The onset or the end may be a flash's.
   first_run: u8? = none,
   held_later: Size = 0,  // The frames by which the other runs were too long.
 
@@ -44,20 +49,30 @@ pub spec fn Showing.has_long_run(self, planned: Int) -> Bool {
   any run, frames in @runs { frames > due_frames(run, planned) }
 }
 
-pub fn Showing.begin(marker: Marker, onset: Size) -> Showing? {
-  Showing { marker, number: try code.read_marker(marker), onset }
+pub fn Showing.begin(
+  marker: Marker,
+  onset: Size,
+  marker_light: MarkerLight = MarkerLight {},
+) -> Showing? {
+  Showing { marker, number: try code.read_marker(marker), marker_light, onset }
 }
 
-pub fn Showing.add_run(edit self, frames: u8) {
+pub fn Showing.add_run(edit self, frames: u8, has_unclear_frames: Bool = false) {
   @runs = proof_only(@runs + [frames])
   @frames += frames
   if frames == 0 { @has_glitch = true }
+  if has_unclear_frames { @has_unclear_frames = true }
   if @first_run is none { @first_run = frames } else if frames > 1 { @held_later += frames - 1 }
 }
 
-// Takes the dip just after the onset, or just before the end.
-pub fn Showing.check_edge(edit self, dip: Dip) {
-  if dip.is_clearly_dark(@marker_dip) { @has_unclear_edge = true }
+// Takes the evidence about the onset, or about the end.
+pub fn Showing.check_edge(edit self, evidence: Evidence) {
+  if evidence.makes_edge_unclear(@marker_light.dip) { @has_unclear_edge = true }
+}
+
+pub fn Showing.end_at(edit self, fall: Size, evidence: Evidence) {
+  @ending = :at(fall)
+  @check_edge(evidence)
 }
 
 // Returns how often the patch should have changed and didn't, if this many frames were planned.

@@ -16,7 +16,7 @@ pub fn Sieve.admit(edit self, sighting: Sighting, next_marker: Level?) -> Bool {
 
   match sighting {
     :picture(seen) => {
-      @latest_marker = seen.marker_height
+      @latest_marker = seen.marker_light.height
       true
     }
     :unreadable(_, _, highest) => {
