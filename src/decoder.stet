@@ -23,7 +23,7 @@ spec fn burst_after(burst: [Edge], events: [Event]) -> [Edge] {
 // Takes the next bytes of the recording, and passes on the sightings that they complete, apart from
 // faint blinks.
 pub fn Decoder.feed(edit self, bytes: [u8], handle: fn(Sighting)) {
-  claim @finder.recording == old @finder.recording + bytes
+  claim @finder.signal.recording == old @finder.signal.recording + bytes
 
   // The reader gets the events of these bytes, each once and in order.
   claim before EdgeFinder.feed(_, _, events) { events.is_empty() }
@@ -41,7 +41,7 @@ pub fn Decoder.feed(edit self, bytes: [u8], handle: fn(Sighting)) {
 
 // A new onset is an edge, and those are only found in the samples that are kept, or still to come.
 pub fn Decoder.awaited(self) -> Awaited {
-  Awaited { current: @reader.onset(), earliest_new: @finder.kept_from }
+  Awaited { current: @reader.onset(), earliest_new: @finder.signal.kept_from }
 }
 
 // Returns the sighting of any burst that was still going on when the recording ended.

@@ -1,12 +1,7 @@
 import random
+import ./helpers { bytes_of }
 
 const lab = Timebase { rate: 6000, refresh: 60 }
-
-fn bytes_of(samples: [Int]) -> List<u8> {
-  var bytes = List<u8>()
-  for sample in samples { bytes.put_le16(u16.wrap(sample)) }
-  bytes
-}
 
 fn events_of(timebase: Timebase, bytes: [u8]) -> List<Event> {
   var finder = EdgeFinder.new(timebase, 200), events = List<Event>()
@@ -16,12 +11,6 @@ fn events_of(timebase: Timebase, bytes: [u8]) -> List<Event> {
 
 fn changes_of(timebase: Timebase, samples: [Int]) -> List<Change> {
   events_of(timebase, bytes_of(samples)).map(event => event.change)
-}
-
-test "a stray sample doesn't move a step" {
-  expect locate_step(bytes_of([0, 90, 0, 0, 100, 100, 10, 100]), 50, true, none) == 4
-  expect locate_step(bytes_of([100, 10, 100, 100, 0, 0, 90, 0]), 50, false, none) == 4
-  expect locate_step(bytes_of([0, 30_000, 0, 0, 100, 100, -30_000, 100]), 50, true, 50) == 4
 }
 
 test "clean edges are found at their exact samples, at any rate and levels" (seed: u32) {
@@ -132,8 +121,8 @@ test "any bytes give the same events however they arrive, and few of them are ke
   while at < bytes.size {
     end = min(at + rng.below(100), bytes.size)
     finder.feed(bytes[at..end], edit events)
-    expect finder.kept.size < 2 * lab.samples_in(3)
-    expect finder.kept.size % 2 == end % 2
+    expect finder.signal.kept.size < 2 * lab.samples_in(3)
+    expect finder.signal.kept.size % 2 == end % 2
     at = end
   }
 

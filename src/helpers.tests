@@ -1,5 +1,11 @@
 // Builds recordings for the tests.
 
+pub fn bytes_of(samples: [Int]) -> List<u8> {
+  var bytes = List<u8>()
+  for sample in samples { bytes.put_le16(u16.wrap(sample)) }
+  bytes
+}
+
 pub fn interleaved(tracks: [List<Int>]) -> List<u8> {
   var bytes = List<u8>()
   for at in 0..tracks[0].size {
