@@ -2,13 +2,18 @@
 //
 // The filtered level says reliably that the patch has changed, but says it late and only to the
 // nearest block. So each change is then located in the raw samples that led up to it.
+//
+// The finder is at rest, in a light run or in a dark one. A dark run becomes a *lull* once it
+// rounds to 5 frames, as a marker's pause and the rest after a picture do. Stray light would spoil
+// the slicer's threshold, so the climb corrects that for a fall, and the gauge for the rise after a
+// lull. The meter only looks on.
 import ./climb { Climb }
 import ./code
 import ./crossing { is_clean_step, locate_step, reach_of }
-import ./dips { Baseline, Dip }
-import ./filter { Level, max_level }
+import ./filter { Level }
 import ./gauge { Gauge }
 import ./measures { Measures }
+import ./meter { Meter, Rise }
 import ./samples { Reading }
 import ./signal { Signal }
 import ./slicer { Slicer }
@@ -25,34 +30,18 @@ pub data Event { change: Change, ended: Measures = Measures {} }
 
 const any_reach: u16 = 65_535
 
-// The levels on the dark side of the latest blink's edges.
-data Sides {
-  before_rise: Level? = none,  // The sample before its rise, if that ended a lull.
-
-  // The sample at its fall, or any later level that's brighter: a flash can lift the threshold so
-  // far that the patch's next blink isn't found at all.
-  after_fall: Level = 0,
-  darkest: Level = max_level,  // Since the fall.
-}
-
 pub type EdgeFinder {
-  timebase: Timebase,
   pub readonly signal: Signal,
   min_step: slicer.Step,
   silence_samples: Int,
-  lull_samples: Int,  // The fewest in a marker's pause, or in the rest after a picture.
+  lull_samples: Int,
   slicer: Slicer,
   climb: Climb,
-  last_edge: Size = 0,
-  noticed: Size = 0,       // When that edge was found.
-  reach: u16 = any_reach,  // How far the samples around that edge were from its threshold.
-  baseline: Baseline = Baseline {},
   gauge: Gauge = Gauge.new(),
-  sides: Sides = Sides {},
-  measures: Measures = Measures {},
-  is_in_lull: Bool = false,  // The current run is dark, and has lasted for `lull_samples`.
-  lull_noise: Reading = 0,   // How far the samples went below the dark, in the latest lull.
-  is_dip_due: Bool = false,  // The last edge was a rise, and its dip hasn't been reported.
+  meter: Meter,
+  last_edge: Size = 0,
+  reach: u16 = any_reach,  // How far the samples around that edge were from its threshold.
+  is_in_lull: Bool = false,
 }
   // Between bursts, nothing is left of how bright the last one was.
   claim @slicer.min_step == @min_step and if @slicer.is_resting { @reach == any_reach }
@@ -61,13 +50,13 @@ pub fn EdgeFinder.new(timebase: Timebase, min_step: MinStep) -> EdgeFinder {
   signal = Signal.new(timebase)
   min_level = signal.filter.level_of(min_step)
   EdgeFinder {
-    timebase,
     signal,
     min_step: min_level,
     silence_samples: timebase.samples_in(code.silence_frames),
     lull_samples: timebase.samples_in(2 * code.short_rest_frames - 1) / 2,
     slicer: Slicer.new(min_level, 0),
     climb: Climb.new(timebase),
+    meter: Meter.new(timebase),
   }
 }
 
@@ -118,96 +107,98 @@ fn EdgeFinder.locate_edge(edit self, threshold: Level) -> Change {
   if @slicer.is_light { :rise(@last_edge) } else { :fall(@last_edge) }
 }
 
-// Deep flicker and slow pixels can move a run's edges by enough to hide a dropped or skipped frame.
-// So the filter times the run too, and has to come within 2/5 of a frame of its count. A run of one
-// frame may be shorter, since it couldn't have had fewer. Slow flicker misleads the filter too, so
-// a longer run's edges mustn't be that much too far apart either.
-fn EdgeFinder.has_unclear_frames(self, start: Size) -> Bool {
-  frames = @timebase.frames_in(u32(@last_edge - start))
-  (by_filter, by_edges) = (5 * (@signal.now - @noticed), 5 * (@last_edge - start))
-  too_long = @timebase.samples_in(5 * frames + 2)
-  by_filter >= too_long
-    or (frames > 1 and (by_edges >= too_long or by_filter <= @timebase.samples_in(5 * frames - 2)))
-}
+// How many samples the current run has had.
+inline fn EdgeFinder.run_age(self) -> Int { @signal.now - @last_edge }
 
-// Sets the baseline for the blink that has just crossed this threshold.
-inline fn EdgeFinder.begin_blink(edit self, threshold: Level, dark_since: Size?) {
-  dark = @slicer.previous_extreme
-  @baseline.dark = i32(@signal.filter.floor_reading(dark))
-  @baseline.height = i32(@signal.filter.ceil_reading(2 * (threshold - dark)))
-  if dark_since is some(start) and start <= @signal.now - @signal.recent_samples() {
-    @baseline.noise = @baseline.noise_in(@signal.recent())
-  }
-
-  @is_dip_due = true
-}
-
-inline fn EdgeFinder.dip_in(self, from: Int, to: Int) -> Dip {
-  @baseline.dip_in(@signal.between(from, to))
-}
-
-// This is due when half a frame has passed, or at the fall if that's noticed sooner.
-inline fn EdgeFinder.dip_after_rise(edit self) -> Dip {
-  @is_dip_due = false
-  @dip_in(@last_edge, min(@last_edge + @signal.half_frame, @signal.now))
-}
-
-inline fn EdgeFinder.note_edge(edit self) {
-  if @slicer.is_light {
-    @sides = Sides {
-      before_rise: if @is_in_lull { @signal.level_at(@last_edge - 1) } else { none },
-    }
-  } else {
-    @sides.after_fall = @signal.level_at(@last_edge)
-  }
-
-  @is_in_lull = false
-  @climb.begin_run(@signal.now)
-}
-
-// Whether the patch was light at this level, beyond what noise could make of the dark.
-inline fn EdgeFinder.was_light_at(self, level: Level) -> Bool {
-  @gauge.is_light(level - @sides.darkest - @signal.filter.level_of(2 * @lull_noise))
-}
-
-// A flash lifts the threshold, so an edge can be found where the patch is light on both sides. That
-// only shows beside the dark that follows, since the flash may have lit the dark before.
-inline fn EdgeFinder.is_rise_mistimed(self) -> Bool {
-  @sides.before_rise is some(level) and @was_light_at(level)
-}
-
-// Follows a dark run until it's a lull. Then returns whether the blink before it was mistimed.
-inline fn EdgeFinder.watch_dark(edit self, level: Level) -> Bool {
-  age = @signal.now - @last_edge
-  @sides.darkest = min(@sides.darkest, level)
-  if age >= @signal.filter.span() { @sides.after_fall = max(@sides.after_fall, level) }
-  if age < @lull_samples { return false }
-
-  lull = Baseline { ..@baseline, dark: @signal.filter.floor_reading(@sides.darkest) }
-  @lull_noise = lull.noise_in(@signal.recent())
-  is_mistimed = @is_rise_mistimed() or @was_light_at(@sides.after_fall)
-  (@is_in_lull, @sides) = (true, Sides {})
-  @gauge.measure_at_lull()
-  is_mistimed
-}
-
-// The most of the current swing that's taken to be the patch's.
-inline fn EdgeFinder.patch_swing(self) -> Level {
-  if @is_in_lull { return @gauge.swing_for_rise(-@slicer.height()) }
-  if @slicer.is_light { @climb.swing_for_fall(@slicer.height(), @signal.now) } else { max_level }
-}
-
-inline fn EdgeFinder.has_gone_silent(self) -> Bool {
-  @signal.now - @last_edge >= @silence_samples and not @climb.awaits_lead_in(@signal.now)
+// Returns what's been measured of the run that hasn't ended yet.
+pub fn EdgeFinder.current_run(self) -> Measures {
+  if @slicer.is_resting { return Measures {} }
+  @meter.current_run(if @slicer.is_light { @slicer.peak } else { 0 })
 }
 
 // Waits for a new burst. Light that stays on is the room's and not the patch's, so this level
 // becomes the new dark.
 fn EdgeFinder.rest(edit self, level: Level) {
   @slicer = Slicer.new(@min_step, level)
-  (@reach, @measures) = (any_reach, Measures {})
+  (@reach, @gauge, @is_in_lull) = (any_reach, Gauge.new(), false)
+}
+
+fn EdgeFinder.end_burst(edit self, level: Level) -> Event {
+  ended = @current_run()
+  @rest(@slicer.next_dark(level))
+  Event { change: :silence, ended }
+}
+
+// Starts on the light run whose edge has just been located, and returns that rise for the meter.
+inline fn EdgeFinder.begin_light_run(edit self, threshold: Level) -> Rise {
   @climb.begin_run(@signal.now)
-  (@gauge, @sides, @is_in_lull) = (Gauge.new(), Sides {}, false)
+  ends_lull = replace(edit @is_in_lull, false)
+  Rise { at: @last_edge, dark: @slicer.previous_extreme, threshold, ends_lull }
+}
+
+inline fn EdgeFinder.await_burst(edit self, level: Level) -> Event? {
+  threshold = try @slicer.push(level)
+  change = @locate_edge(threshold)
+  rise = @begin_light_run(threshold)
+  @meter.begin_blink(@signal, rise)
+  Event { change }
+}
+
+inline fn EdgeFinder.follow_light(edit self, level: Level) -> Event? {
+  swing = @climb.swing_for_fall(@slicer.height(), @signal.now)
+  if @slicer.push(level, swing) is some(threshold) {
+    change = @locate_edge(threshold)
+    @gauge.add(@slicer.last_swing)
+    return Event { change, ended: @meter.end_light_run(@signal, @last_edge, @slicer.peak) }
+  }
+
+  @meter.follow_light(@signal)
+
+  // The climb goes first, since a step in this very block puts off the silence.
+  @climb.follow(@slicer.height(), @min_step, @signal.now)
+  if @run_age() < @silence_samples or @climb.awaits_lead_in(@signal.now) { return none }
+  @end_burst(level)
+}
+
+// The meter judges a blink by the gauge as that was at its fall. So at a lull, and at a rise, the
+// meter goes before the gauge.
+inline fn EdgeFinder.follow_dark(edit self, level: Level) -> Event? {
+  // This comes before the slicer, since a rise in the block that makes a lull is timed as its end.
+  if not @is_in_lull {
+    @meter.follow_dark(@signal, level)
+    if @run_age() >= @lull_samples {
+      @is_in_lull = true
+      @meter.note_lull(@signal, @gauge)
+      @gauge.measure_at_lull()
+    }
+  }
+
+  depth = -@slicer.height()
+  swing = if @is_in_lull { @gauge.swing_for_rise(depth) } else { depth }
+  if @slicer.push(level, swing) is some(threshold) {
+    change = @locate_edge(threshold)
+    rise = @begin_light_run(threshold)
+    ended = @meter.end_dark_run(@signal, rise, @gauge)
+    @gauge.add(@slicer.last_swing)
+    return Event { change, ended }
+  }
+
+  if @run_age() < @silence_samples { return none }
+  @end_burst(level)
+}
+
+// Takes the filter's next level, and returns the change that it shows.
+inline fn EdgeFinder.take_level(edit self, level: Level) -> Event? {
+  if @signal.is_filling() {
+    @rest(level)
+    none
+  } else if @slicer.is_resting {
+    @await_burst(level)
+  } else if @slicer.is_light {
+    @follow_light(level)
+  } else {
+    @follow_dark(level)
+  }
 }
 
 // Takes the next bytes of the recording, which may end anywhere, and appends what they show.
@@ -238,53 +229,8 @@ pub simd fn EdgeFinder.feed(edit self, bytes: [u8], edit events: List<Event>) {
         + EdgeFinder.locate_edge.calls.filter_map(call => call.result)
 
     level = @signal.next_level()
-    was_resting = @slicer.is_resting
-    if not (was_resting or @slicer.is_light or @is_in_lull) and @watch_dark(level) {
-      (@measures.rise.is_mistimed, @measures.fall.is_mistimed) = (true, true)
-    }
-
-    if @signal.is_filling() {
-      @rest(level)
-    } else if @slicer.push(level, @patch_swing()) is some(threshold) {
-      if @is_dip_due { @measures.rise.dip = @dip_after_rise() }
-      if @slicer.is_light and @is_rise_mistimed() {
-        (@measures.rise.is_mistimed, @measures.fall.is_mistimed) = (true, true)
-      }
-
-      if not was_resting { @gauge.add(@slicer.last_swing) }
-      run_start: Size? = if was_resting { none } else { @last_edge }
-      edge = @locate_edge(threshold)
-      has_unclear_frames = run_start is some(start) and @has_unclear_frames(start)
-      height: Level = if @slicer.is_light { 0 } else { @slicer.peak }
-      events.push(Event {
-        change: edge,
-        ended: Measures { ..@measures, height, has_unclear_frames },
-      })
-
-      @noticed = @signal.now
-      if @slicer.is_light {
-        @measures = Measures {}
-        @begin_blink(threshold, run_start)
-      } else {
-        @measures.fall.dip = @dip_in(max(@last_edge - @signal.half_frame, 0), @last_edge)
-      }
-
-      @note_edge()
-    } else if not was_resting {
-      if @slicer.is_light { @climb.follow(@slicer.height(), @min_step, @signal.now) }
-      if @is_dip_due {
-        if @signal.now - @last_edge >= @signal.half_frame { @measures.rise.dip = @dip_after_rise() }
-      } else if @has_gone_silent() {
-        events.push(Event { change: :silence, ended: @current_run() })
-        @rest(@slicer.next_dark(level))
-      }
-    }
+    if @take_level(level) is some(event) { events.push(event) }
   }
 
   @signal.forget_old()
-}
-
-// Returns what's been measured of the run that hasn't ended yet.
-pub fn EdgeFinder.current_run(self) -> Measures {
-  Measures { ..@measures, height: if @slicer.is_light { @slicer.peak } else { 0 } }
 }
