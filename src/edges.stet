@@ -137,6 +137,11 @@ inline fn EdgeFinder.begin_light_run(edit self, threshold: Level) -> Rise {
 }
 
 inline fn EdgeFinder.await_burst(edit self, level: Level) -> Event? {
+  if @signal.is_filling() {
+    @rest(level)
+    return none
+  }
+
   threshold = try @slicer.push(level)
   change = @locate_edge(threshold)
   rise = @begin_light_run(threshold)
@@ -189,10 +194,7 @@ inline fn EdgeFinder.follow_dark(edit self, level: Level) -> Event? {
 
 // Takes the filter's next level, and returns the change that it shows.
 inline fn EdgeFinder.take_level(edit self, level: Level) -> Event? {
-  if @signal.is_filling() {
-    @rest(level)
-    none
-  } else if @slicer.is_resting {
+  if @slicer.is_resting {
     @await_burst(level)
   } else if @slicer.is_light {
     @follow_light(level)
