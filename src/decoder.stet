@@ -49,6 +49,11 @@ pub fn Decoder.take_unfinished(edit self) -> Sighting? { @reader.finish(@finder.
 
 // Returns that sighting, unless it's of faint blinks.
 pub fn Decoder.finish(edit self) -> Sighting? {
+  claim Decoder.take_unfinished.calls.size == 1
+  claim Sieve.admit.calls.size
+    == Decoder.take_unfinished.calls.count(call => call.result is some(some(_)))
+  claim Int(result is not none) == Sieve.admit.calls.count(call => call.result is some(true))
+
   sighting = try @take_unfinished()
   if @sieve.admit(sighting, none) { sighting } else { none }
 }
