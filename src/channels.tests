@@ -1,7 +1,7 @@
+import ./helpers { bytes_of, samples_of }
+
 fn picked(samples: [Int], number: Int, count: Int, is_inverted: Bool = false) -> List<Int> {
-  var channel = Channel { number, count, is_inverted }, sets = List<u8>()
-  for sample in samples { sets.put_le16(u16.wrap(sample)) }
-  channel.pick(sets).load_le16s(sample => Int(i16.wrap(sample)))
+  samples_of(Channel { number, count, is_inverted }.pick(bytes_of(samples)))
 }
 
 test "a channel has one sample of each set" {

@@ -1,7 +1,8 @@
+import ./helpers { bytes_of }
+
 // The dark reads 1000 and a blink 2000. These samples come first in a half frame of this size.
 fn is_dark(samples: [Int], size: Int = 10, marker_percent: Int = 100, noise: Size = 0) -> Bool {
-  var window = List<u8>()
-  for at in 0..size { window.put_le16(u16.wrap(samples.get(at) else 2000)) }
+  window = bytes_of(List.filled_by(size, at => samples.get(at) else 2000))
   Baseline { dark: 1000, height: 1000, noise }.dip_in(window).is_clearly_dark(marker_percent)
 }
 

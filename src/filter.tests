@@ -1,9 +1,12 @@
 import random
+import ./helpers { bytes_of }
 
 fn levels(timebase: Timebase, samples: [Int]) -> List<Int> {
-  var filter = Filter.new(timebase), bytes = List<u8>(), found = List<Int>()
-  for sample in samples { bytes.put_le16(u16.wrap(sample)) }
-  for block in bytes.chunks(2 * filter.block_samples) { found.push(Int(filter.push(block))) }
+  var filter = Filter.new(timebase), found = List<Int>()
+  for block in bytes_of(samples).chunks(2 * filter.block_samples) {
+    found.push(Int(filter.push(block)))
+  }
+
   found
 }
 

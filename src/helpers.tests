@@ -7,12 +7,8 @@ pub fn bytes_of(samples: [Int]) -> List<u8> {
 }
 
 pub fn interleaved(tracks: [List<Int>]) -> List<u8> {
-  var bytes = List<u8>()
-  for at in 0..tracks[0].size {
-    for track in tracks { bytes.put_le16(u16.wrap(track[at])) }
-  }
-
-  bytes
+  count = tracks.size
+  bytes_of(List.filled_by(count * tracks[0].size, at => tracks[at % count][at / count]))
 }
 
 pub fn samples_of(bytes: [u8]) -> List<Int> { bytes.load_le16s(sample => Int(i16.wrap(sample))) }

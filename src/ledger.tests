@@ -1,17 +1,9 @@
-import ./code { TrialNumber }
 import ./measures { Evidence }
-import ./showing { Ending }
+import ./showing { shown }
 
 // Trials 7, 3 and 5, in that order, of three frames each.
 fn new_ledger() -> Ledger {
   Ledger.new(Plan.new([7, 3, 5].map(trial => PlannedTrial { trial, frames: 3, picture: "toy" })))
-}
-
-fn shown(number: TrialNumber, runs: [u8] = [1, 1, 1], ending: Ending = :at(900)) -> Showing {
-  var seen = Showing.begin(code.marker_of(number), 600) else panic("that's a marker")
-  for frames in runs { seen.add_run(frames) }
-  seen.ending = ending
-  seen
 }
 
 fn faults_alone(seen: Showing) -> List<Fault> {

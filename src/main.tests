@@ -4,7 +4,10 @@ import random
 import system { Stdin, Stdout }
 import tasks
 import server/scenarios { CommandResult, becomes_true, run_command, start_command, write_file }
-import ./helpers { chunk, chunk_start, interleaved, plain_format, riff, samples_of, wav_file }
+import ./pipes { Pipes }
+import ./helpers {
+  bytes_of, chunk, chunk_start, interleaved, plain_format, riff, samples_of, wav_file,
+}
 
 const plan_text = "trial,frames,picture\n1,6,face\n2,5,\"toy, red\"\n3,12,house\n"
 
@@ -54,7 +57,7 @@ test "decode gives no report for a plan that has a trial twice" with scenarios {
   with_tool(() => {
     write_file("plan.csv", "trial,frames,picture\n1,3,face\n1,4,toy\n")
     readings = readings_of("{dark(4)}{face}{dark(24)}", 600)
-    expect decoded_file(interleaved([readings]), "--rate 600")
+    expect decoded_file(bytes_of(readings), "--rate 600")
       == refusal("plan.csv: trial 1 is planned twice")
   })
 }
@@ -205,7 +208,7 @@ test "frames that are dropped in a marker, after its lead-in, are counted and ar
     write_file("plan.csv", "trial,frames,picture\n7,6,\"toy, red\"\n")
     stretched = "######.#..#.#.#.###...###.###.###.#.###......."
     readings = readings_of("{dark(4)}{stretched}##.#.#{dark(24)}", 600)
-    expect decoded_file(interleaved([readings]), "--rate 1200 --refresh 120") == printed(
+    expect decoded_file(bytes_of(readings), "--rate 1200 --refresh 120") == printed(
       [header, `7,"toy, red",good,500,560,0.416667,0.050000,6,6,0,3,`],
       stderr: "1 good, 0 faulty, 0 unreadable, 0 missing\n",
     )
@@ -307,9 +310,7 @@ fn readings_of(frames: Str, rate: Int, height: Int = blink_height) -> List<Int> 
 fn decoded_readings(readings: [Int], rate: Int, trials: Size) -> CommandResult {
   lines = ["trial,frames,picture", "1,3,face", "2,4,toy", "3,5,house"]
   write_file("plan.csv", lines[..trials + 1].join("\n"))
-  var recording = List<u8>()
-  for reading in readings { recording.put_le16(u16.wrap(reading)) }
-  run_command("decode plan.csv - --rate {rate}", input: recording)
+  run_command("decode plan.csv - --rate {rate}", input: bytes_of(readings))
 }
 
 test "a flash just before an onset, or just after an end, faults its trial" with scenarios {
@@ -355,7 +356,7 @@ fn lit(take readings: List<Int>, first: Size, last: Size, added: Int) -> List<In
 }
 
 fn rows_of(readings: List<Int>, rate: Int = 6000) -> List<Text> {
-  result = run_command("decode plan.csv - --rate {rate}", input: interleaved([readings]))
+  result = run_command("decode plan.csv - --rate {rate}", input: bytes_of(readings))
   result.stdout.lines()[1..].map(row => "{row}")
 }
 
@@ -553,7 +554,7 @@ test "a trial that blinks by less than --min-step is missing" with scenarios {
     write_plan([3, 4])
     readings =
       readings_of("{dark(4)}{face}{dark(24)}", 600, 1028) + readings_of("{toy}{dark(24)}", 600)
-    expect decoded_file(interleaved([readings]), "--rate 600 --min-step 2000") == printed(
+    expect decoded_file(bytes_of(readings), "--rate 600 --min-step 2000") == printed(
       [header, "2,toy,good,1110,1150,1.850000,0.066667,4,4,0,0,", "1,face,missing,,,,,,3,,,"],
       1,
       "1 good, 0 faulty, 0 unreadable, 1 missing\n",
@@ -620,7 +621,7 @@ test "a recording that stops early still gets its report" with scenarios {
 test "half a sample after a good session still exits with 2" with scenarios {
   with_tool(() => {
     write_plan([3])
-    whole = interleaved([readings_of("{dark(4)}{face}{dark(24)}", 600)])
+    whole = bytes_of(readings_of("{dark(4)}{face}{dark(24)}", 600))
     expect decoded_file(concat([whole, "."]), "--rate 600") == printed(
       [header, "1,face,good,460,490,0.766667,0.050000,3,3,0,0,"],
       2,
@@ -651,7 +652,7 @@ test "a recording that stops partway through a set gets the report for its whole
   extra = each(1..6)
   with_tool(() => {
     light = samples_of(simulated(""))
-    whole = decoded(interleaved([light])[..2 * 4200])
+    whole = decoded(bytes_of(light)[..2 * 4200])
     expect decoded(interleaved([light, light, light])[..6 * 4200 + extra], "--channels 3")
       == CommandResult {
         ..whole,
@@ -972,7 +973,7 @@ test "any triggers give the model's report, however the recording arrives" (seed
     // A dim patch's onsets are noticed latest.
     dimming = [1, 40][rng.below(2)]
     light = recorded.first_items(rng.below(3 * recorded.size)).map(sample => sample / dimming)
-    untimed = run_command("decode plan.csv - --rate {rate}", input: interleaved([light]))
+    untimed = run_command("decode plan.csv - --rate {rate}", input: bytes_of(light))
     onsets = untimed.stdout.lines().filter_map(row => (try row.split(',').get(3)).to_int())
     line = random_line(light.size, onsets, rate, edit rng)
     (file, expected) = (wav_file(rate, [light, line]), model_result(untimed, line, rate, []))
@@ -1011,7 +1012,7 @@ fn shuffled(trials: [(TrialNumber, Str)]) -> List<Int> {
 }
 
 fn decoded_shuffle(trials: [(TrialNumber, Str)], options: Str) -> CommandResult {
-  decoded_file(interleaved([shuffled(trials)]), "--rate 600 {options}")
+  decoded_file(bytes_of(shuffled(trials)), "--rate 600 {options}")
 }
 
 test "a picture whose fault is allowed is good, and still lists it" with scenarios {
@@ -1152,7 +1153,7 @@ test "any allowed faults give the model's report, for any order of trials" (seed
       }
     }
 
-    untimed = decoded(interleaved([light]))
+    untimed = decoded(bytes_of(light))
     onsets = untimed.stdout.lines().filter_map(row => (try row.split(',').get(3)).to_int())
     line = random_line(light.size, onsets, 1200, edit rng)
     allowed = List.filled_by(rng.below(30), _ => "{Fault.all[rng.below(Fault.all.size)].name}")
@@ -1247,62 +1248,6 @@ test "rows come while the recording goes on, and losing them exits with 3" with 
   })
 }
 
-// A pipe that plays a header and then one recording again and again, and another that only counts
-// lines.
-shared type Pipes {
-  start: List<u8> = [],
-  recording: List<u8>,
-  repeats: Int,
-  played: Int = 0,
-  lines: Int = 0,
-}
-
-Pipes is Stdin {
-  fn read(edit self, max_bytes: Int) -> Stdin.read {
-    if not @start.is_empty() {
-      rest = @start.split_off(min(@start.size, max_bytes))
-      return :ok(replace(edit @start, rest))
-    }
-
-    if @played == @repeats * @recording.size { return :closed }
-    piece = copy @recording[@played % @recording.size..].first_items(max_bytes)
-    @played += piece.size
-    :ok(piece)
-  }
-
-  fn read_into(edit self, edit into: [u8]) -> Stdin.read_into {
-    :ok(piece) = @read(into.size) else return :closed
-    for at, byte in piece { into[at] = byte }
-    :ok(piece.size)
-  }
-
-  fn open_file(self) -> Stdin.open_file { :stream }
-  fn stat_file(self) -> Stdin.stat_file { :stream }
-}
-
-Pipes is Stdout {
-  fn write(edit self, data: [u8]) { @lines += data.count(byte => byte == '\n') }
-  fn flush(self) -> Stdout.flush { :done }
-
-  fn write_unbuffered(edit self, data: [u8], _more_ms: Int) -> Stdout.write_unbuffered {
-    @write(data)
-    :done
-  }
-}
-
-fn one_trial() -> List<u8> {
-  var light_sensor = Sensor.new(Timebase { rate: 480, refresh: 60 }, Conditions {})
-  var recording = List<u8>()
-  display.show_session(
-    Plan.parse("trial,frames,picture\n1,6,face\n"),
-    Mishaps {},
-    24,
-    (is_light, _) => { light_sensor.record_frame(is_light, edit recording) },
-  )
-
-  recording
-}
-
 // Returns the exit code, and how many lines were printed.
 fn decoded_in_little_memory(take pipes: Pipes, options: Str) -> (u8, Int) {
   var disk = system.FakeDisk.new()
@@ -1319,7 +1264,9 @@ fn decoded_in_little_memory(take pipes: Pipes, options: Str) -> (u8, Int) {
 // That's 44 hours in 154 MB, so keeping even one number for each trial would go over the limit.
 test "a long recording is decoded within a fixed limit on memory" {
   set_time_limit(120s)
-  pipes = Pipes { recording: one_trial(), repeats: 100_000 }
+  lights = "{dark(24)}{marker(1)}##.#.#{dark(24)}".bytes.map(frame => frame == '#')
+  readings = sensor.sensed(lights, Timebase { rate: 480, refresh: 60 }, Conditions {})
+  pipes = Pipes { recording: bytes_of(readings), repeats: 100_000 }
   expect decoded_in_little_memory(pipes, "--rate 480") == (1, 1 + 100_000 + 2)
 }
 

@@ -1,28 +1,9 @@
 import system { Stdin }
 import ./helpers { chunk, chunk_start, extensible_format, plain_format, riff }
-
-shared type Pipe { bytes: List<u8>, piece_bytes: Int, at: Int = 0 }
-
-Pipe is Stdin {
-  fn read(edit self, max_bytes: Int) -> Stdin.read {
-    if @at == @bytes.size { return :closed }
-    piece = copy @bytes[@at..].first_items(min(max_bytes, @piece_bytes))
-    @at += piece.size
-    :ok(piece)
-  }
-
-  fn read_into(edit self, edit into: [u8]) -> Stdin.read_into {
-    :ok(piece) = @read(into.size) else return :closed
-    into[..piece.size].copy_from(piece)
-    :ok(piece.size)
-  }
-
-  fn open_file(self) -> Stdin.open_file { :stream }
-  fn stat_file(self) -> Stdin.stat_file { :stream }
-}
+import ./pipes { Pipes }
 
 fn read_in_pieces(bytes: [u8], piece_bytes: Int) -> Text {
-  with Stdin = Pipe { bytes: copy bytes, piece_bytes },
+  with Stdin = Pipes { recording: copy bytes, piece_bytes },
       Fs, Disk, FileInfo, FileControl = system.FakeDisk.new() {
     var source = Recording.open(io.stdin(), none, none) catch Unusable(e) { return e.reason }
     var samples = List<u8>()
@@ -33,7 +14,7 @@ fn read_in_pieces(bytes: [u8], piece_bytes: Int) -> Text {
 
     text = "{source.format.channels} at {source.format.rate}: {samples.utf8_lossy()}"
     ending = source.finish()
-    expect Stdin.at == bytes.size
+    expect Stdin.played == bytes.size
     if ending is some(bad) { "{text}, ends {bad.place}" } else { text }
   }
 }

@@ -1,10 +1,15 @@
-// Ten samples to a frame.
-const coarse = Timebase { rate: 600, refresh: 60 }
+import ./helpers { samples_of }
 
-fn readings(conditions: Conditions, lights: [Bool]) -> List<Int> {
-  var sensor = Sensor.new(coarse, conditions), recording = List<u8>()
+// Returns what the sensor reads of these frames. Other modules' tests use this too.
+pub fn sensed(lights: [Bool], timebase: Timebase, conditions: Conditions) -> List<Int> {
+  var sensor = Sensor.new(timebase, conditions), recording = List<u8>()
   for is_light in lights { sensor.record_frame(is_light, edit recording) }
-  recording.load_le16s(sample => Int(i16.wrap(sample)))
+  samples_of(recording)
+}
+
+// With ten samples to a frame.
+fn readings(conditions: Conditions, lights: [Bool]) -> List<Int> {
+  sensed(lights, Timebase { rate: 600, refresh: 60 }, conditions)
 }
 
 test "a clean sensor steps at the frame's first sample" {

@@ -1,13 +1,11 @@
-import ./helpers { interleaved }
+import ./helpers { bytes_of }
 
 const lab = Timebase { rate: 600, refresh: 60 }
 
 // `#` is a sample at the level, and `.` is one just below it.
 fn fed(samples: Str, timebase: Timebase = lab, level: i16 = 10_000) -> TriggerLine {
   var line = TriggerLine.new(timebase, level)
-  line.feed(interleaved([
-    samples.bytes.map(sample => Int(level) - if sample == '#' { 0 } else { 1 }),
-  ]))
+  line.feed(bytes_of(samples.bytes.map(sample => Int(level) - if sample == '#' { 0 } else { 1 })))
   line
 }
 
