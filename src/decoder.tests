@@ -1,11 +1,12 @@
 // Whole simulated sessions, compared with what the display really showed.
-import math { pi }
 import random
-import ./display { Mishaps }
-import ./ledger { Ledger }
-import ./plan { Plan, PlannedTrial }
-import ./sensor { Conditions, Sensor }
 import ./code
+import ./display { Mishaps }
+import ./helpers { bytes_of, samples_of }
+import ./ledger { Ledger }
+import ./lighting { faded_up, hummed, lit }
+import ./plan { Plan, PlannedTrial }
+import ./sensor { Conditions, sensed }
 
 const usual_rate = 1000
 const rest = 24
@@ -26,14 +27,10 @@ fn record(
   conditions: Conditions,
   rate: Int = usual_rate,
   rest_frames: Int = rest,
-) -> List<u8> {
-  timing = Timebase { rate, refresh: 59.94 }
-  var light_sensor = Sensor.new(timing, conditions), recording = List<u8>()
-  display.show_session(plan, mishaps, rest_frames, (is_light, _) => {
-    light_sensor.record_frame(is_light, edit recording)
-  })
-
-  recording
+) -> List<Int> {
+  var lights = List<Bool>()
+  display.show_session(plan, mishaps, rest_frames, (is_light, _) => lights.push(is_light))
+  sensed(lights, Timebase { rate, refresh: 59.94 }, conditions)
 }
 
 data Found {
@@ -46,15 +43,15 @@ data Found {
 }
 
 // The decoder is told 60 Hz, which is a little off, as it would be in a lab.
-fn sightings_in(recording: [u8], rate: Int, min_step: Int = 200) -> List<Sighting> {
+fn sightings_in(recording: [Int], rate: Int, min_step: Int = 200) -> List<Sighting> {
   var stream = Decoder.new(Timebase { rate, refresh: 60 }, min_step), sightings = List<Sighting>()
-  stream.feed(recording, sighting => sightings.push(sighting))
+  stream.feed(bytes_of(recording), sighting => sightings.push(sighting))
   if stream.finish() is some(sighting) { sightings.push(sighting) }
   sightings
 }
 
 fn pictures_in(
-  recording: [u8],
+  recording: [Int],
   plan: Plan,
   rate: Int = usual_rate,
   min_step: Int = 200,
@@ -82,7 +79,7 @@ type Mishap = nothing | drop | skip | catch_up | smudge
 type Session = List<Mishap> where it.size <= 8
 
 // Returns a random plan, its recording, and the pictures that the display showed.
-fn stage(session: [Mishap], conditions: Conditions, rate: Int) -> (Plan, List<u8>, List<Found>) {
+fn stage(session: [Mishap], conditions: Conditions, rate: Int) -> (Plan, List<Int>, List<Found>) {
   var rng = random.new(conditions.seed)
   numbers = rng.sample(List.filled_by(4096, number => number), session.size)
   var trials = List<PlannedTrial>(), mishaps = Mishaps {}, expected = List<Found>(), frame = rest
@@ -137,11 +134,10 @@ test "the decoder finds what the display showed" (session: Session, seed: u32) {
 test "noise that takes a sample past halfway moves its edge, and nothing else" {
   conditions = Conditions { ..usual, swing: 700, seed: 0 }
   (plan, recording, shown) = stage(List.filled(6, Mishap.nothing), conditions, 480)
-  samples = recording.load_le16s(sample => Int(sample))
 
   // The last picture's last sample is nearer to the frame after it than to its own.
-  halfway = samples[4405..4421].sum() / 16
-  expect shown[5].end == 4413 and samples[4411] > halfway and samples[4412] < halfway
+  halfway = recording[4405..4421].sum() / 16
+  expect shown[5].end == 4413 and recording[4411] > halfway and recording[4412] < halfway
   expect pictures_in(recording, plan, 480) == shown[..5] + [Found { ..shown[5], end: 4412 }]
 }
 
@@ -190,11 +186,11 @@ test "damage to one trial's samples leaves the others as they were" (damage: Dam
   end = first_sample(second_trial + 53, rate)
   from = rng.between(first_sample(second_trial, rate), end)
   for at in from..rng.between(from, end) {
-    recording.store_le16(2 * at, match damage {
+    recording[at] = match damage {
       :loose => 1000
       :saturated => 32_767
-      :static => u16(rng.below(32_768))
-    })
+      :static => rng.below(32_768)
+    }
   }
 
   expect clean.size == 3 and clean.all(found => found.is_good)
@@ -205,10 +201,8 @@ test "damage to one trial's samples leaves the others as they were" (damage: Dam
 test "a glint in a dim marker costs only that trial" {
   (plan, rate) = (three_trials(), each(rates))
   var recording = record(plan, Mishaps {}, Conditions { swing: 300 }, rate)
-  for at in first_sample(second_trial + 28, rate)..first_sample(second_trial + 30, rate) {
-    recording.store_le16(2 * at, 32_767)
-  }
-
+  (from, to) = (first_sample(second_trial + 28, rate), first_sample(second_trial + 30, rate))
+  recording[from..to].fill(32_767)
   found = pictures_in(recording, plan, rate)
   expect found.map(seen => (seen.number, seen.is_good)) == [(1, true), (3, true)]
 }
@@ -221,10 +215,7 @@ test "a stray sample near an onset doesn't move it, however dim the patch" {
   expect clean.size == 1 and clean[0].is_good
   for distance in [-60, -20, -3, 3, 20, 60] {
     var recording = copy steady
-    recording.store_le16(
-      2 * (clean[0].onset + distance),
-      if distance < 0 { 0x7fff } else { 0x8000 },
-    )
+    recording[clean[0].onset + distance] = if distance < 0 { 32_767 } else { -32_768 }
     expect pictures_in(recording, plan, rate) == clean
   }
 }
@@ -235,7 +226,7 @@ test "a flash that's taken for a good picture's onset is within half a frame of 
   (onset, width) = (pictures_in(steady, plan, rate)[0].onset, each(1, 4, 12, 30))
   for from in onset - 40..onset + 20 {
     var recording = copy steady
-    for at in from..from + width { recording.store_le16(2 * at, 32_767) }
+    recording[from..from + width].fill(32_767)
     found = pictures_in(recording, plan, rate)
     expect found.all(seen => not seen.is_good or (seen.onset - onset).abs() <= 10)
   }
@@ -258,11 +249,7 @@ test "with a flash near a picture that doesn't touch it, a good row is still exa
   most_early = if height > 10 * Int(swing) { frame / 8 } else { 0 }
   for gap in 1..2 * frame {
     for from in [shown.onset - gap - width, end + gap] {
-      var recording = copy steady
-      for at in from..from + width {
-        recording.store_le16(2 * at, u16(min(Int(recording.load_le16(2 * at)) + height, 32_767)))
-      }
-
+      recording = lit(steady, from, from + width, height)
       for seen in pictures_in(recording, plan, rate).filter(seen => seen.is_good) {
         expect Found { ..seen, end } == shown
         expect seen.end is some(at) and end - most_early <= at <= end
@@ -272,7 +259,7 @@ test "with a flash near a picture that doesn't touch it, a good row is still exa
 }
 
 // One trial, and what the display showed of it.
-data Lone { plan: Plan, recording: List<u8>, rate: Int, shown: Found }
+data Lone { plan: Plan, recording: List<Int>, rate: Int, shown: Found }
 
 // The patch blinks by a little more than this, averaged over the usual flicker.
 const lone_blink = 6500
@@ -308,10 +295,7 @@ fn Lone.end(self) -> Int { @shown.end else panic("it was shown to its end") }
 fn Lone.pictures_with(self, flashes: [Flash]) -> List<Found> {
   var recording = copy @recording
   for flash in flashes {
-    for at in max(flash.from, 0)..min(flash.to, recording.size / 2) {
-      reading = Int(recording.load_le16(2 * at)) + flash.height
-      recording.store_le16(2 * at, u16(min(reading, 32_767)))
-    }
+    recording = lit(recording, flash.from, flash.to, flash.height)
   }
 
   pictures_in(recording, @plan, @rate)
@@ -423,7 +407,7 @@ test "with slow pixels, a flash in the frames before an edge barely moves it, an
   }
 }
 
-fn unclear_edges(recording: [u8], rate: Int) -> Int {
+fn unclear_edges(recording: [Int], rate: Int) -> Int {
   sightings_in(recording, rate).count(found => found is :picture(seen) and seen.has_unclear_edge)
 }
 
@@ -459,19 +443,16 @@ test "with slow pixels, a trial at the bottom of a deep fade is good" {
 // A frame has 20 samples, and the picture goes from 1320 to 1340.
 test "dark makes an edge unclear just if it's in the picture's first or last half frame" {
   lights = List.filled(rest, false) + code.marker_frames(1) + [true] + List.filled(rest, false)
-  var recording = List<u8>()
-  for at in 0..20 * lights.size {
-    recording.put_le16(if lights[at / 20] { 9000 } else { 0 })
-  }
+  var recording = List.filled_by(20 * lights.size, at => if lights[at / 20] { 9000 } else { 0 })
 
   // The dark beyond a picture of just half a frame is no part of it.
   var short = copy recording
-  for at in 1330..1340 { short.store_le16(2 * at, 0) }
+  short[1330..1340].fill(0)
   expect unclear_edges(short, 1200) == 0
 
-  for at in 1340..1360 { recording.store_le16(2 * at, 9000) }
+  recording[1340..1360].fill(9000)
   dip = each(1323..1357)
-  recording.store_le16(2 * dip, 0)
+  recording[dip] = 0
   expect unclear_edges(recording, 1200) == if 1330 <= dip < 1350 { 0 } else { 1 }
 }
 
@@ -479,7 +460,7 @@ test "a flash after a long picture is noticed, though the patch has faded to a f
   plan = Plan.new([PlannedTrial { trial: 1, frames: 500, picture: "" }])
   var recording = record(plan, Mishaps {}, Conditions { ..usual, fade: 85 })
   end = first_sample(rest + 42 + 500)
-  for at in end + 2..end + 6 { recording.store_le16(2 * at, 4000) }
+  recording[end + 2..end + 6].fill(4000)
   expect unclear_edges(recording, usual_rate) == 1
 }
 
@@ -505,9 +486,7 @@ test "after a rest of any length, a trial is good, and so is the one before if i
   }
 
   conditions = Conditions { ..usual, swing: each(swings), noise: 20 }
-  var light_sensor = Sensor.new(Timebase { rate, refresh: 59.94 }, conditions)
-  var recording = List<u8>()
-  for is_light in lights { light_sensor.record_frame(is_light, edit recording) }
+  recording = sensed(lights, Timebase { rate, refresh: 59.94 }, conditions)
   expect pictures_in(recording, plan, rate) == shown
 }
 
@@ -519,11 +498,7 @@ test "a lamp that's switched on or off during a trial spares the next" {
 
   // A lamp that goes off makes no blink, so that may happen in the rest too.
   for frame in 0..if lamp > 0 { 53 } else { 53 + rest } {
-    var recording = copy steady
-    for at in first_sample(second_trial + frame, rate)..recording.size / 2 {
-      recording.store_le16(2 * at, u16.wrap(Int(recording.load_le16(2 * at)) + lamp))
-    }
-
+    recording = lit(steady, first_sample(second_trial + frame, rate), steady.size, lamp)
     expect pictures_in(recording, plan, rate).last() == clean[2]
   }
 }
@@ -532,23 +507,17 @@ type Disturbance = lamp | glint | shadow | hum
 
 // Returns three trials, with other light in the rest before the second. It's under half as strong
 // as the patch, and begins after the first trial's silence.
-fn disturbed_rest(disturbance: Disturbance, rate: Int, edit rng: random.Rng) -> List<u8> {
-  var recording = record(three_trials(), Mishaps {}, usual, rate, long_rest)
+fn disturbed_rest(disturbance: Disturbance, rate: Int, edit rng: random.Rng) -> List<Int> {
+  recording = record(three_trials(), Mishaps {}, usual, rate, long_rest)
   marker = first_sample(second_trial + 2 * (long_rest - rest), rate)
   from = marker - rng.below(first_sample(30, rate))
-  to = if disturbance is :lamp { recording.size / 2 } else { rng.between(from, marker) }
+  to = if disturbance is :lamp { recording.size } else { rng.between(from, marker) }
   size = rng.between(3000, 6000) >> rng.below(5)
-  for at in from..to {
-    added = match disturbance {
-      :lamp | :glint => size
-      :shadow => -size
-      :hum => size * (at * 100 / rate % 2)
-    }
-
-    recording.store_le16(2 * at, u16.wrap(Int(recording.load_le16(2 * at)) + added))
+  match disturbance {
+    :lamp | :glint => lit(recording, from, to, size)
+    :shadow => lit(recording, from, to, -size)
+    :hum => hummed(recording, from, to, size, rate)
   }
-
-  recording
 }
 
 test "weaker light at any time in a rest leaves every trial as it was" (
@@ -588,26 +557,17 @@ test "room light up to the patch's own, that rises before or through a marker, l
     early = rng.below(first_sample([2, 35, 50][rng.below(3)], rate))
     from = if samples < rate { marker - samples - early } else { marker - rng.below(marker) }
     added = [blink, rng.below(blink)][rng.below(2)]
-    var recording = copy steady
-    for at in from..recording.size / 2 {
-      angle = pi * F64(min(at + 1 - from, samples)) / F64(samples)
-      light = (F64(added) * (1.0 - angle.cos()) / 2.0).to_int_clamped(0, added)
-      recording.store_le16(2 * at, recording.load_le16(2 * at) + u16(light))
-    }
-
-    expect pictures_in(recording, plan, rate) == clean
+    expect pictures_in(faded_up(steady, from - 1, samples, added), plan, rate) == clean
   }
 }
 
 // Each part is some frames, and how high their blinks are.
 fn sighted(parts: [(List<Bool>, Int)], rate: Int) -> List<Text> {
-  var recording = List<u8>(), frames = 0
+  var recording = List<Int>(), frames = 0
   for (lights, height) in parts {
     for is_light in lights {
       frames += 1
-      for _ in recording.size / 2..first_sample(frames, rate) {
-        recording.put_le16(if is_light { u16(height) } else { 0 })
-      }
+      recording.grow_to(first_sample(frames, rate), if is_light { height } else { 0 })
     }
   }
 
@@ -748,12 +708,12 @@ test "with flicker of up to 40% that's as slow as the blinks, no picture with a 
 
 test "random bytes hold no trial" (seed: u32) {
   var rng = random.new(seed)
-  expect pictures_in(rng.bytes(20_000), three_trials()) == []
+  expect pictures_in(samples_of(rng.bytes(20_000)), three_trials()) == []
 }
 
-fn sightings_in_pieces(recording: [u8], piece_bytes: Int) -> List<Text> {
+fn sightings_in_pieces(recording: [Int], piece_bytes: Int) -> List<Text> {
   var stream = Decoder.new(Timebase { rate: 3000, refresh: 60 }, 200), found = List<Text>()
-  for piece in recording.chunks(piece_bytes) {
+  for piece in bytes_of(recording).chunks(piece_bytes) {
     stream.feed(piece, sighting => found.push(match sighting {
       :picture(seen) => "{seen.number} {seen.onset} {seen.ending} {seen.frames} {seen.dropped(15)}"
       :unreadable(from, to, _) => "unreadable {from} {to}"
@@ -765,6 +725,6 @@ fn sightings_in_pieces(recording: [u8], piece_bytes: Int) -> List<Text> {
 
 test "a session reads the same in pieces of any size" {
   recording = record(three_trials(), Mishaps { drops: [(1, 4)], smudges: [2] }, usual, 3000)
-  whole = sightings_in_pieces(recording, recording.size)
+  whole = sightings_in_pieces(recording, 2 * recording.size)
   expect whole.size == 3 and sightings_in_pieces(recording, each(1, 2, 7, 8, 333, 4096)) == whole
 }

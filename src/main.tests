@@ -1,9 +1,9 @@
 // These tests run the real main on a simulated machine.
-import math { pi }
 import random
 import system { Stdin, Stdout }
 import tasks
 import server/scenarios { CommandResult, becomes_true, run_command, start_command, write_file }
+import ./lighting { faded_up, hummed, lit }
 import ./pipes { Pipes }
 import ./helpers {
   bytes_of, chunk, chunk_start, interleaved, plain_format, riff, samples_of, wav_file,
@@ -267,24 +267,21 @@ test "noise is left out beside a marker, and else reported until --min-step is a
   })
 }
 
-// The room gets brighter by a sixtieth of a blink, this many frames before trial 2's marker.
-fn brightened(frames_before: Int) -> List<u8> {
-  var recording = simulated("")
-  for at in 3360 - 20 * frames_before..recording.size / 2 {
-    recording.store_le16(2 * at, recording.load_le16(2 * at) + 320)
-  }
-
-  recording
-}
-
+// The room gets brighter by a sixtieth of a blink, 17 frames before trial 2's marker.
 test "a little more light in the room doesn't cost the next marker" with scenarios {
   with_tool(() => {
-    expect decoded(brightened(17)).stderr == "3 good, 0 faulty, 0 unreadable, 0 missing\n"
+    clean = samples_of(simulated(""))
+    expect decoded(bytes_of(lit(clean, 3020, clean.size, 320))).stderr
+      == "3 good, 0 faulty, 0 unreadable, 0 missing\n"
   })
 }
 
+// The same, 12 frames before it.
 test "a little more light in the room isn't taken for dropped frames" with scenarios {
-  with_tool(() => { expect decoded(brightened(12)).stdout.lines()[2] == good_toy })
+  with_tool(() => {
+    clean = samples_of(simulated(""))
+    expect decoded(bytes_of(lit(clean, 3120, clean.size, 320))).stdout.lines()[2] == good_toy
+  })
 }
 
 // A marker and its picture, frame by frame, for each trial of the plan that `decoded_readings`
@@ -319,8 +316,8 @@ test "a flash just before an onset, or just after an end, faults its trial" with
     (982, "1,face,faulty,920,986,0.766667,0.055000,3,3,0,0,unclear_edge"),
   )
   with_tool(() => {
-    var readings = readings_of("{dark(4)}{face}{dark(24)}", 1200)
-    for at in flash..flash + 4 { readings[at] += blink_height }
+    clean = readings_of("{dark(4)}{face}{dark(24)}", 1200)
+    readings = lit(clean, flash, flash + 4, blink_height)
     expect decoded_readings(readings, 1200, trials: 1)
       == printed([header, row], 1, "0 good, 1 faulty, 0 unreadable, 0 missing\n")
   })
@@ -334,8 +331,8 @@ test "a flash faults only the picture whose onset or end it's beside" with scena
     (1934, ["", "unclear_edge"]),
   )
   with_tool(() => {
-    var readings = readings_of("{dark(4)}{face}{dark(10)}{toy}{dark(24)}", 1200)
-    for at in flash..flash + 4 { readings[at] += blink_height }
+    clean = readings_of("{dark(4)}{face}{dark(10)}{toy}{dark(24)}", 1200)
+    readings = lit(clean, flash, flash + 4, blink_height)
     rows = decoded_readings(readings, 1200, trials: 2).stdout
     expect rows.lines()[1..].map(row => row.cut_last(',').1 else "?") == faults
   })
@@ -349,12 +346,6 @@ fn lone_trial(options: Str, number: TrialNumber = 1) -> List<Int> {
 
 fn quartered(readings: [Int]) -> List<Int> { readings.map(reading => reading / 4) }
 
-// Adds light to the samples from `first` to `last`.
-fn lit(take readings: List<Int>, first: Size, last: Size, added: Int) -> List<Int> {
-  for at in first..=last { readings[at] += added }
-  readings
-}
-
 fn rows_of(readings: List<Int>, rate: Int = 6000) -> List<Text> {
   result = run_command("decode plan.csv - --rate {rate}", input: bytes_of(readings))
   result.stdout.lines()[1..].map(row => "{row}")
@@ -362,7 +353,7 @@ fn rows_of(readings: List<Int>, rate: Int = 6000) -> List<Text> {
 
 test "a flash that stops as the last frame is held doesn't hide that drop" with scenarios {
   with_tool(() => {
-    expect rows_of(lit(lone_trial("--drop 1=29"), 12_900, 13_199, 9000))
+    expect rows_of(lit(lone_trial("--drop 1=29"), 12_900, 13_200, 9000))
       == ["1,face,faulty,10200,13215,1.700000,0.502500,30,30,0,0,unclear_edge"]
   })
 }
@@ -372,14 +363,14 @@ test "a flash on the marker's last blink doesn't hide a drop of the first frame"
     readings = quartered(lone_trial("--drop 1=0 --response 4ms"))
     counts = "31,30,1,0,wrong_frames dropped_frames"
     expect rows_of(readings) == ["1,face,faulty,10223,13310,1.703833,0.514500,{counts}"]
-    expect rows_of(lit(readings, 9660, 9709, 4000))
+    expect rows_of(lit(readings, 9660, 9710, 4000))
       == ["1,face,faulty,10225,13310,1.704167,0.514167,{counts}"]
   })
 }
 
 test "a flash on the marker's last blink doesn't move the onset" with scenarios {
   with_tool(() => {
-    expect rows_of(lit(lone_trial("", number: 2), 9200, 9299, 12_000))
+    expect rows_of(lit(lone_trial("", number: 2), 9200, 9300, 12_000))
       == ["2,face,good,9800,12800,1.633333,0.500000,30,30,0,0,"]
 
     write_file("plan.csv", "trial,frames,picture\n2,9,face\n")
@@ -389,7 +380,7 @@ test "a flash on the marker's last blink doesn't move the onset" with scenarios 
       if frames[at / 50] == '#' { high } else { low }
     })
 
-    expect rows_of(lit(readings, 2800, 2849, 8192), 3000)
+    expect rows_of(lit(readings, 2800, 2850, 8192), 3000)
       == ["2,face,good,3100,3550,1.033333,0.150000,9,9,0,0,"]
   })
 }
@@ -397,29 +388,21 @@ test "a flash on the marker's last blink doesn't move the onset" with scenarios 
 test "a flash in the marker doesn't excuse a second one beside the onset or the end"
     with scenarios {
   with_tool(() => {
-    flashed = lit(lone_trial("--flicker 0"), 6565, 6589, 14_000)
+    flashed = lit(lone_trial("--flicker 0"), 6565, 6590, 14_000)
     expect rows_of(flashed) == ["1,face,good,10200,13200,1.700000,0.500000,30,30,0,0,"]
-    expect rows_of(lit(flashed, 10_165, 10_189, 14_000))
+    expect rows_of(lit(flashed, 10_165, 10_190, 14_000))
       == ["1,face,faulty,10165,13200,1.694167,0.505833,30,30,0,0,unclear_edge"]
-    expect rows_of(lit(flashed, 13_210, 13_234, 14_000))
+    expect rows_of(lit(flashed, 13_210, 13_235, 14_000))
       == ["1,face,faulty,10200,13235,1.700000,0.505833,30,30,0,0,unclear_edge"]
 
     write_plan([9])
     clean = readings_of("{dark(24)}{marker(1)}#.#.#.#.#{dark(24)}", 3000)
-    once = lit(clean, 1483, 1494, 10_240)
+    once = lit(clean, 1483, 1495, 10_240)
     expect rows_of(once, 3000) == ["1,face,good,3300,3750,1.100000,0.150000,9,9,0,0,"]
-    expect rows_of(lit(once, 3283, 3294, 10_240), 3000)
+    expect rows_of(lit(once, 3283, 3295, 10_240), 3000)
       == ["1,face,faulty,3283,3750,1.094333,0.155667,9,9,0,0,unclear_edge"]
-    expect rows_of(lit(once, 3755, 3766, 10_240), 3000)
+    expect rows_of(lit(once, 3755, 3767, 10_240), 3000)
       == ["1,face,faulty,3300,3767,1.100000,0.155667,9,9,0,0,unclear_edge"]
-  })
-}
-
-// Adds light that rises as half a cosine wave over these samples, and then stays.
-fn faded_up(readings: [Int], from: Int, samples: Int, added: Int) -> List<Int> {
-  List.filled_by(readings.size, at => {
-    share = (1.0 - (pi * F64((at - from).clamp(0, samples)) / F64(samples)).cos()) / 2.0
-    readings[at] + (share * F64(added)).round().to_int_clamped(0, added)
   })
 }
 
@@ -429,7 +412,7 @@ test "room light that rises gently, or comes on before a marker, doesn't lose it
     clean = lone_trial("")
     for readings in [
       faded_up(clean, 2100, 6000, 4000),
-      lit(quartered(clean), 4500, clean.size - 1, 3800),
+      lit(quartered(clean), 4500, clean.size, 3800),
     ] {
       expect rows_of(readings).filter(row => not row.starts_with(",,unreadable,"))
         == ["1,face,good,10200,13200,1.700000,0.500000,30,30,0,0,"]
@@ -564,8 +547,8 @@ test "a trial that blinks by less than --min-step is missing" with scenarios {
 
 test "faint hum doesn't fail a faultless session" with scenarios {
   with_tool(() => {
-    var readings = readings_of("{dark(30)}{face}{dark(40)}{toy}{dark(40)}", 600)
-    for at in 0..readings.size { readings[at] += 514 * (at / 6 % 2) }
+    clean = readings_of("{dark(30)}{face}{dark(40)}{toy}{dark(40)}", 600)
+    readings = hummed(clean, 0, clean.size, 514, rate: 600)
     expect decoded_readings(readings, 600, trials: 2) == printed(
       [
         header,
