@@ -9,11 +9,42 @@ import ./helpers {
   bytes_of, chunk, chunk_start, interleaved, plain_format, riff, samples_of, wav_file,
 }
 
-const plan_text = "trial,frames,picture\n1,6,face\n2,5,\"toy, red\"\n3,12,house\n"
+const usual_plan = "trial,frames,picture\n1,6,face\n2,5,\"toy, red\"\n3,12,house\n"
 
 fn with_tool(scene: fn()) {
-  scenarios.run(main, autostart: false, files: [("plan.csv", plan_text)], scene)
+  scenarios.run(main, autostart: false, files: [("plan.csv", usual_plan)], scene)
 }
+
+// Returns a plan of trials from 1 on, whose pictures have these counts of frames.
+fn plan_of(frames: [Int]) -> Text {
+  var text = "trial,frames,picture\n"
+  for at, count in frames {
+    text.add("{at + 1},{count},{["face", "toy", "house", "ball"][at]}\n")
+  }
+
+  text
+}
+
+// Returns the recording that `simulate` makes of this plan, which it leaves in plan.csv.
+fn simulated(plan: Str, options: Str) -> List<u8> {
+  write_file("plan.csv", plan)
+  process = start_command("simulate plan.csv {options}")
+  expect process.wait_for_exit(1m) == 0
+  process.stdout_bytes()
+}
+
+// Returns what `decode` answers by this plan, which it leaves in plan.csv. The answer has to be the
+// same from a pipe as from a file, which is named session.
+fn decoded(plan: Str, recording: [u8], options: Str = "") -> CommandResult {
+  write_file("plan.csv", plan)
+  write_file("session", recording)
+  result = run_command("decode plan.csv session {options}")
+  expect run_command("decode plan.csv - {options}", input: recording)
+    == CommandResult { ..result, stderr: result.stderr.replace("session:", "-:") }
+  result
+}
+
+fn rows_of(report: CommandResult) -> List<Text> { report.stdout.lines()[1..].map(row => "{row}") }
 
 fn printed(lines: [Str], exit_code: Int = 0, stderr: Str = "") -> CommandResult {
   CommandResult { exit_code, stdout: lines.join("\n") + "\n", stderr }
@@ -55,9 +86,9 @@ test "pattern reads a spreadsheet's plan, with the lowest and the highest number
 
 test "decode gives no report for a plan that has a trial twice" with scenarios {
   with_tool(() => {
-    write_file("plan.csv", "trial,frames,picture\n1,3,face\n1,4,toy\n")
+    plan = "trial,frames,picture\n1,3,face\n1,4,toy\n"
     readings = readings_of("{dark(4)}{face}{dark(24)}", 600)
-    expect decoded_file(bytes_of(readings), "--rate 600")
+    expect decoded(plan, bytes_of(readings), "--rate 600")
       == refusal("plan.csv: trial 1 is planned twice")
   })
 }
@@ -65,26 +96,20 @@ test "decode gives no report for a plan that has a trial twice" with scenarios {
 test "a plan that can't be used is refused, with the reason" with scenarios {
   with_tool(() => {
     expect run_command("pattern none.csv") == refusal("none.csv: no such file or folder")
-    write_file("twice.csv", "{plan_text}2,9,again\n")
+    write_file("twice.csv", "{usual_plan}2,9,again\n")
     expect run_command("pattern twice.csv") == refusal("twice.csv: trial 2 is planned twice")
-    write_file("large.csv", "{plan_text}4096,9,late\n")
+    write_file("large.csv", "{usual_plan}4096,9,late\n")
     expect run_command("pattern large.csv")
       == refusal("large.csv: trial: must be 0 to 4095, on line 5")
   })
 }
 
-// Returns the recording that `simulate` makes of the plan.
-fn simulated(options: Str, rate: Int = 1200) -> List<u8> {
-  process = start_command("simulate plan.csv --rate {rate} {options}")
-  expect process.wait_for_exit(1m) == 0
-  process.stdout_bytes()
-}
-
 test "simulate writes two bytes for each sample of each frame" with scenarios {
   with_tool(() => {
     frames = 4 * 60 + (42 + 6) + (38 + 5) + (46 + 12)
-    expect simulated("").size == frames * 20 * 2
-    expect simulated("--drop 1=0 --drop 3=11 --skip 2=2").size == (frames + 1) * 20 * 2
+    expect simulated(usual_plan, "--rate 1200").size == frames * 20 * 2
+    expect simulated(usual_plan, "--rate 1200 --drop 1=0 --drop 3=11 --skip 2=2").size
+      == (frames + 1) * 20 * 2
   })
 }
 
@@ -109,14 +134,15 @@ test "simulate --lag adds a channel that pulses for a frame before each onset" w
   )
   with_tool(() => {
     mishaps = "--smudge 1 --drop 2=3 --skip 3=0"
-    light = samples_of(simulated(mishaps, rate))
+    light = samples_of(simulated(usual_plan, "--rate {rate} {mishaps}"))
     var line = List.filled(light.size, 0)
     for frame in [102, 206, 318] {
       start = (frame * rate).ceil_div(60) - lag_samples
       line[start..start + rate.ceil_div(60)].fill(20_000)
     }
 
-    expect simulated("{mishaps} --lag {lag}", rate) == interleaved([light, line])
+    expect simulated(usual_plan, "--rate {rate} {mishaps} --lag {lag}")
+      == interleaved([light, line])
   })
 }
 
@@ -129,7 +155,7 @@ test "simulate refuses a lag below 0 or over 12 frames" with scenarios {
         == refusal("--lag has to be from 0 to 12 frames")
     }
 
-    expect not simulated("--lag 200200us --refresh 59.94").is_empty()
+    expect not simulated(usual_plan, "--rate 1200 --lag 200200us --refresh 59.94").is_empty()
   })
 }
 
@@ -141,27 +167,21 @@ const good_face = "1,face,good,2040,2160,1.700000,0.100000,6,6,0,0,"
 const good_toy = `2,"toy, red",good,4120,4220,3.433333,0.083333,5,5,0,0,`
 const good_house = "3,house,good,6340,6580,5.283333,0.200000,12,12,0,0,"
 
-fn decoded(recording: [u8], options: Str = "") -> CommandResult {
-  run_command("decode plan.csv - --rate 1200 {options}", input: recording)
-}
-
 test "a faultless session is all good, from a file or a pipe" with scenarios {
   with_tool(() => {
     expected = printed(
       [header, good_face, good_toy, good_house],
       stderr: "3 good, 0 faulty, 0 unreadable, 0 missing\n",
     )
-    recording = simulated("")
-    write_file("session.raw", recording)
-    expect run_command("decode plan.csv session.raw --rate 1200") == expected
-    expect decoded(recording) == expected
+    recording = simulated(usual_plan, "--rate 1200")
+    expect decoded(usual_plan, recording, "--rate 1200") == expected
   })
 }
 
 test "frames are counted by --refresh, and seconds by --rate" with scenarios {
   with_tool(() => {
-    recording = simulated("--refresh 120 --flicker 0")
-    result = run_command("decode plan.csv - --rate 1200 --refresh 119", input: recording)
+    recording = simulated(usual_plan, "--rate 1200 --refresh 120 --flicker 0")
+    result = decoded(usual_plan, recording, "--rate 1200 --refresh 119")
     expect result.exit_code == 0
     expect result.stdout.lines()[1] == "1,face,good,1020,1080,0.850000,0.050000,6,6,0,0,"
   })
@@ -169,7 +189,8 @@ test "frames are counted by --refresh, and seconds by --rate" with scenarios {
 
 test "a dropped frame faults its trial, and makes the later ones a frame late" with scenarios {
   with_tool(() => {
-    expect decoded(simulated("--drop 2=3")) == printed(
+    recording = simulated(usual_plan, "--rate 1200 --drop 2=3")
+    expect decoded(usual_plan, recording, "--rate 1200") == printed(
       [
         header,
         good_face,
@@ -185,19 +206,20 @@ test "a dropped frame faults its trial, and makes the later ones a frame late" w
 test "a dropped frame that deep flicker hides from the count still faults its trial"
     with scenarios {
   with_tool(() => {
-    write_file("plan.csv", "trial,frames,picture\n5,2,face\n")
+    plan = "trial,frames,picture\n5,2,face\n"
     screen = "--flicker 100 --flicker-hz 157 --response 4ms"
-    recording = simulated("{screen} --drop 5=1", rate: 1000)
-    expect run_command("decode plan.csv - --rate 1000", input: recording).stderr
+    recording = simulated(plan, "--rate 1000 {screen} --drop 5=1")
+    expect decoded(plan, recording, "--rate 1000").stderr
       == "0 good, 1 faulty, 0 unreadable, 0 missing\n"
   })
 }
 
 test "a dropped frame isn't hidden by flicker that's nearly at the sample rate" with scenarios {
   with_tool(() => {
-    write_file("plan.csv", "trial,frames,picture\n964,12,face\n")
+    plan = "trial,frames,picture\n964,12,face\n"
     screen = "--flicker 40 --flicker-hz 1000 --response 4ms --rest 114"
-    expect rows_of(samples_of(simulated("{screen} --drop 964=0", rate: 1024)), 1024)
+    recording = simulated(plan, "--rate 1024 {screen} --drop 964=0")
+    expect rows_of(decoded(plan, recording, "--rate 1024"))
       == ["964,face,faulty,2740,2954,2.675781,0.208984,12,12,0,1,unclear_frames"]
   })
 }
@@ -205,10 +227,10 @@ test "a dropped frame isn't hidden by flicker that's nearly at the sample rate" 
 test "frames that are dropped in a marker, after its lead-in, are counted and are no fault"
     with scenarios {
   with_tool(() => {
-    write_file("plan.csv", "trial,frames,picture\n7,6,\"toy, red\"\n")
+    plan = "trial,frames,picture\n7,6,\"toy, red\"\n"
     stretched = "######.#..#.#.#.###...###.###.###.#.###......."
     readings = readings_of("{dark(4)}{stretched}##.#.#{dark(24)}", 600)
-    expect decoded_file(bytes_of(readings), "--rate 1200 --refresh 120") == printed(
+    expect decoded(plan, bytes_of(readings), "--rate 1200 --refresh 120") == printed(
       [header, `7,"toy, red",good,500,560,0.416667,0.050000,6,6,0,3,`],
       stderr: "1 good, 0 faulty, 0 unreadable, 0 missing\n",
     )
@@ -217,7 +239,8 @@ test "frames that are dropped in a marker, after its lead-in, are counted and ar
 
 test "an unreadable marker leaves the later trials as they were" with scenarios {
   with_tool(() => {
-    expect decoded(simulated("--smudge 2")) == printed(
+    recording = simulated(usual_plan, "--rate 1200 --smudge 2")
+    expect decoded(usual_plan, recording, "--rate 1200") == printed(
       [
         header,
         good_face,
@@ -233,45 +256,47 @@ test "an unreadable marker leaves the later trials as they were" with scenarios 
 
 test "each kind of bad row is enough by itself to exit with 1" with scenarios {
   with_tool(() => {
-    recording = simulated("")
+    recording = simulated(usual_plan, "--rate 1200")
     good = [header, good_face, good_toy, good_house]
-    var flashed = copy recording
-    for at in 200..300 { flashed.store_le16(2 * at, 20_000) }
-    expect decoded(flashed).exit_code == 1
-    expect decoded(flashed).stderr == "3 good, 0 faulty, 1 unreadable, 0 missing\n"
+    var flashed = samples_of(recording)
+    flashed[200..300].fill(20_000)
+    unreadable = decoded(usual_plan, bytes_of(flashed), "--rate 1200")
+    expect unreadable.exit_code == 1
+    expect unreadable.stderr == "3 good, 0 faulty, 1 unreadable, 0 missing\n"
 
-    write_file("plan.csv", "{plan_text}4,9,ball\n")
-    expect decoded(recording) == printed(
+    expect decoded("{usual_plan}4,9,ball\n", recording, "--rate 1200") == printed(
       good + ["4,ball,missing,,,,,,9,,,"],
       1,
       "3 good, 0 faulty, 0 unreadable, 1 missing\n",
     )
 
-    write_file("plan.csv", "trial,frames,picture\n")
-    expect decoded(recording).exit_code == 1
-    expect decoded(recording).stderr == "0 good, 3 faulty, 0 unreadable, 0 missing\n"
+    unplanned = decoded(plan_of([]), recording, "--rate 1200")
+    expect unplanned.exit_code == 1
+    expect unplanned.stderr == "0 good, 3 faulty, 0 unreadable, 0 missing\n"
   })
 }
 
 test "noise is left out beside a marker, and else reported until --min-step is above it"
     with scenarios {
   with_tool(() => {
-    raised = "decode plan.csv - --rate 1200 --min-step 2000"
-    recording = simulated("--noise 1000")
-    expect decoded(recording) == decoded(simulated(""))
-    expect run_command(raised, input: recording) == decoded(simulated(""))
+    quiet = decoded(usual_plan, simulated(usual_plan, "--rate 1200"), "--rate 1200")
+    recording = simulated(usual_plan, "--rate 1200 --noise 1000")
+    expect decoded(usual_plan, recording, "--rate 1200") == quiet
+    expect decoded(usual_plan, recording, "--rate 1200 --min-step 2000") == quiet
 
     first_rest = recording[..2 * 1200]
-    expect decoded(first_rest).stderr == "0 good, 0 faulty, 1 unreadable, 3 missing\n"
-    expect run_command(raised, input: first_rest) == decoded([])
+    expect decoded(usual_plan, first_rest, "--rate 1200").stderr
+      == "0 good, 0 faulty, 1 unreadable, 3 missing\n"
+    expect decoded(usual_plan, first_rest, "--rate 1200 --min-step 2000")
+      == decoded(usual_plan, [], "--rate 1200")
   })
 }
 
 // The room gets brighter by a sixtieth of a blink, 17 frames before trial 2's marker.
 test "a little more light in the room doesn't cost the next marker" with scenarios {
   with_tool(() => {
-    clean = samples_of(simulated(""))
-    expect decoded(bytes_of(lit(clean, 3020, clean.size, 320))).stderr
+    clean = samples_of(simulated(usual_plan, "--rate 1200"))
+    expect decoded(usual_plan, bytes_of(lit(clean, 3020, clean.size, 320)), "--rate 1200").stderr
       == "3 good, 0 faulty, 0 unreadable, 0 missing\n"
   })
 }
@@ -279,13 +304,14 @@ test "a little more light in the room doesn't cost the next marker" with scenari
 // The same, 12 frames before it.
 test "a little more light in the room isn't taken for dropped frames" with scenarios {
   with_tool(() => {
-    clean = samples_of(simulated(""))
-    expect decoded(bytes_of(lit(clean, 3120, clean.size, 320))).stdout.lines()[2] == good_toy
+    clean = samples_of(simulated(usual_plan, "--rate 1200"))
+    expect decoded(usual_plan, bytes_of(lit(clean, 3120, clean.size, 320)), "--rate 1200").stdout
+        .lines()[2]
+      == good_toy
   })
 }
 
-// A marker and its picture, frame by frame, for each trial of the plan that `decoded_readings`
-// uses.
+// A marker and its picture, frame by frame, for each trial of `plan_of([3, 4, 5])`.
 const face = "#####.#.#.#.#.#.###...#...###.#...###.....#.#"
 const toy = "#####.#.#.#.#.#...#...###.#.#...#.....##.#"
 const house = "#####.#.#.#.#.#...###...###...#...###.###.....#.#.#"
@@ -303,13 +329,6 @@ fn readings_of(frames: Str, rate: Int, height: Int = blink_height) -> List<Int> 
   })
 }
 
-// Decodes the readings by a plan of this many trials.
-fn decoded_readings(readings: [Int], rate: Int, trials: Size) -> CommandResult {
-  lines = ["trial,frames,picture", "1,3,face", "2,4,toy", "3,5,house"]
-  write_file("plan.csv", lines[..trials + 1].join("\n"))
-  run_command("decode plan.csv - --rate {rate}", input: bytes_of(readings))
-}
-
 test "a flash just before an onset, or just after an end, faults its trial" with scenarios {
   (flash, row) = each(
     (914, "1,face,faulty,914,980,0.761667,0.055000,3,3,0,0,unclear_edge"),
@@ -318,7 +337,7 @@ test "a flash just before an onset, or just after an end, faults its trial" with
   with_tool(() => {
     clean = readings_of("{dark(4)}{face}{dark(24)}", 1200)
     readings = lit(clean, flash, flash + 4, blink_height)
-    expect decoded_readings(readings, 1200, trials: 1)
+    expect decoded(plan_of([3]), bytes_of(readings), "--rate 1200")
       == printed([header, row], 1, "0 good, 1 faulty, 0 unreadable, 0 missing\n")
   })
 }
@@ -333,54 +352,53 @@ test "a flash faults only the picture whose onset or end it's beside" with scena
   with_tool(() => {
     clean = readings_of("{dark(4)}{face}{dark(10)}{toy}{dark(24)}", 1200)
     readings = lit(clean, flash, flash + 4, blink_height)
-    rows = decoded_readings(readings, 1200, trials: 2).stdout
+    rows = decoded(plan_of([3, 4]), bytes_of(readings), "--rate 1200").stdout
     expect rows.lines()[1..].map(row => row.cut_last(',').1 else "?") == faults
   })
 }
 
-// Simulates a plan of one trial, with 100 samples to a frame. Trial 1's picture begins at 10,200.
-fn lone_trial(options: Str, number: TrialNumber = 1) -> List<Int> {
-  write_file("plan.csv", "trial,frames,picture\n{number},30,face\n")
-  samples_of(simulated(options, 6000))
-}
-
 fn quartered(readings: [Int]) -> List<Int> { readings.map(reading => reading / 4) }
-
-fn rows_of(readings: List<Int>, rate: Int = 6000) -> List<Text> {
-  result = run_command("decode plan.csv - --rate {rate}", input: bytes_of(readings))
-  result.stdout.lines()[1..].map(row => "{row}")
-}
 
 test "a flash that stops as the last frame is held doesn't hide that drop" with scenarios {
   with_tool(() => {
-    expect rows_of(lit(lone_trial("--drop 1=29"), 12_900, 13_200, 9000))
+    plan = plan_of([30])
+    clean = samples_of(simulated(plan, "--rate 6000 --drop 1=29"))
+    expect rows_of(decoded(plan, bytes_of(lit(clean, 12_900, 13_200, 9000)), "--rate 6000"))
       == ["1,face,faulty,10200,13215,1.700000,0.502500,30,30,0,0,unclear_edge"]
   })
 }
 
 test "a flash on the marker's last blink doesn't hide a drop of the first frame" with scenarios {
   with_tool(() => {
-    readings = quartered(lone_trial("--drop 1=0 --response 4ms"))
+    plan = plan_of([30])
+    readings = quartered(samples_of(simulated(plan, "--rate 6000 --drop 1=0 --response 4ms")))
     counts = "31,30,1,0,wrong_frames dropped_frames"
-    expect rows_of(readings) == ["1,face,faulty,10223,13310,1.703833,0.514500,{counts}"]
-    expect rows_of(lit(readings, 9660, 9710, 4000))
+    expect rows_of(decoded(plan, bytes_of(readings), "--rate 6000"))
+      == ["1,face,faulty,10223,13310,1.703833,0.514500,{counts}"]
+    expect rows_of(decoded(plan, bytes_of(lit(readings, 9660, 9710, 4000)), "--rate 6000"))
       == ["1,face,faulty,10225,13310,1.704167,0.514167,{counts}"]
   })
 }
 
 test "a flash on the marker's last blink doesn't move the onset" with scenarios {
   with_tool(() => {
-    expect rows_of(lit(lone_trial("", number: 2), 9200, 9300, 12_000))
+    plan = "trial,frames,picture\n2,30,face\n"
+    clean = samples_of(simulated(plan, "--rate 6000"))
+    expect rows_of(decoded(plan, bytes_of(lit(clean, 9200, 9300, 12_000)), "--rate 6000"))
       == ["2,face,good,9800,12800,1.633333,0.500000,30,30,0,0,"]
+  })
+}
 
-    write_file("plan.csv", "trial,frames,picture\n2,9,face\n")
+test "a flash on the marker's last blink doesn't move a short picture's onset" with scenarios {
+  with_tool(() => {
+    plan = "trial,frames,picture\n2,9,face\n"
     frames = "{dark(24)}{marker(2)}#.#.#.#.#{dark(24)}"
     readings = List.filled_by(50 * frames.size, at => {
       (low, high) = if at % 15 < 8 { (2048, 14_336) } else { (1407, 10_035) }
       if frames[at / 50] == '#' { high } else { low }
     })
 
-    expect rows_of(lit(readings, 2800, 2850, 8192), 3000)
+    expect rows_of(decoded(plan, bytes_of(lit(readings, 2800, 2850, 8192)), "--rate 3000"))
       == ["2,face,good,3100,3550,1.033333,0.150000,9,9,0,0,"]
   })
 }
@@ -388,20 +406,28 @@ test "a flash on the marker's last blink doesn't move the onset" with scenarios 
 test "a flash in the marker doesn't excuse a second one beside the onset or the end"
     with scenarios {
   with_tool(() => {
-    flashed = lit(lone_trial("--flicker 0"), 6565, 6590, 14_000)
-    expect rows_of(flashed) == ["1,face,good,10200,13200,1.700000,0.500000,30,30,0,0,"]
-    expect rows_of(lit(flashed, 10_165, 10_190, 14_000))
+    plan = plan_of([30])
+    steady = samples_of(simulated(plan, "--rate 6000 --flicker 0"))
+    flashed = lit(steady, 6565, 6590, 14_000)
+    expect rows_of(decoded(plan, bytes_of(flashed), "--rate 6000"))
+      == ["1,face,good,10200,13200,1.700000,0.500000,30,30,0,0,"]
+    expect rows_of(decoded(plan, bytes_of(lit(flashed, 10_165, 10_190, 14_000)), "--rate 6000"))
       == ["1,face,faulty,10165,13200,1.694167,0.505833,30,30,0,0,unclear_edge"]
-    expect rows_of(lit(flashed, 13_210, 13_235, 14_000))
+    expect rows_of(decoded(plan, bytes_of(lit(flashed, 13_210, 13_235, 14_000)), "--rate 6000"))
       == ["1,face,faulty,10200,13235,1.700000,0.505833,30,30,0,0,unclear_edge"]
+  })
+}
 
-    write_plan([9])
+test "a flash in the marker doesn't excuse a second one beside a short picture" with scenarios {
+  with_tool(() => {
+    plan = plan_of([9])
     clean = readings_of("{dark(24)}{marker(1)}#.#.#.#.#{dark(24)}", 3000)
     once = lit(clean, 1483, 1495, 10_240)
-    expect rows_of(once, 3000) == ["1,face,good,3300,3750,1.100000,0.150000,9,9,0,0,"]
-    expect rows_of(lit(once, 3283, 3295, 10_240), 3000)
+    expect rows_of(decoded(plan, bytes_of(once), "--rate 3000"))
+      == ["1,face,good,3300,3750,1.100000,0.150000,9,9,0,0,"]
+    expect rows_of(decoded(plan, bytes_of(lit(once, 3283, 3295, 10_240)), "--rate 3000"))
       == ["1,face,faulty,3283,3750,1.094333,0.155667,9,9,0,0,unclear_edge"]
-    expect rows_of(lit(once, 3755, 3767, 10_240), 3000)
+    expect rows_of(decoded(plan, bytes_of(lit(once, 3755, 3767, 10_240)), "--rate 3000"))
       == ["1,face,faulty,3300,3767,1.100000,0.155667,9,9,0,0,unclear_edge"]
   })
 }
@@ -409,12 +435,14 @@ test "a flash in the marker doesn't excuse a second one beside the onset or the 
 test "room light that rises gently, or comes on before a marker, doesn't lose its trial"
     with scenarios {
   with_tool(() => {
-    clean = lone_trial("")
+    plan = plan_of([30])
+    clean = samples_of(simulated(plan, "--rate 6000"))
     for readings in [
       faded_up(clean, 2100, 6000, 4000),
       lit(quartered(clean), 4500, clean.size, 3800),
     ] {
-      expect rows_of(readings).filter(row => not row.starts_with(",,unreadable,"))
+      expect rows_of(decoded(plan, bytes_of(readings), "--rate 6000"))
+          .filter(row => not row.starts_with(",,unreadable,"))
         == ["1,face,good,10200,13200,1.700000,0.500000,30,30,0,0,"]
     }
   })
@@ -422,10 +450,10 @@ test "room light that rises gently, or comes on before a marker, doesn't lose it
 
 test "faint room light that rises before a marker gets no row" with scenarios {
   with_tool(() => {
-    write_plan([9, 10])
+    plan = plan_of([9, 10])
     frames = "{dark(60)}{marker(1)}#.#.#.#.#{dark(60)}{marker(2)}##.#.#.#.#{dark(60)}"
     clean = readings_of(frames, 600, 20_480).map(reading => reading - dark_reading + 2048)
-    expect rows_of(faded_up(clean, 1330, 600, 4096), 600) == [
+    expect rows_of(decoded(plan, bytes_of(faded_up(clean, 1330, 600, 4096)), "--rate 600")) == [
       "1,face,good,1020,1110,1.700000,0.150000,9,9,0,0,",
       "2,toy,good,2090,2190,3.483333,0.166667,10,10,0,0,",
     ]
@@ -436,7 +464,7 @@ test "flicker that goes fully dark isn't taken for a flash" with scenarios {
   with_tool(() => {
     var readings = readings_of("{dark(4)}{face}{dark(24)}", 1200)
     for at in 2..readings.size by 5 { readings[at] = dark_reading }
-    expect decoded_readings(readings, 1200, trials: 1) == printed(
+    expect decoded(plan_of([3]), bytes_of(readings), "--rate 1200") == printed(
       [header, "1,face,good,920,980,0.766667,0.050000,3,3,0,0,"],
       stderr: "1 good, 0 faulty, 0 unreadable, 0 missing\n",
     )
@@ -446,7 +474,7 @@ test "flicker that goes fully dark isn't taken for a flash" with scenarios {
 test "a glint in a rest faults the picture before it, and spares the next trial" with scenarios {
   with_tool(() => {
     readings = readings_of("{dark(4)}{face}{dark(10)}##{dark(12)}{toy}{dark(24)}", 480)
-    expect decoded_readings(readings, 480, trials: 2) == printed(
+    expect decoded(plan_of([3, 4]), bytes_of(readings), "--rate 480") == printed(
       [
         header,
         "1,face,faulty,368,488,0.766667,0.250000,15,3,10,0,wrong_frames dropped_frames",
@@ -461,7 +489,7 @@ test "a glint in a rest faults the picture before it, and spares the next trial"
 test "a short rest spoils neither trial" with scenarios {
   with_tool(() => {
     readings = readings_of("{dark(4)}{face}{dark(10)}{toy}{dark(24)}", 480)
-    expect decoded_readings(readings, 480, trials: 2) == printed(
+    expect decoded(plan_of([3, 4]), bytes_of(readings), "--rate 480") == printed(
       [
         header,
         "1,face,good,368,392,0.766667,0.050000,3,3,0,0,",
@@ -477,7 +505,7 @@ test "a dim marker that begins just as a silence is declared is still read" with
     readings = readings_of("{dark(4)}{face}{dark(19)}", 480, 300)
       + List.filled(5, dark_reading)
       + readings_of("{toy}{dark(24)}", 480, 300)
-    expect decoded_readings(readings, 480, trials: 2).stderr
+    expect decoded(plan_of([3, 4]), bytes_of(readings), "--rate 480").stderr
       == "2 good, 0 faulty, 0 unreadable, 0 missing\n"
   })
 }
@@ -486,13 +514,13 @@ test "a picture is cut off by a marker within 5 frames, and runs on through a da
     with scenarios {
   with_tool(() => {
     hurried = readings_of("{dark(4)}{face}{dark(4)}{toy}{dark(24)}", 480)
-    expect decoded_readings(hurried, 480, trials: 2).stdout.lines()[1..] == [
+    expect decoded(plan_of([3, 4]), bytes_of(hurried), "--rate 480").stdout.lines()[1..] == [
       "1,face,faulty,368,,0.766667,,3,3,0,0,cut_off",
       "2,toy,good,728,760,1.516667,0.066667,4,4,0,0,",
     ]
 
     damaged = readings_of("{dark(4)}{face}{dark(10)}{damaged_toy}{dark(24)}", 480)
-    expect decoded_readings(damaged, 480, trials: 2).stdout.lines()[1..] == [
+    expect decoded(plan_of([3, 4]), bytes_of(damaged), "--rate 480").stdout.lines()[1..] == [
       "1,face,faulty,368,824,0.766667,0.950000,57,3,28,0,wrong_frames dropped_frames",
       "2,toy,missing,,,,,,4,,,",
     ]
@@ -503,7 +531,7 @@ test "a picture has its end after a rest of 5 frames, unless the recording stops
     with scenarios {
   with_tool(() => {
     readings = readings_of("{dark(4)}{face}{dark(4)}{toy}{dark(5)}{house}{dark(10)}", 600)
-    expect decoded_readings(readings, 600, trials: 3) == printed(
+    expect decoded(plan_of([3, 4, 5]), bytes_of(readings), "--rate 600") == printed(
       [
         header,
         "1,face,faulty,460,,0.766667,,3,3,0,0,cut_off",
@@ -520,7 +548,7 @@ test "a patch that stays light leaves its picture with no end, and spares the ne
     with scenarios {
   with_tool(() => {
     readings = readings_of("{dark(4)}{face}{"#".repeat(40)}{dark(24)}{toy}{dark(24)}", 600)
-    expect decoded_readings(readings, 600, trials: 2) == printed(
+    expect decoded(plan_of([3, 4]), bytes_of(readings), "--rate 600") == printed(
       [
         header,
         "1,face,faulty,460,,0.766667,,2,3,0,0,wrong_frames stuck_light",
@@ -534,10 +562,10 @@ test "a patch that stays light leaves its picture with no end, and spares the ne
 
 test "a trial that blinks by less than --min-step is missing" with scenarios {
   with_tool(() => {
-    write_plan([3, 4])
+    plan = plan_of([3, 4])
     readings =
       readings_of("{dark(4)}{face}{dark(24)}", 600, 1028) + readings_of("{toy}{dark(24)}", 600)
-    expect decoded_file(bytes_of(readings), "--rate 600 --min-step 2000") == printed(
+    expect decoded(plan, bytes_of(readings), "--rate 600 --min-step 2000") == printed(
       [header, "2,toy,good,1110,1150,1.850000,0.066667,4,4,0,0,", "1,face,missing,,,,,,3,,,"],
       1,
       "1 good, 0 faulty, 0 unreadable, 1 missing\n",
@@ -549,7 +577,7 @@ test "faint hum doesn't fail a faultless session" with scenarios {
   with_tool(() => {
     clean = readings_of("{dark(30)}{face}{dark(40)}{toy}{dark(40)}", 600)
     readings = hummed(clean, 0, clean.size, 514, rate: 600)
-    expect decoded_readings(readings, 600, trials: 2) == printed(
+    expect decoded(plan_of([3, 4]), bytes_of(readings), "--rate 600") == printed(
       [
         header,
         "1,face,good,720,750,1.200000,0.050000,3,3,0,0,",
@@ -566,7 +594,7 @@ test "faint blinks get no row, but a damaged marker and a dim trial do" with sce
       + readings_of("##..##{dark(24)}", 480, blink_height / 8)
       + readings_of("{damaged_toy}{dark(24)}", 480)
       + readings_of("{house}{dark(24)}", 480, blink_height / 8)
-    expect decoded_readings(readings, 480, trials: 3) == printed(
+    expect decoded(plan_of([3, 4, 5]), bytes_of(readings), "--rate 480") == printed(
       [
         header,
         "1,face,good,368,392,0.766667,0.050000,3,3,0,0,",
@@ -582,8 +610,8 @@ test "faint blinks get no row, but a damaged marker and a dim trial do" with sce
 
 test "a recording that stops early still gets its report" with scenarios {
   with_tool(() => {
-    recording = simulated("")
-    expect decoded(recording[..2 * 4200]) == printed(
+    recording = simulated(usual_plan, "--rate 1200")
+    expect decoded(usual_plan, recording[..2 * 4200], "--rate 1200") == printed(
       [
         header,
         good_face,
@@ -593,19 +621,23 @@ test "a recording that stops early still gets its report" with scenarios {
       1,
       "1 good, 1 faulty, 0 unreadable, 1 missing\n",
     )
-    expect decoded([]).stderr == "0 good, 0 faulty, 0 unreadable, 3 missing\n"
+    expect decoded(usual_plan, [], "--rate 1200").stderr
+      == "0 good, 0 faulty, 0 unreadable, 3 missing\n"
 
-    torn = decoded(recording[..recording.size - 1])
-    expect torn.exit_code == 2 and torn.stdout == decoded(recording).stdout
-    expect torn.stderr.ends_with("flashmark: -: the recording ends in the middle of a sample\n")
+    torn = decoded(usual_plan, recording[..recording.size - 1], "--rate 1200")
+    expect torn.exit_code == 2
+      and torn.stdout == decoded(usual_plan, recording, "--rate 1200").stdout
+    expect torn.stderr.ends_with(
+      "flashmark: session: the recording ends in the middle of a sample\n"
+    )
   })
 }
 
 test "half a sample after a good session still exits with 2" with scenarios {
   with_tool(() => {
-    write_plan([3])
+    plan = plan_of([3])
     whole = bytes_of(readings_of("{dark(4)}{face}{dark(24)}", 600))
-    expect decoded_file(concat([whole, "."]), "--rate 600") == printed(
+    expect decoded(plan, concat([whole, "."]), "--rate 600") == printed(
       [header, "1,face,good,460,490,0.766667,0.050000,3,3,0,0,"],
       2,
       "1 good, 0 faulty, 0 unreadable, 0 missing\n"
@@ -620,13 +652,14 @@ test "the report is that of the sensor's channel alone, either way up" (
 ) with scenarios {
   with_tool(() => {
     var rng = random.new(seed)
-    alone = simulated("--smudge 1 --drop 2=3")
+    alone = simulated(usual_plan, "--rate 1200 --smudge 1 --drop 2=3")
     var tracks = List.filled_by(rng.between(1, 7), _ => samples_of(rng.bytes(alone.size)))
     index = rng.below(tracks.size)
     tracks[index] = samples_of(alone).map(sample => if is_inverted { -sample } else { sample })
     options = "--channels {tracks.size} --sensor {index + 1}"
       + if is_inverted { " --invert" } else { "" }
-    expect decoded(interleaved(tracks), options) == decoded(alone)
+    expect decoded(usual_plan, interleaved(tracks), "--rate 1200 {options}")
+      == decoded(usual_plan, alone, "--rate 1200")
   })
 }
 
@@ -634,48 +667,47 @@ test "a recording that stops partway through a set gets the report for its whole
     with scenarios {
   extra = each(1..6)
   with_tool(() => {
-    light = samples_of(simulated(""))
-    whole = decoded(bytes_of(light)[..2 * 4200])
-    expect decoded(interleaved([light, light, light])[..6 * 4200 + extra], "--channels 3")
+    light = samples_of(simulated(usual_plan, "--rate 1200"))
+    whole = decoded(usual_plan, bytes_of(light)[..2 * 4200], "--rate 1200")
+    expect decoded(
+      usual_plan,
+      interleaved([light, light, light])[..6 * 4200 + extra],
+      "--rate 1200 --channels 3",
+    )
       == CommandResult {
         ..whole,
         exit_code: 2,
-        stderr: "{whole.stderr}flashmark: -: the recording ends partway through a set of channels\n",
+        stderr: "{whole.stderr}flashmark: session: the recording ends partway through a set of channels\n",
       }
   })
 }
 
 test "a channel that isn't there is refused" with scenarios {
   with_tool(() => {
-    expect decoded([], "--sensor 2") == refusal("there's no channel 2, as the recording has only 1")
+    expect decoded(usual_plan, [], "--rate 1200 --sensor 2")
+      == refusal("there's no channel 2, as the recording has only 1")
     for options in ["--sensor 0", "--channels 0", "--channels 65536", "--channels 3 --sensor 4"] {
-      result = decoded([], options)
+      result = decoded(usual_plan, [], "--rate 1200 {options}")
       expect result.exit_code == 2 and result.stdout == ""
     }
 
-    expect decoded(List.filled(4 * 65_535, u8(0)), "--channels 65535 --sensor 65535") == decoded([])
+    expect decoded(
+      usual_plan,
+      List.filled(4 * 65_535, u8(0)),
+      "--rate 1200 --channels 65535 --sensor 65535",
+    ) == decoded(usual_plan, [], "--rate 1200")
   })
 }
 
-// Writes a plan whose pictures have these counts of frames.
-fn write_plan(frames: [Int]) {
-  var text = "trial,frames,picture\n"
-  for at, count in frames {
-    text.add("{at + 1},{count},{["face", "toy", "house", "ball"][at]}\n")
-  }
-
-  write_file("plan.csv", text)
-}
-
 fn marker(number: TrialNumber) -> Text {
-  code.marker_frames(number).map(is_light => patch_text(is_light)).join("")
+  code.marker_frames(number).map(is_light => if is_light { "#" } else { "." }).join("")
 }
 
-// Returns the readings at 600 Hz of trials from 1 on, whose pictures blink these frames.
-fn session(pictures: [Str], last_rest: Int = 24) -> List<Int> {
+// Returns the readings of these trials, whose pictures blink these frames, between rests of 24.
+fn session(trials: [(TrialNumber, Str)], rate: Int) -> List<Int> {
   var frames = ""
-  for at, picture in pictures { frames.add("{dark(24)}{marker(at + 1)}{picture}") }
-  readings_of(frames + dark(last_rest), 600)
+  for (number, picture) in trials { frames.add("{dark(24)}{marker(number)}{picture}") }
+  readings_of(frames + dark(24), rate)
 }
 
 fn upside_down(readings: [Int]) -> List<Int> {
@@ -689,26 +721,17 @@ fn pulsed(size: Size, pulses: [(Int, Int)], high: Int = 31_354) -> List<Int> {
   line
 }
 
-// The answer has to be the same from a file and from a pipe.
-fn decoded_file(bytes: [u8], options: Str = "") -> CommandResult {
-  write_file("session", bytes)
-  result = run_command("decode plan.csv session {options}")
-  expect run_command("decode plan.csv - {options}", input: bytes)
-    == CommandResult { ..result, stderr: result.stderr.replace("session:", "-:") }
-  result
-}
-
 test "a WAV file's other chunks and channels don't move an onset" with scenarios {
   with_tool(() => {
-    write_plan([5, 4])
-    light = upside_down(session(["#.#.#", "##.#"]))
+    plan = plan_of([5, 4])
+    light = upside_down(session([(1, "#.#.#"), (2, "##.#")], 600))
     file = riff([
       chunk("fmt ", plain_format(600, 2)),
       chunk("JUNK", "odd"),
       chunk("data", interleaved([pulsed(light.size, [(300, 40), (900, 10)]), light])),
       chunk("JUNK", ".".repeat(120) + "^".repeat(140)),
     ])
-    expect decoded_file(file, "--sensor 2 --invert") == printed(
+    expect decoded(plan, file, "--sensor 2 --invert") == printed(
       [
         header,
         "1,face,good,660,710,1.100000,0.083333,5,5,0,0,",
@@ -721,35 +744,38 @@ test "a WAV file's other chunks and channels don't move an onset" with scenarios
 
 test "a WAV file that stops early gets the report for its whole sets" with scenarios {
   with_tool(() => {
-    raw = simulated("")
-    whole = decoded(raw[..2 * 4200])
-    expect decoded_file(wav_file(1200, [samples_of(raw)])[..44 + 2 * 4200]) == CommandResult {
-      ..whole,
-      exit_code: 2,
-      stderr: "{whole.stderr}flashmark: session: the recording ends before its declared samples do\n",
-    }
+    raw = simulated(usual_plan, "--rate 1200")
+    whole = decoded(usual_plan, raw[..2 * 4200], "--rate 1200")
+    expect decoded(usual_plan, wav_file(1200, [samples_of(raw)])[..44 + 2 * 4200])
+      == CommandResult {
+        ..whole,
+        exit_code: 2,
+        stderr: "{whole.stderr}flashmark: session: the recording ends before its declared samples do\n",
+      }
   })
 }
 
 test "a WAV file is refused if it's of another kind, or doesn't fit the options" with scenarios {
   with_tool(() => {
     file = wav_file(600, [readings_of(".", 600), pulsed(10, [])])
-    expect decoded_file(file, "--rate 600 --channels 2") == decoded([])
-    expect decoded_file(file, "--rate 1000")
+    expect decoded(usual_plan, file, "--rate 600 --channels 2")
+      == decoded(usual_plan, [], "--rate 1200")
+    expect decoded(usual_plan, file, "--rate 1000")
       == refusal("session: --rate is 1000, but the header says 600")
-    expect decoded_file(file, "--channels 1")
+    expect decoded(usual_plan, file, "--channels 1")
       == refusal("session: --channels is 1, but the header says 2")
-    expect decoded_file(file, "--sensor 3")
+    expect decoded(usual_plan, file, "--sensor 3")
       == refusal("there's no channel 3, as the recording has only 2")
-    expect decoded_file(file, "--refresh 76")
+    expect decoded(usual_plan, file, "--refresh 76")
       == refusal("the header's rate has to be at least 8 times --refresh")
-    expect decoded_file(riff([chunk_start("JUNK", 0xffff_ffff), copy file[12..]]))
+    expect decoded(usual_plan, riff([chunk_start("JUNK", 0xffff_ffff), copy file[12..]]))
       == refusal("session: the WAV header is damaged: it ends before the samples begin")
 
     deep = riff([chunk("fmt ", plain_format(600, 1, bits: 24)), chunk("data", ".".repeat(60))])
-    expect decoded_file(deep) == refusal("session: this WAV file's samples aren't 16-bit PCM")
+    expect decoded(usual_plan, deep)
+      == refusal("session: this WAV file's samples aren't 16-bit PCM")
     for container in ["RIFX", "RF64", "BW64"] {
-      expect decoded_file(concat([container, file[4..]]))
+      expect decoded(usual_plan, concat([container, file[4..]]))
         == refusal("session: only RIFF WAV files can be read, and not RIFX, RF64 or BW64")
     }
   })
@@ -759,10 +785,10 @@ const timed_header = "{header},trigger,trigger_sample,lag_ms"
 
 test "each picture is timed against its own trigger, and other events are no fault" with scenarios {
   with_tool(() => {
-    write_plan([5, 4, 3])
-    light = session(["#.#.#", "##.#", "#.#"], 27)[..2368]
+    plan = plan_of([5, 4, 3])
+    light = session([(1, "#.#.#"), (2, "##.#"), (3, "#.#")], 600) + List.filled(28, dark_reading)
     line = pulsed(light.size, [(645, 3), (860, 3), (1320, 1), (2072, 60)])
-    expect decoded_file(wav_file(600, [light, line]), "--trigger 2") == printed(
+    expect decoded(plan, wav_file(600, [light, line]), "--trigger 2") == printed(
       [
         timed_header,
         "1,face,good,660,710,1.100000,0.083333,5,5,0,0,,1,645,25.000",
@@ -777,10 +803,10 @@ test "each picture is timed against its own trigger, and other events are no fau
 
 test "a trigger at either end of a window counts, and one just outside it doesn't" with scenarios {
   with_tool(() => {
-    write_plan([3, 3, 1, 3])
-    light = session(["#.#", "#.#", "#", "#.#"])
+    plan = plan_of([3, 3, 1, 3])
+    light = session([(1, "#.#"), (2, "#.#"), (3, "#"), (4, "#.#")], 600)
     line = pulsed(light.size, [(540, 3), (1189, 3), (2080, 3), (2671, 3)])
-    expect decoded_file(interleaved([light, line]), "--rate 600 --channels 2 --trigger 2")
+    expect decoded(plan, interleaved([light, line]), "--rate 600 --channels 2 --trigger 2")
       == printed(
         [
           timed_header,
@@ -799,13 +825,13 @@ test "a trigger at either end of a window counts, and one just outside it doesn'
 test "a bounce counts once, a second pulse is a fault, and --invert spares the triggers"
     with scenarios {
   with_tool(() => {
-    write_plan([3, 3, 3])
-    light = upside_down(session(["#.#", "#.#", "#.#.#"]))
+    plan = plan_of([3, 3, 3])
+    light = upside_down(session([(1, "#.#"), (2, "#.#"), (3, "#.#.#")], 600))
     var line = pulsed(light.size, [(0, 20), (640, 2), (646, 2), (1290, 2), (1297, 2)], 16_448)
     line[2020..2025].fill(16_191)
     file = interleaved([line, List.filled(light.size, 28_013), light])
     options = "--rate 600 --channels 3 --sensor 3 --invert --trigger 1 --trigger-level 16448"
-    expect decoded_file(file, options) == printed(
+    expect decoded(plan, file, options) == printed(
       [
         timed_header,
         "1,face,good,660,690,1.100000,0.050000,3,3,0,0,,1,640,33.333",
@@ -821,7 +847,7 @@ test "a bounce counts once, a second pulse is a fault, and --invert spares the t
 
 test "a faulty picture has its lag, and an unreadable or missing one has none" with scenarios {
   with_tool(() => {
-    write_plan([3, 3, 5, 3])
+    plan = plan_of([3, 3, 5, 3])
     damaged = "#####.#.###.#.#.#...#...###.#.#...#.....#.#"
     trials: List<Text> = ["", face, damaged, "{marker(3)}#..#.#", "{marker(4)}#.#", dark(3)]
     light = readings_of(trials.join(dark(24)), 600)[..2999]
@@ -831,7 +857,7 @@ test "a faulty picture has its lag, and an unreadable or missing one has none" w
       chunk_start("data", 0),
       interleaved([light, line]),
     ])
-    expect decoded_file(file, "--rate 600 --channels 2 --trigger 2") == printed(
+    expect decoded(plan, file, "--rate 600 --channels 2 --trigger 2") == printed(
       [
         timed_header,
         "1,face,good,660,690,1.100000,0.050000,3,3,0,0,,1,650,16.667",
@@ -849,9 +875,9 @@ test "a faulty picture has its lag, and an unreadable or missing one has none" w
 
 test "a recording with no triggers that stops early still gets its report" with scenarios {
   with_tool(() => {
-    write_plan([5, 4])
-    light = session(["#.#.#", "##.#"])
-    expect decoded_file(wav_file(600, [light, pulsed(light.size, [])])[..3824], "--trigger 2")
+    plan = plan_of([5, 4])
+    light = session([(1, "#.#.#"), (2, "##.#")], 600)
+    expect decoded(plan, wav_file(600, [light, pulsed(light.size, [])])[..3824], "--trigger 2")
       == printed(
         [
           timed_header,
@@ -949,18 +975,19 @@ test "any triggers give the model's report, however the recording arrives" (seed
   with_tool(() => {
     var rng = random.new(seed)
     rate = [480, 601, 1003, 2048, 3200][rng.below(5)]
-    write_plan(List.filled_by(4, _ => rng.between(1, 60)))
-    recorded =
-      samples_of(simulated(["", "--smudge 2", "--drop 3=0", "--rest 24"][rng.below(4)], rate))
+    plan = plan_of(List.filled_by(4, _ => rng.between(1, 60)))
+    recorded = samples_of(
+      simulated(plan, "--rate {rate} {["", "--smudge 2", "--drop 3=0", "--rest 24"][rng.below(4)]}")
+    )
 
     // A dim patch's onsets are noticed latest.
     dimming = [1, 40][rng.below(2)]
     light = recorded.first_items(rng.below(3 * recorded.size)).map(sample => sample / dimming)
-    untimed = run_command("decode plan.csv - --rate {rate}", input: bytes_of(light))
+    untimed = decoded(plan, bytes_of(light), "--rate {rate}")
     onsets = untimed.stdout.lines().filter_map(row => (try row.split(',').get(3)).to_int())
     line = random_line(light.size, onsets, rate, edit rng)
     (file, expected) = (wav_file(rate, [light, line]), model_result(untimed, line, rate, []))
-    expect decoded_file(file, "--trigger 2") == expected
+    expect decoded(plan, file, "--trigger 2") == expected
 
     process = start_command("decode plan.csv - --trigger 2")
     for piece in file.chunks(rng.between(rate / 60, rate / 5)) {
@@ -977,48 +1004,42 @@ test "any triggers give the model's report, however the recording arrives" (seed
 test "the trigger needs a channel of its own, and a level that a sample can have" with scenarios {
   with_tool(() => {
     for options in ["1", "2 --sensor 2", "0", "3", "2 --trigger-level 32768"] {
-      result = decoded([], "--channels 2 --trigger {options}")
+      result = decoded(usual_plan, [], "--rate 1200 --channels 2 --trigger {options}")
       expect result.exit_code == 2 and result.stdout == "" and result.stderr != ""
     }
 
     for level in [-32_768, 32_767] {
-      expect decoded([], "--channels 2 --trigger 2 --trigger-level {level}").exit_code == 1
+      expect decoded(
+        usual_plan,
+        [],
+        "--rate 1200 --channels 2 --trigger 2 --trigger-level {level}",
+      ).exit_code == 1
     }
   })
 }
 
-// Returns the readings at 600 Hz of these trials, whose pictures blink these frames.
-fn shuffled(trials: [(TrialNumber, Str)]) -> List<Int> {
-  var frames = ""
-  for (number, picture) in trials { frames.add("{dark(24)}{marker(number)}{picture}") }
-  readings_of(frames + dark(24), 600)
-}
-
-fn decoded_shuffle(trials: [(TrialNumber, Str)], options: Str) -> CommandResult {
-  decoded_file(bytes_of(shuffled(trials)), "--rate 600 {options}")
-}
-
 test "a picture whose fault is allowed is good, and still lists it" with scenarios {
   with_tool(() => {
-    write_plan([4, 5, 6])
-    expect decoded_shuffle([(3, "##.#.#"), (1, "##.#"), (2, "#.#.#")], "--allow out_of_order")
-      == printed(
-        [
-          header,
-          "3,house,good,700,760,1.166667,0.100000,6,6,0,0,",
-          "1,face,good,1420,1460,2.366667,0.066667,4,4,0,0,out_of_order",
-          "2,toy,good,2080,2130,3.466667,0.083333,5,5,0,0,",
-        ],
-        stderr: "3 good, 0 faulty, 0 unreadable, 0 missing\n",
-      )
+    plan = plan_of([4, 5, 6])
+    light = session([(3, "##.#.#"), (1, "##.#"), (2, "#.#.#")], 600)
+    expect decoded(plan, bytes_of(light), "--rate 600 --allow out_of_order") == printed(
+      [
+        header,
+        "3,house,good,700,760,1.166667,0.100000,6,6,0,0,",
+        "1,face,good,1420,1460,2.366667,0.066667,4,4,0,0,out_of_order",
+        "2,toy,good,2080,2130,3.466667,0.083333,5,5,0,0,",
+      ],
+      stderr: "3 good, 0 faulty, 0 unreadable, 0 missing\n",
+    )
   })
 }
 
 test "several faults can be allowed, even twice, or if they never come up" with scenarios {
   with_tool(() => {
-    write_plan([4, 5])
+    plan = plan_of([4, 5])
     options = "--allow repeated --allow no_trigger --allow out_of_order --allow repeated"
-    expect decoded_shuffle([(2, "#.#.#"), (1, "##.#"), (2, "#.#.#")], options) == printed(
+    light = session([(2, "#.#.#"), (1, "##.#"), (2, "#.#.#")], 600)
+    expect decoded(plan, bytes_of(light), "--rate 600 {options}") == printed(
       [
         header,
         "2,toy,good,620,670,1.033333,0.083333,5,5,0,0,",
@@ -1032,29 +1053,27 @@ test "several faults can be allowed, even twice, or if they never come up" with 
 
 test "a picture with any other fault stays faulty, and lists them all" with scenarios {
   with_tool(() => {
-    write_plan([4, 5, 6])
-    expect decoded_shuffle(
-      [(3, "##.#.#"), (2, "#.#.#"), (1, "##..#"), (1, "##.#")],
-      "--allow out_of_order",
+    plan = plan_of([4, 5, 6])
+    light = session([(3, "##.#.#"), (2, "#.#.#"), (1, "##..#"), (1, "##.#")], 600)
+    expect decoded(plan, bytes_of(light), "--rate 600 --allow out_of_order") == printed(
+      [
+        header,
+        "3,house,good,700,760,1.166667,0.100000,6,6,0,0,",
+        "2,toy,good,1380,1430,2.300000,0.083333,5,5,0,0,out_of_order",
+        "1,face,faulty,2090,2140,3.483333,0.083333,5,4,1,0,out_of_order wrong_frames dropped_frames",
+        "1,face,faulty,2800,2840,4.666667,0.066667,4,4,0,0,repeated",
+      ],
+      1,
+      "2 good, 2 faulty, 0 unreadable, 0 missing\n",
     )
-      == printed(
-        [
-          header,
-          "3,house,good,700,760,1.166667,0.100000,6,6,0,0,",
-          "2,toy,good,1380,1430,2.300000,0.083333,5,5,0,0,out_of_order",
-          "1,face,faulty,2090,2140,3.483333,0.083333,5,4,1,0,out_of_order wrong_frames dropped_frames",
-          "1,face,faulty,2800,2840,4.666667,0.066667,4,4,0,0,repeated",
-        ],
-        1,
-        "2 good, 2 faulty, 0 unreadable, 0 missing\n",
-      )
   })
 }
 
 test "an allowed repeat doesn't make up for a missing trial" with scenarios {
   with_tool(() => {
-    write_plan([4, 5])
-    expect decoded_shuffle([(1, "##.#"), (1, "##.#")], "--allow repeated") == printed(
+    plan = plan_of([4, 5])
+    light = session([(1, "##.#"), (1, "##.#")], 600)
+    expect decoded(plan, bytes_of(light), "--rate 600 --allow repeated") == printed(
       [
         header,
         "1,face,good,660,700,1.100000,0.066667,4,4,0,0,",
@@ -1069,9 +1088,10 @@ test "an allowed repeat doesn't make up for a missing trial" with scenarios {
 
 test "a picture without the plan's count of frames is faulty, whatever is allowed" with scenarios {
   with_tool(() => {
-    write_plan([4, 5])
+    plan = plan_of([4, 5])
     everything = Fault.all.map(fault => "--allow {fault.name}").join(" ")
-    expect decoded_shuffle([(1, "#.#"), (2, "#...#"), (3, "#.#")], everything) == printed(
+    light = session([(1, "#.#"), (2, "#...#"), (3, "#.#")], 600)
+    expect decoded(plan, bytes_of(light), "--rate 600 {everything}") == printed(
       [
         header,
         "1,face,faulty,660,690,1.100000,0.050000,3,4,0,0,wrong_frames",
@@ -1088,10 +1108,10 @@ const with_triggers = "--rate 600 --channels 2 --trigger 2"
 
 test "the summary has the lags of the rows whose faults are allowed" with scenarios {
   with_tool(() => {
-    write_plan([4, 5, 6])
-    light = shuffled([(1, "##.#"), (1, "##.#"), (3, "##.#.#"), (2, "#.#.#")])
+    plan = plan_of([4, 5, 6])
+    light = session([(1, "##.#"), (1, "##.#"), (3, "##.#.#"), (2, "#.#.#")], 600)
     file = interleaved([light, pulsed(light.size, [(654, 3), (1345, 3), (2720, 3)])])
-    expect decoded_file(file, "{with_triggers} --allow repeated --allow no_trigger") == printed(
+    expect decoded(plan, file, "{with_triggers} --allow repeated --allow no_trigger") == printed(
       [
         timed_header,
         "1,face,good,660,700,1.100000,0.066667,4,4,0,0,,1,654,10.000",
@@ -1108,10 +1128,10 @@ test "the summary has the lags of the rows whose faults are allowed" with scenar
 
 test "the summary has no lags if no good row has one" with scenarios {
   with_tool(() => {
-    write_plan([4])
-    light = session(["##.#"])
+    plan = plan_of([4])
+    light = session([(1, "##.#")], 600)
     file = interleaved([light, pulsed(light.size, [(620, 3), (645, 3)])])
-    expect decoded_file(file, "{with_triggers} --allow many_triggers") == printed(
+    expect decoded(plan, file, "{with_triggers} --allow many_triggers") == printed(
       [timed_header, "1,face,good,660,700,1.100000,0.066667,4,4,0,0,many_triggers,,,"],
       stderr: "1 good, 0 faulty, 0 unreadable, 0 missing\n2 triggers, 2 unmatched\n",
     )
@@ -1122,7 +1142,7 @@ test "any allowed faults give the model's report, for any order of trials" (seed
     with scenarios {
   with_tool(() => {
     var rng = random.new(seed), light = readings_of(dark(24), 1200)
-    write_plan([5, 5, 5])
+    plan = plan_of([5, 5, 5])
     for _ in 0..6 {
       light.extend(readings_of(marker(rng.between(1, 4)), 1200))
       onset = light.size
@@ -1136,12 +1156,12 @@ test "any allowed faults give the model's report, for any order of trials" (seed
       }
     }
 
-    untimed = decoded(bytes_of(light))
+    untimed = decoded(plan, bytes_of(light), "--rate 1200")
     onsets = untimed.stdout.lines().filter_map(row => (try row.split(',').get(3)).to_int())
     line = random_line(light.size, onsets, 1200, edit rng)
     allowed = List.filled_by(rng.below(30), _ => "{Fault.all[rng.below(Fault.all.size)].name}")
     options = allowed.map(name => "--allow {name}").join(" ")
-    expect decoded(wav_file(1200, [light, line]), "--trigger 2 {options}")
+    expect decoded(plan, wav_file(1200, [light, line]), "--rate 1200 --trigger 2 {options}")
       == model_result(untimed, line, 1200, allowed)
   })
 }
@@ -1159,8 +1179,9 @@ test "only a fault's name can be allowed" with scenarios {
     "",
   )
   with_tool(() => {
-    write_plan([4])
-    expect decoded_shuffle([(1, "##.#")], "--allow={name}") == refusal(
+    plan = plan_of([4])
+    light = session([(1, "##.#")], 600)
+    expect decoded(plan, bytes_of(light), "--rate 600 --allow={name}") == refusal(
       "--allow has to be one of unplanned, repeated, out_of_order, wrong_frames, dropped_frames, "
         + "unclear_frames, unclear_edge, glitch, stuck_light, cut_off, no_trigger, many_triggers "
         + "(see --help)"
@@ -1172,10 +1193,10 @@ test "a recording that can't be used is refused" with scenarios {
   with_tool(() => {
     expect run_command("decode plan.csv none.raw --rate 1200")
       == refusal("none.raw: no such file or folder")
-    expect decoded("RIFF....WAVEfmt ")
-      == refusal("-: the WAV header is damaged: it ends before the samples begin")
-    expect run_command("decode plan.csv -", input: simulated(""))
-      == refusal("-: it has no WAV header, so it needs --rate")
+    expect decoded(usual_plan, "RIFF....WAVEfmt ", "--rate 1200")
+      == refusal("session: the WAV header is damaged: it ends before the samples begin")
+    expect decoded(usual_plan, simulated(usual_plan, "--rate 1200"))
+      == refusal("session: it has no WAV header, so it needs --rate")
   })
 }
 
@@ -1183,12 +1204,12 @@ const unknown_header = "this isn't a RIFF WAV file, or its header is damaged"
 
 test "a header with a damaged tag, or a Wave64 file's, is refused even with --rate" with scenarios {
   with_tool(() => {
-    samples = simulated("", 1800)
+    samples = simulated(usual_plan, "--rate 1800")
     file = riff([chunk("fmt ", plain_format(1800, 1)), chunk_start("data", 0), samples])
     wave64 = concat(["riff.", List.filled(19, u8(0)), "wave", List.filled(76, u8(0)), samples])
-    expect decoded_file(file, "--rate 1800").exit_code == 0
+    expect decoded(usual_plan, file, "--rate 1800").exit_code == 0
     for bytes in [concat(["RIFG", file[4..]]), concat([file[..8], "WAVF", file[12..]]), wave64] {
-      expect decoded_file(bytes, "--rate 1800") == refusal("session: {unknown_header}")
+      expect decoded(usual_plan, bytes, "--rate 1800") == refusal("session: {unknown_header}")
     }
   })
 }
@@ -1197,10 +1218,11 @@ test "readings that happen to spell WAVE are raw, unless that's where a header h
     with scenarios {
   at = each(0..=12)
   with_tool(() => {
-    var recording = simulated("")
+    var recording = simulated(usual_plan, "--rate 1200")
+    as_raw = decoded(usual_plan, recording, "--rate 1200")
     recording[at..at + 4].copy_from("WAVE")
-    expect decoded(recording)
-      == if at == 8 { refusal("-: {unknown_header}") } else { decoded(simulated("")) }
+    expect decoded(usual_plan, recording, "--rate 1200")
+      == if at == 8 { refusal("session: {unknown_header}") } else { as_raw }
   })
 }
 
@@ -1208,20 +1230,20 @@ test "each kind of WAV header is refused, and so is either of its tags by itself
   container = each("RIFF", "RIFX", "RF64", "BW64", "riff")
   with_tool(() => {
     tagged = "{container}....WAVE"
-    expect decoded(tagged).exit_code == 2
+    expect decoded(usual_plan, tagged, "--rate 1200").exit_code == 2
     for at in [0, 1, 2, 3, 8, 9, 10, 11] {
       var recording = copy tagged.bytes
       recording[at] = 0
-      expect decoded(recording) == refusal("-: {unknown_header}")
+      expect decoded(usual_plan, recording, "--rate 1200") == refusal("session: {unknown_header}")
       recording[if at < 4 { at + 8 } else { at - 8 }] = 0
-      expect decoded(recording) == decoded([])
+      expect decoded(usual_plan, recording, "--rate 1200") == decoded(usual_plan, [], "--rate 1200")
     }
   })
 }
 
 test "rows come while the recording goes on, and losing them exits with 3" with scenarios {
   with_tool(() => {
-    recording = simulated("")
+    recording = simulated(usual_plan, "--rate 1200")
     process = start_command("decode plan.csv - --rate 1200")
     process.type_bytes(recording[..2 * 2600])
     expect becomes_true(1s, () => process.stdout() == "{header}\n{good_face}\n")
@@ -1234,7 +1256,7 @@ test "rows come while the recording goes on, and losing them exits with 3" with 
 // Returns the exit code, and how many lines were printed.
 fn decoded_in_little_memory(take pipes: Pipes, options: Str) -> (u8, Int) {
   var disk = system.FakeDisk.new()
-  disk.files["plan.csv"] = copy plan_text.bytes
+  disk.files["plan.csv"] = copy usual_plan.bytes
   arguments = "decode plan.csv - {options}".words().map(word => "{word}")
   with Stdin, Stdout = take pipes,
       Fs, Disk, FileInfo, FileControl = edit disk,
