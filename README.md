@@ -1,16 +1,44 @@
 # flashmark
 
-Finds when each picture really reached the screen, and whether any frames were dropped. A corner
-patch blinks each trial's number and then ticks off the picture's frames, and a light sensor records
-it. `flashmark` reads that recording as a stream, in constant memory, and compares it with the plan.
-If a trigger line was recorded too, it gives each picture's lag behind its trigger.
+`flashmark` tells a lab when each picture really reached the screen, and whether any of its frames were
+dropped. A patch in the screen's corner blinks a code, and a light sensor that's taped over it records
+the blinks. `flashmark` reads that recording as a stream, in constant memory, and compares it with the
+planned trials. If a trigger line was recorded too, it gives each picture's lag behind its trigger.
 
-## Try it
+Each trial begins with a *marker*, which is a series of blinks: a light *lead-in*, the trial's number,
+a check on that number, and a dark *pause*. The picture appears as the pause ends, and that moment is
+its *onset*. The patch then ticks off the picture's frames, and *rests* in the dark until the next
+trial. There's no end marker. src/code.stet describes the code in full.
 
-Build it with `stet build -o flashmark`, and then:
+It has only been tried on simulated sensors. Read [Limits](#limits) before you record a real session.
+
+## Running a session
+
+Build the program with `stet build -o flashmark`.
+
+**First, write a plan and get its pattern.** A plan lists the trials in order. Each has its own number,
+from 0 to 4095, a count of frames and the name of its picture.
 
     printf 'trial,frames,picture\n1,30,face\n2,45,toy\n3,30,house\n4,12,ball\n' > plan.csv
+    ./flashmark pattern plan.csv
+
+That prints the patch for each frame, where `#` is light and `.` is dark:
+
+    trial,marker,picture
+    1,#####.#.#.#.#.#.###...#...###.#...###.....,##.#.#.#.#.#.#.#.#.#.#.#.#.#.#
+    2,#####.#.#.#.#.#...#...###.#.#...#.....,#.#.#.#.#.#.#.#.#.#.#.#.#.#.#.#.#.#.#.#.#.#.#
+    3,#####.#.#.#.#.#...###...###...#...###.###.....,##.#.#.#.#.#.#.#.#.#.#.#.#.#.#
+    4,#####.#.#.#.#.###.#.#...#.#.#.....,##.#.#.#.#.#
+
+**Next, show the trials and record the sensor.** Have the program that shows the pictures play each
+marker, then its picture, and then at least 24 dark frames. To try this without a lab, `simulate` makes
+a recording with flicker, fades and noise, and its `--help` lists the mishaps that it can add. This one
+hides a part of trial 2's marker, and drops a frame of trial 3:
+
     ./flashmark simulate plan.csv --rate 6000 --smudge 2 --drop 3=10 > session.raw
+
+**Last, decode the recording.**
+
     ./flashmark decode plan.csv session.raw --rate 6000
 
 That prints the report, and then a summary on standard error:
@@ -23,18 +51,42 @@ That prints the report, and then a summary on standard error:
     2,toy,missing,,,,,,45,,,
     2 good, 1 faulty, 1 unreadable, 1 missing
 
-- `decode PLAN RECORDING` reads a WAV file or raw samples. `-` is standard input. Give it `--refresh`
-  if the display isn't at about 60 Hz. If noise shows up as `unreadable` rows, raise `--min-step`. It
-  exits with 0 if every row is good, 1 if not, 2 for input that it can't use and 3 for lost output.
-  Start recording at least a frame before the first marker.
-- `simulate PLAN` makes a recording, with flicker, fades and noise. `--help` lists its mishaps.
-- `pattern PLAN` prints the patch for each frame, for the program that shows the pictures: `#` is
-  light and `.` is dark. Play the marker, then the picture, and then at least 24 dark frames.
-  src/code.stet describes the code.
+`decode` exits with 0 if every row is good, 1 if not, 2 for input that it can't use and 3 for lost
+output. A change in the reading has to be larger than `--min-step`, which is 200 by default, to count as
+a blink. If noise shows up as `unreadable` rows, raise it.
 
-A plan lists the trials in order. Each has its own number, from 0 to 4095.
+## The report
+
+A row is `good`, `faulty`, `unreadable` (blinks with no valid marker) or `missing` (planned and never
+read, and listed last). `onset_sample` is the picture's first sample and `end_sample` the first one
+after it, counting from 0. In an `unreadable` row they only say where the blinks are. `dropped` counts
+the frames at which the patch should have changed and didn't. `dropped_before` counts those in the
+marker after its first blink, which delay the picture but don't fault it.
+
+Faint blinks with no marker, such as hum, get no row, and count in neither the summary nor the exit
+code. They're faint if they're all less than a quarter as high as the marker that they run straight
+into, or failing that, the latest one that was read. With neither marker, they keep their row.
+
+A picture can have these faults. An *edge* is a change of the patch, such as an onset or an end.
+
+| Fault | Meaning |
+|-|-|
+| `wrong_frames` | The count of frames isn't the plan's |
+| `dropped_frames` | The patch missed a change during the picture |
+| `unclear_frames` | A blink was too far from a whole number of frames to trust the count |
+| `unclear_edge` | The samples were clearly dark within half a frame after the onset or before the end, or still light just outside either, so that edge may be a flash's |
+| `glitch` | A blink in the picture was shorter than half a frame |
+| `stuck_light` | The patch stayed light, so the picture's end is unknown |
+| `cut_off` | The recording stopped before 20 quiet frames had followed the picture, or the next marker began before 5 had |
+| `unplanned` | The number isn't in the plan |
+| `repeated` | The number was seen before |
+| `out_of_order` | The plan has it earlier than the trial that was seen before it, leaving out repeats |
+| `no_trigger` | With `--trigger`, the picture's window holds no trigger |
+| `many_triggers` | It holds more than one |
 
 ## Recordings
+
+`decode` reads a WAV file or raw samples. If the recording is named `-`, it reads standard input.
 
 A RIFF WAV file needs 16-bit PCM samples, plain or extensible. Its header gives the rate and the
 channels, and its other chunks are skipped. A data size of 0 or 0xFFFFFFFF means that the samples run
@@ -105,21 +157,61 @@ Only the picture that dropped a frame is faulty:
     4 good, 1 faulty, 0 unreadable, 0 missing
 
 A good trial always has the plan's count of frames, so a picture with `wrong_frames` or `unplanned`
-stays `faulty` even if that's allowed. Take care with the other faults of timing: if you allow them, a
-good row's times or count may be wrong, or it may have no end. A name that isn't a fault's, such as
-`unreadable` or `missing`, exits with 2 and no report.
+stays `faulty` even if that's allowed. A name that isn't a fault's, such as `unreadable` or `missing`,
+exits with 2 and no report.
 
-## Setting up
+## Limits
 
-Run the display at full backlight, since many dim it by flickering, and record at least 1,000 samples
-a second. As few as 8 samples a frame are allowed, so an EEG input at 500 Hz works at 60 Hz.
+These figures are for a display at 60 Hz. For a faster one, scale them by its refresh rate: at 120 Hz,
+double each rate and halve each time. Pixels are *slow* if they take more than a sample to change.
 
-The figures here and under "The report" are for a display at 60 Hz. For a faster one, scale them by its
-refresh rate: at 120 Hz, double each rate and halve each time. Pixels are *slow* if they take more than
-a sample to change. The limits are:
+### What a lab must get right
 
+- **Use a DC-coupled input.** A sound card's usually isn't. Behind a high-pass filter of 5 or 20 Hz,
+  every trial was `missing`.
+- **Give the true `--rate` for a raw recording.** A wrong one can give good rows with wrong seconds,
+  and gets no warning.
+- **Let the recorder finish its WAV file.** Samples past the file's declared size are ignored, and get
+  no warning either.
+- **Give `--refresh` if the display isn't at about 60 Hz.** A display that's a tenth faster than
+  `--refresh` can be unreadable. One that's a sixth slower adds to `dropped_before`, and its trials can
+  still be good.
+- **Record at least 1,000 samples a second.** As few as 8 samples a frame are allowed, so an EEG input
+  at 500 Hz works, but it copes less well with flicker.
+- **Run the display at full backlight,** since many dim it by flickering.
+- **Make the patch blink by at least 1.5 times `--min-step`,** averaged over its flicker and at the
+  bottom of a fade. Otherwise markers can become unreadable, and slow pixels are timed less exactly.
+- **Start recording at least a frame before the first marker,** and don't stop before the last rest ends.
+- **Leave time for the marker.** It takes 30 to 70 frames, so a picture can't appear at once when the
+  infant looks.
+- **Load each picture before its marker.** A stall of 15 frames or more just before a picture makes its
+  trial `missing`.
+- **Take care in allowing a fault of timing.** A good row's times or count may then be wrong, or it may
+  have no end. `--allow cut_off` can pass a picture whose count never finished.
+
+### Stalls and skipped frames
+
+- A plan has no start times, so the time between trials is never compared with it.
+- A picture with an even count begins with two light frames, so showing one of those twice in place of
+  the other can't be seen. Its onset and duration are still right.
+- If a picture's first or last frame is skipped, its onset or end can be a frame off, and the trial is
+  faulted.
+- A picture that stalls for three refreshes or more can also get `unclear_edge`, with no stray light. If
+  its last frame stalls for five or more, slow pixels can make its end up to about 3 ms early.
+- A freeze of 20 frames on a dark frame reads as a picture that ended early, with `wrong_frames`, and
+  the remainder of it as `unreadable`.
+- Two dropped frames in one bit of a marker, or a skipped one, can make it unreadable. Its trial is then
+  `missing`, since a number is never guessed from the plan. If it follows a picture within 20 frames, a
+  damaged marker is counted into that picture.
+
+### Flicker and slow pixels
+
+- With slow pixels, an onset is after they begin to change, and flicker then moves it by some of their
+  rise time. Pixels that need more than a frame are timed a little before they're halfway.
 - If the backlight's flicker dims it by more than about half, a good picture's onset can be late, and
   its end early, by up to one flicker.
+- Deep flicker has to be well over twice the refresh rate, and well under the sample rate, or markers
+  become unreadable.
 - With 70% flicker or more at 700 samples a second or fewer, many markers are unreadable, sound
   trials can get `unclear_frames`, and now and then a dropped or skipped frame passes as good. With
   more samples, that's very rare.
@@ -129,38 +221,31 @@ a sample to change. The limits are:
 - If the pixels' time constant is over 4 ms, sound trials can be faulty or unreadable, and that slow
   flicker can hide a drop from about 30%.
 
-## The report
+### Noise and wrong numbers
 
-A row is `good`, `faulty`, `unreadable` (blinks with no valid marker) or `missing` (planned and never
-read, and listed last). `onset_sample` is the picture's first sample and `end_sample` the first one
-after it, counting from 0. In an `unreadable` row they only say where the blinks are. `dropped` counts
-the frames at which the patch should have changed and didn't. `dropped_before` counts those in the
-marker after its first blink, which delay the picture but don't fault it.
+- Noise that takes a sample beside an edge past halfway moves that edge.
+- Rarely, a sound trial gets `unclear_edge` with no stray light, from a deep dip that its marker seldom
+  showed. That takes very heavy noise, or deep flicker whose dips are so brief that most fall between
+  samples.
+- Noise in a long rest can, rarely, spell a trial that wasn't shown, and so fault sound ones. A higher
+  `--min-step` cures that.
+- A marker's check has 8 bits. Two misread frames in one marker can shift the bits between them, and
+  about 1 such pair in 10,000 spells another number. If that trial comes later, it's then `repeated`,
+  which `--allow` can't tell from a real repeat.
 
-Faint blinks with no marker, such as hum, get no row, and count in neither the summary nor the exit
-code. They're faint if they're all less than a quarter as high as the marker that they run straight
-into, or failing that, the latest one that was read. With neither marker, they keep their row.
-
-| Fault | Meaning |
-|-|-|
-| `wrong_frames` | The count of frames isn't the plan's |
-| `dropped_frames` | The patch missed a change during the picture |
-| `unclear_frames` | A blink was too far from a whole number of frames to trust the count |
-| `unclear_edge` | The samples were clearly dark within half a frame after the onset or before the end, or still light just outside either, so that edge may be a flash's |
-| `glitch` | A blink in the picture was shorter than half a frame |
-| `stuck_light` | The patch stayed light, so the picture's end is unknown |
-| `cut_off` | The recording stopped before 20 quiet frames had followed the picture, or the next marker began before 5 had |
-| `unplanned` | The number isn't in the plan |
-| `repeated` | The number was seen before |
-| `out_of_order` | The plan has it earlier than the trial that was seen before it, leaving out repeats |
-| `no_trigger` | With `--trigger`, the picture's window holds no trigger |
-| `many_triggers` | It holds more than one |
+### Stray light
 
 Room light that rises gently, or comes on before a marker, doesn't lose that trial if it adds no more
-than the patch's blink. It may get an `unreadable` row of its own. With slow pixels, a patch that's only
-a few times `--min-step` can still be lost, rarely, to light that's as strong as itself.
+than the patch's blink. It may get an `unreadable` row of its own. Stray light can still make a trial
+`missing` in these ways:
 
-A flash can still give a good row a wrong time:
+- Light that's stronger than the patch can hide a marker that follows within 20 frames.
+- So, rarely, does a glint that barely passes `--min-step`, if the patch is under about twice that.
+- With slow pixels, a patch that's only a few times `--min-step` can be lost, rarely, to light that's
+  as strong as itself.
+
+Light that comes on or goes off, such as a lamp's, counts as a flash here. A flash can give a good row
+a wrong time in these ways:
 
 - If it touches the edge, it can move it by about half a frame. Slow pixels widen the edge, since they
   have to get dark before the flash comes. At 100 samples a frame or more, a gap of one sample counts
@@ -176,20 +261,18 @@ A flash can still give a good row a wrong time:
   constant, and by one flicker more. If it's brighter than the patch, that can come to half a frame.
 - Glare that's over ten times as bright as the patch, just after the end, can make it slightly early.
 
-Light that comes on or goes off, such as a lamp's, counts as a flash here. A flash can hide a dropped
-frame in two ways. With slow pixels or deep flicker, one that's beside the drop does so, very rarely.
-And if the last frame is held for four or more extra refreshes, light that goes off just when the picture
-was due to end can pass for that end. When it's held for less, the picture gets `unclear_edge`, and
-so can a sound one if a lamp goes off just after it.
+A flash can hide a dropped frame in two ways. With slow pixels or deep flicker, one that's beside the
+drop does so, very rarely. And if the last frame is held for four or more extra refreshes, light that
+goes off just when the picture was due to end can pass for that end. When it's held for less, the
+picture gets `unclear_edge`.
 
-Rarely, a sound trial gets `unclear_edge` with no stray light, from a deep dip that its marker seldom
-showed. That takes very heavy noise, or deep flicker whose dips are so brief that most fall between
-samples.
+A sound picture can get `unclear_edge` too, if a lamp goes off in the 4½ frames after its end, or a
+flash then is over half as bright as the patch. Weaker light after an end is no fault.
 
 ## What's proved
 
-An *edge* is a change of the patch that the decoder found. A *marker* is the blinks that spell a trial's
-number and its check, and a *silence* is 20 frames or more with no edge.
+Here an edge is a change of the patch that the decoder found, and a *silence* is 20 frames or more with
+no edge.
 
 Every rule below has the same two gaps. It starts from the edges that were found, and it's only tested
 that those are the screen's, so a good row can still be wrong. And each step is proved by itself.
@@ -243,18 +326,21 @@ run time, and would stop the program if they failed.
 
 ## What's only tested
 
-- **Finding the edges:** the filter, the levels of the thresholds, the patch's height, which samples are searched, when a
-  silence is declared or a count or an edge is unclear, and edges that aren't clean. Simulated
-  sessions are compared with what the display showed, to the sample, at several rates and with bright
-  and dim patches, through flicker, fades and noise. Other tests add damage, lamps, flashes and slow
-  pixels. No real sensor has been tried. Wrong edges can, rarely, hide a dropped frame or spell
-  another number. "Setting up", "The report", NOTES.md and REVIEWS.md give the known cases.
-- **Faint blinks:** measuring their heights, and choosing which to leave out.
-- **WAV files:** telling them from raw samples, and the header and the chunks, whole or damaged.
-- **Triggers and `--allow`, from end to end,** with the rows' order and the summary, against a slow model.
-- **Reading and writing:** the plan, the options, passing each byte and sighting on unchanged, and the
-  text of a row, with its seconds, its faults' names and `dropped_before`. So is telling which trials
-  are repeated or out of order, and that the size of a recording's pieces changes nothing.
+- **Finding the edges** is only tested. That covers the filter, the levels of the thresholds, the
+  patch's height, which samples are searched, when a silence is declared or a count or an edge is
+  unclear, and edges that aren't clean. Simulated sessions are compared with what the display showed, to
+  the sample, at several rates and with bright and dim patches, through flicker, fades and noise. Other
+  tests add damage, lamps, flashes and slow pixels. No real sensor has been tried. Wrong edges can,
+  rarely, hide a dropped frame or spell another number. [Limits](#limits) gives the known cases.
+- **Faint blinks** have tests for measuring their heights, and for choosing which to leave out.
+- **WAV files** have tests for telling them from raw samples, and for their headers and chunks, whole or
+  damaged.
+- **Triggers and `--allow`** are tested from end to end against a slow model, along with the rows' order
+  and the summary.
+- **Reading and writing** are only tested: the plan, the options, passing each byte and sighting on
+  unchanged, and the text of a row, with its seconds, its faults' names and `dropped_before`. So is
+  telling which trials are repeated or out of order, and that the size of a recording's pieces changes
+  nothing.
 - **The whole program's memory.** Tests run `decode` on 100,000 trials (154 MB), 200,000 triggers and
   chunks of 8 MB, under a limit of 256 KB on its heap. Measured by hand, three hours at 48 kHz (1.1 GB)
   decode in under a second, or under two with a trigger channel. The process takes under 2 MB, as it
