@@ -4,78 +4,54 @@
 None.
 
 ## Rules that must always hold
-1. A trial is marked good only if its number passes the check and its frame count matches the plan.
+"Limits" in README.md gives the known exceptions.
+
+1. A trial is marked good only if its number passes the check, its frame count matches the plan, and
+   it has no fault that I didn't allow.
 2. An unreadable marker never shifts the numbers of later trials.
-3. An onset is the exact position of a sample in my recording, with no delay from the filter.
-4. If a frame of a picture was dropped, I'm told. README.md gives the limits.
+3. An onset is the exact position of a sample in my recording, with no delay from the filter. A flash
+   never gives a good picture a wrong time.
+4. If a frame of a picture was dropped, I'm told.
 5. No planned trial vanishes from the report. It's listed as seen or as missing.
 6. Memory doesn't grow with the recording, its chunks or its triggers, and the way that it arrives
    doesn't change the report.
 7. A trial whose marker is clearly seen gets its own row, and none of its blinks count into the
-   picture before it. Room light that rises gently, or comes on before a marker, and adds no more
-   than the patch's blink, doesn't lose that trial.
+   picture before it. Leaving out faint blinks never changes or removes that row. Room light that rises
+   gently, or comes on before a marker, and adds no more than the patch's blink, doesn't lose it either.
 8. In a faultless session with no stray light, flicker, noise and slow pixels don't make an edge
-   unclear. README.md gives the limits.
-9. Leaving out faint blinks never changes or removes a trial's row.
-10. A lag comes only from the single trigger in that picture's own window. A trigger that's lost or
-    added elsewhere never changes it.
-11. Onsets, ends and counts are those of the sensor's samples alone, whatever the header, the other
-    chunks and the other channels hold.
-12. Allowing a fault never adds, removes or reorders a row, and changes no column but `status`.
-13. A picture with a fault that I didn't allow is never good.
-14. A flash never gives a good picture a wrong time. README.md gives the limits.
-15. A header's bytes are never counted as samples. README.md says which recordings have one.
+   unclear.
+9. A lag comes only from the single trigger in that picture's own window. A trigger that's lost or
+   added elsewhere never changes it.
+10. Onsets, ends and counts are those of the sensor's samples alone, whatever the header, the other
+    chunks and the other channels hold. A header's bytes are never counted as samples.
+11. Allowing a fault never adds, removes or reorders a row, and changes no column but `status`.
 
 ## Other rules that a user would notice
-- The number blinks before its picture, for 30 to 70 frames, so a picture can't appear at once when
-  the infant looks. There's no end marker.
-- A plan has no start times, so the time between trials is never compared with it.
-- The check has 8 bits. Two misread frames in one marker can shift the bits between them, and about
-  1 such pair in 10,000 spells another number. If that trial comes later, it's then `repeated`,
-  which `--allow` can't tell from a real repeat.
-- An onset is the first sample past halfway from dark to light. With slow pixels, that's after they
-  begin to change, and flicker then moves it by some of their rise time. Light is as bright as the
-  marker's last blink got, so pixels that need more than a frame are timed a little early. If that
-  blink is over an eighth higher than the marker's others, light is as bright as they got.
+- An onset is the first sample past halfway from dark to light. Light is as bright as the marker's last
+  blink got. If that blink is over an eighth higher than the marker's others, it's as bright as they got.
+- Seconds come from sample positions and the rate, and never from `--refresh`.
 - For `unclear_edge`, a sample is clearly dark if it's less than a quarter of the way from dark to
   light, and is below the marker's third deepest dip by a quarter of that way and by twice the noise.
   One stray sample doesn't count if it's well below the dark, or if a frame has 100 samples or more.
-- An edge is also unclear if the sample just outside it is over 55% of the way up a blink, from the
+  The sample just outside an edge is still light if it's over 55% of the way up a blink, from the
   darkest that it gets in the next dark run, beyond twice the noise. Slow pixels raise that share. For
-  an end, the next 4½ frames count too, so a lamp that goes off then, or a flash that's over half as
-  bright as the patch, can fault a sound picture. Weaker light after an end is no fault.
-- Noise that takes a sample beside an edge past halfway moves that edge.
-- The patch should blink by at least 1.5 times `--min-step`, averaged over its flicker and at the
-  bottom of a fade, or markers can become unreadable, and slow pixels are timed less exactly.
-- A frame needs at least 8 samples. Deep flicker has to be well over twice the refresh rate, and well
-  under the sample rate, or markers become unreadable.
+  an end, the next 4½ frames count too.
 - Each run of a picture is timed twice, by its edges and by the filter. If the filter's time is 2/5 of
   a frame or more from the count, the trial has `unclear_frames`, even if nothing was dropped. A run
   of one frame may be shorter. The same goes for a longer run whose edges are that much too far apart.
-- A trial ends when the patch hasn't changed for 20 frames. So a freeze that long on a dark frame
-  reads as a picture that ended early (`wrong_frames`), and the rest of it as `unreadable`. Light
-  that steps up by half gets 8 frames from that step, since a marker may have begun.
+- For rule 1, the count is the row's `frames`, even if an allowed fault such as `unclear_frames` puts
+  it in doubt.
+- A frame that's dropped and then made up for by a skip adds 2 to `dropped`, and a skip alone can add
+  1. With `--allow dropped_frames`, a drop that a skip made up for is good.
+- A trial ends when the patch hasn't changed for 20 frames. Light that steps up by half gets 8 frames
+  from that step, since a marker may have begun.
 - A marker that passes its check ends the trial before it too. That picture is judged as if a silence
-  had followed its last fall before the lead-in, so a glint in the rest faults it. Unless that fall is
-  5 frames or more before the lead-in, to the nearest frame, the picture has no end and is `cut_off`.
-  Its frames are still counted up to that fall.
-- With no silence before it, a damaged marker is counted into the picture before. Light that's
-  stronger than the patch can hide a marker that follows within 20 frames. So, rarely, does a glint that
-  barely passes `--min-step`, if the patch is under about twice that. Each such trial is `missing`.
+  had followed its last fall before the lead-in, so a glint in the rest faults it. Even if it's
+  `cut_off`, its frames are counted up to that fall.
 - A blink's height is how far the filtered light rose, as for `--min-step`. A marker's is the mean of
   its blinks'. One blink that isn't faint keeps the row for all those in its burst.
 - The thresholds start again at each silence, so a dim trial is still read after a bright trial or a
   glint. If it's under a quarter as high and its marker is damaged, it's only listed as `missing`.
-- Two dropped frames in one bit of a marker, or a skipped one, can make it unreadable. Its trial is
-  then `missing`, since a number is never guessed from the plan.
-- A frame that's dropped and then made up for by a skip adds 2 to `dropped`, and a skip alone can add
-  1. If a picture's first or last frame is skipped, its onset or end can be a frame off, and the trial
-  is faulted.
-- The exception to rule 4: a picture with an even count begins with two light frames, so showing one
-  of those twice in place of the other can't be seen. Its onset and duration are still right.
-- Seconds come from sample positions and the rate, and never from `--refresh`. A display that's a
-  tenth faster than `--refresh` can be unreadable. One that's a sixth slower adds to `dropped_before`,
-  and its trials can still be good.
 - A recording's name doesn't say whether it has a header. Raw samples that happen to spell one of a
   header's tags, in its place, are refused. An extensible file may say that fewer than 16 of a
   sample's 16 bits are valid.
@@ -90,9 +66,6 @@ None.
   picture is `cut_off` anyway.
 - `--trigger-level` does nothing without `--trigger`. The summary's words never change, so one trigger
   is `1 triggers`.
-- For rule 1, the count is the row's `frames`, even if an allowed fault such as `unclear_frames` puts
-  it in doubt. With `--allow dropped_frames`, a drop that a skip made up for is good, so only its row's
-  `dropped` and `faults` tell of it.
 - Each `--allow` takes one name, spelled exactly, and not a list.
 - `simulate --lag` rounds half a sample of lag up, and a pulse's length up to whole samples. Every
   trial gets its pulse, timed from the end of its marker, even if that's smudged or frames are
