@@ -3,7 +3,7 @@
 // The filtered level says reliably that the patch has changed, but says it late and only to the
 // nearest block. So each change is then located in the raw samples that led up to it.
 //
-// The finder is at rest, in a light run or in a dark one. A dark run becomes a *lull* once it
+// The finder is between bursts, in a light run or in a dark one. A dark run is a *lull* once it
 // rounds to 5 frames, as a marker's pause and the rest after a picture do. Stray light would spoil
 // the slicer's threshold, so the climb corrects that for a fall, and the gauge for the rise after a
 // lull. The meter only looks on.
