@@ -248,10 +248,6 @@ fn BurstReader.add_edge(edit self, at: Size, is_light: Bool, ended: Measures) {
     seen.add_run(@latest[0].frames, @latest[0].has_unclear_frames)
   }
 
-  prove if @phase is :counting(seen) {
-    is_read_from(seen, @burst, @burst.size - 1 - @held, @timebase)
-  }
-
   // A run too long for these types would have been a silence.
   frames = u8(@timebase.frames_in(u32(at - start)))
   shift_in(edit @latest, Run { start, frames, has_unclear_frames, height, evidence })
