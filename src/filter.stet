@@ -57,7 +57,12 @@ fn Filter.gain(self) -> Int { @block_samples * @half.width * @third.width }
 pub fn Filter.level_of(self, reading: Reading) -> Level { Level(reading * @gain()) }
 
 // These go the other way, and round down or up.
-pub fn Filter.floor_reading(self, level: Level) -> Reading { Int(level).floor_div(@gain()) }
+pub fn Filter.floor_reading(self, level: Level) -> Reading {
+  claim result * @gain() <= Int(level) < (result + 1) * @gain()
+
+  Int(level).floor_div(@gain())
+}
+
 pub fn Filter.ceil_reading(self, level: Level) -> Reading { Int(level).ceil_div(@gain()) }
 
 // How many of the latest samples a level depends on.
